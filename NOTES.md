@@ -1,0 +1,14 @@
+# Notes
+
+## Open questions
+- **How many pulses have to agree?** SPEC.md says "consecutive pulses". The driver asks for three. With two, a radar whose period equals one of our gaps still gets through, however the gaps vary.
+- **What are the scanner's ratings?** SPEC.md gives no numbers, so each is a setting, with a default that suits a small river radar. Check them against the real scanner's data sheet.
+- **What if several pulses fall on one bearing?** Each one finishes a whole row, which replaces the last.
+
+## Rules that must always hold
+1. The transmitter never fires while it's cold.
+2. The transmitter never fires while the antenna is stalled.
+3. The total pulse time in any window stays within its limit, wherever the window starts.
+4. An echo is shown only if consecutive pulses agree on its distance, so another boat's radar leaves no streak.
+5. A bearing that wasn't swept is marked stale. Old echoes, or a deaf receiver's silence, are never passed off as the river.
+6. A barge is shown at its true bearing and distance, and its row is finished before the next pulse.
