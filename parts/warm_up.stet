@@ -1,0 +1,16 @@
+// Decides when the transmitter is warm.
+import ../config { Span }
+import ../scanner { Reading, Uptime }
+
+pub type WarmUp { steady_since: Uptime? }
+
+// Nothing is known of the time before the first reading, so a driver always starts cold.
+pub fn WarmUp.new() -> WarmUp { WarmUp { steady_since: none } }
+
+pub fn WarmUp.observe(edit self, reading: Reading) {
+  if @steady_since is none or not reading.is_heater_steady { @steady_since = reading.now }
+}
+
+pub fn WarmUp.is_done(self, now: Uptime, needed: Span) -> Bool {
+  @steady_since is some(since) and now - since >= needed
+}
