@@ -11,9 +11,15 @@ pub data Reading {
   // Whether heater current has flowed without a break since the previous reading. The scanner has
   // to remember a break, however short, until it's read.
   is_heater_steady: Bool,
+
+  // Counts the motor's ticks. It may start anywhere, and wraps around.
+  ticks: u32,
+
+  // What `ticks` was at the latest bow mark, if there has been one since the previous reading.
+  bow_mark: u32?,
 }
 
-pub data Power { heater: Bool }
+pub data Power { heater: Bool, motor: Bool }
 
 pub port Scanner {
   read() -> Reading

@@ -1,28 +1,42 @@
 // A driver that's connected to a simulated scanner, for the other tests.
 import ../river_radar { Config, Driver, Mode, Status }
 import ../scanner { Scanner }
-import ../simulator { Simulator }
+import ../simulator { Model, Simulator }
 
-// The warm-up is short, so that tests are quick.
-pub const small = Config { warm_up: 50ms }
+// A small, quick radar, which takes 2ms to cross each bearing.
+pub const small = Config { warm_up: 50ms, ticks_per_turn: 256, bearings: 64 }
+pub const turn = 128ms
+pub const small_model = Model { turn_time: turn, ticks_per_turn: 256 }
 
 pub unique data Rig { driver: Driver, scanner: Simulator }
 
 pub fn Rig.new(mode: Mode, config: Config = small) -> Rig {
   var driver = Driver.new(config)
   driver.set_mode(mode)
-  Rig { driver, scanner: Simulator.new() }
+  Rig { driver, scanner: Simulator(small_model) }
+}
+
+// Returns a radar that has finished starting, with its antenna pointing to starboard.
+pub fn Rig.running() -> Rig {
+  var rig = Rig(:transmit)
+  _ = rig.run(small.warm_up + turn * 11 / 4)
+  rig
 }
 
 pub fn Rig.step(edit self) -> Status {
   with Scanner = edit @scanner { @driver.step() }
 }
 
-// Steps for this long, and returns the statuses in order, without repeats.
+// Steps for this long, and returns the statuses in order, without repeats. Every bearing is
+// reported as 0.
 pub fn Rig.run(edit self, time: Duration) -> List<Status> {
   end = @scanner.now + time
   var statuses = List<Status>()
-  while @scanner.now < end { statuses.push(@step()) }
+  while @scanner.now < end {
+    status = @step()
+    statuses.push(if status is :turning(_) { :turning(0) } else { status })
+  }
+
   statuses.dedup()
   statuses
 }

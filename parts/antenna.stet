@@ -1,0 +1,64 @@
+// Works out whether the antenna is turning, and where it points, from motor ticks and bow marks.
+import ../config { Config, Span }
+import ../scanner { Reading, Uptime }
+
+// What's known of the bow. The number is the tick count at the latest mark. One mark isn't trusted
+// by itself, since a false one would turn the whole picture.
+type Bow = unknown | seen(u32) | confirmed(u32)
+
+data Count { ticks: u32, at: Uptime }
+
+pub type Antenna {
+  latest: Count?,
+
+  // There has been a tick since this time. It's the time of the reading before the one that showed
+  // the tick, since the motor may have stopped just after that.
+  moved_after: Uptime?,
+  bow: Bow,
+}
+
+pub fn Antenna.new() -> Antenna { Antenna { latest: none, moved_after: none, bow: :unknown } }
+
+pub fn Antenna.observe(edit self, reading: Reading, config: Config) {
+  if @latest is some(count) and count.ticks != reading.ticks { @moved_after = count.at }
+  @latest = Count { ticks: reading.ticks, at: reading.now }
+
+  if reading.bow_mark is some(mark) {
+    @bow = match @bow {
+      :seen(last) | :confirmed(last) if is_one_turn(mark -% last, config) => :confirmed(mark)
+      else => :seen(mark)
+    }
+  }
+
+  if @bow is :seen(mark) | :confirmed(mark) and is_overdue(reading.ticks -% mark, config) {
+    @bow = :unknown
+  }
+}
+
+fn is_one_turn(ticks: Int, config: Config) -> Bool {
+  config.ticks_per_turn - config.tick_slack <= ticks and not is_overdue(ticks, config)
+}
+
+fn is_overdue(ticks: Int, config: Config) -> Bool {
+  ticks > config.ticks_per_turn + config.tick_slack
+}
+
+// Ticks don't say which way the antenna went, and the wind can turn it while its motor is off.
+pub fn Antenna.forget_bow(edit self) { @bow = :unknown }
+
+// Whether the motor is certain to have ticked in the time leading up to `at`.
+pub fn Antenna.is_turning(self, at: Duration, stall_after: Span) -> Bool {
+  @moved_after is some(time) and at - time <= stall_after
+}
+
+// Returns none until two bow marks have come a turn apart.
+pub fn Antenna.bearing(self, config: Config) -> Size? {
+  claim if result is some(bearing) { bearing < config.bearings }
+
+  :confirmed(mark) = @bow else return none
+  count = try @latest
+
+  // A mark may be a few ticks late. Until it comes, the antenna is still on the last bearing.
+  ticks = min(Int(count.ticks -% mark), config.ticks_per_turn - 1)
+  ticks * config.bearings / config.ticks_per_turn
+}
