@@ -1,4 +1,5 @@
 // A driver's settings. The defaults suit a small river radar.
+import ./scanner { Width, max_width }
 
 // Nothing in a radar takes a day. The limit keeps sums of times far from overflowing.
 pub type Span = Duration where 0s < it <= 24h
@@ -12,6 +13,9 @@ pub data Config {
 
   // The antenna counts as stalled if its motor hasn't ticked for this long.
   stall_after: Span = 20ms,
+
+  // Nor does the driver fire if there's been no bow mark for this long, whatever the ticks say.
+  slowest_turn: Span = 4s,
   ticks_per_turn: Divisions = 4096,
 
   // How many ticks early or late a bow mark may come.
@@ -20,6 +24,30 @@ pub data Config {
   // The number of rows in the picture. They run clockwise, and row 0 starts at the bow.
   bearings: Divisions = 2048,
 
-  // How long a step takes while the driver is waiting.
+  // The transmitter is on the air for at most pulse_time_limit in any stretch as long as `window`.
+  window: Span = 100ms,
+  pulse_time_limit: Span = 100us,
+
+  // The shortest time between two pulses, and how long a step takes while the driver is waiting.
   spacing: Span = 250us,
-} where bearings <= ticks_per_turn, "there are more bearings than ticks"
+
+  // How long it may take to get from reading the scanner to asking it for a pulse.
+  lead_time: Span = 20us,
+}
+  where bearings <= ticks_per_turn, "there are more bearings than ticks",
+    pulse_time_limit > 1us, "pulse_time_limit has no room for the widest pulse",
+    // A pulse relies on a tick that's up to two gaps old, so a turning antenna would seem stalled.
+    2 * (max(spacing, rest(max_width, window, pulse_time_limit)) + lead_time) < stall_after,
+    "pulses would be too far apart for stall_after"
+
+// How long after a pulse's start the next one has to wait, to keep within the limit.
+pub fn Config.rest_after(self, width: Width) -> Duration { rest(width, @window, @pulse_time_limit) }
+
+// A window can end before its last pulse has had its rest, so the limit's last microsecond is set
+// aside for that pulse.
+fn rest(width: Width, window: Span, limit: Span) -> Duration {
+  require limit > 1us
+
+  ratio = window.micros().ceil_div(limit.micros() - 1)
+  (width * ratio).ceil_div(1000) * 1us
+}

@@ -6,8 +6,9 @@ must not panic
 
 import ./config
 import ./parts/antenna { Antenna }
+import ./parts/duty { Duty }
 import ./parts/warm_up { WarmUp }
-import ./scanner { Power, Reading, Scanner, Uptime }
+import ./scanner { Power, Pulse, Reading, Scanner, Uptime, Width }
 
 pub type Divisions = config.Divisions
 
@@ -26,8 +27,9 @@ pub type Status =
   | warming_up
   | standby
   | stalled      // The motor hasn't started yet, or has stopped ticking.
-  | finding_bow  // The antenna's bearing isn't known. That takes up to two turns.
-  | turning(Size)
+  | finding_bow  // The driver is waiting for bow marks, which takes up to two turns.
+  | missed       // The pulse was asked for too late. If that's common, raise lead_time.
+  | fired(Size)
 
 // The scanner has probably restarted, so nothing that the driver knows about it can be trusted.
 pub data ClockWentBack {}
@@ -42,10 +44,13 @@ ClockWentBack is Shown {
 pub unique type Driver {
   pub readonly config: Config,
   pub readonly mode: Mode = :off,
+  pub readonly width: Width = 100,
   now: Uptime = 0s,
+  spaced_until: Duration = 0s,
   has_clock_failed: Bool = false,
   warm_up: WarmUp = WarmUp(),
   antenna: Antenna = Antenna(),
+  duty: Duty = Duty(),
 }
 
 // Returns a driver that's off.
@@ -54,8 +59,11 @@ pub fn Driver.new(config: Config = Config {}) -> Driver { Driver { config } }
 // Takes effect on the next step.
 pub fn Driver.set_mode(edit self, mode: Mode) { @mode = mode }
 
-// Reads the scanner, and takes it one step towards the driver's mode. Once a step has failed, all
-// later ones do, so carry on with a new driver.
+// Takes effect on the next pulse. Wider pulses see further, but may have to be further apart.
+pub fn Driver.set_width(edit self, width: Width) { @width = width }
+
+// Reads the scanner, and then either fires one pulse or pauses. Once a step has failed, all later
+// ones do, so carry on with a new driver.
 pub fn Driver.step(edit self) -> Status fails ClockWentBack uses Scanner {
   reading = Scanner.read()
   if @has_clock_failed or reading.now < @now {
@@ -66,12 +74,29 @@ pub fn Driver.step(edit self) -> Status fails ClockWentBack uses Scanner {
 
   @observe(reading)
   Scanner.switch(@power())
+  if @mode is :off { return @wait(:off) }
+  if not @is_warm() { return @wait(:warming_up) }
+  if @mode is :standby { return @wait(:standby) }
+
+  at = max(@now + @config.lead_time, max(@spaced_until, @duty.rested_at))
+  if not @antenna.is_turning(at, @config.stall_after) { return @wait(:stalled) }
+  if not @antenna.has_passed_bow(at, @config.slowest_turn) { return @wait(:finding_bow) }
+  bearing = @antenna.bearing(@config) else return @wait(:finding_bow)
+  @transmit(Pulse { at, width: @width }, bearing)
+}
+
+fn Driver.wait(self, reason: Status) -> Status {
   Scanner.pause(@config.spacing)
-  if @mode is :off { return :off }
-  if not @is_warm() { return :warming_up }
-  if @mode is :standby { return :standby }
-  if not @antenna.is_turning(@now, @config.stall_after) { return :stalled }
-  :turning(@antenna.bearing(@config) else return :finding_bow)
+  reason
+}
+
+fn Driver.transmit(edit self, pulse: Pulse, bearing: Size) -> Status {
+  proved require pulse.at >= @duty.rested_at
+
+  // A pulse counts even if it's missed, so the limit doesn't depend on what the scanner reports.
+  @duty.spend(pulse, @config)
+  @spaced_until = pulse.at + @config.spacing
+  if Scanner.fire(pulse) is :missed { :missed } else { :fired(bearing) }
 }
 
 fn Driver.observe(edit self, reading: Reading) {

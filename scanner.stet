@@ -5,6 +5,10 @@ pub module
 // A time on the scanner's own clock, counted from when it started. The range is 18,000 years.
 pub type Uptime = Duration where 0 <= it.micros() <= 1 << 59
 
+// A pulse's length in nanoseconds. At the widest, it blurs an echo over 150 m.
+pub type Width = Int where 1 <= it <= max_width
+pub const max_width = 1000
+
 pub data Reading {
   now: Uptime,
 
@@ -21,11 +25,17 @@ pub data Reading {
 
 pub data Power { heater: Bool, motor: Bool }
 
+pub data Pulse { at: Duration, width: Width }
+
 pub port Scanner {
   read() -> Reading
 
   // The driver repeats this on every step, whether or not anything has changed.
   switch(power: Power)
+
+  // Fires at exactly `pulse.at`, and returns afterward. If that time has gone by, it mustn't fire
+  // at all, since the driver's checks were for that time and no other.
+  fire(pulse: Pulse) -> fired | missed
 
   // Returns once this much time has passed.
   pause(length: Duration)

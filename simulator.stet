@@ -1,11 +1,18 @@
 // A simulated scanner, for tests and demos. Its public fields are faults that you can cause.
+// It panics if a pulse would have damaged a real scanner, or put someone in a standing beam.
 
 pub module
 
-import ./scanner { Power, Reading, Scanner, Uptime }
+import ./scanner { Power, Pulse, Reading, Scanner, Uptime }
 
 // How the scanner is built. The defaults match those of a driver's Config.
 pub data Model {
+  warm_up: Positive = 90s,
+  stays_warm: Positive = 20ms,  // How long it can go without its heater.
+  stall_after: Positive = 20ms,
+  slowest_turn: Positive = 4s,
+  window: Positive = 100ms,
+  pulse_time_limit: Positive = 100us,
   turn_time: Positive = 2.5s,
   ticks_per_turn: u32 = 4096,
   first_tick: u32 = 0xffff_ff00,  // The count wraps around in the first turn.
@@ -20,6 +27,14 @@ pub type Simulator {
   pub is_heater_broken: Bool = false,
   pub is_jammed: Bool = false,
   pub is_bow_sensor_broken: Bool = false,
+  pub fire_delay: Duration = 0s,  // How long a request for a pulse takes to arrive.
+  pub readonly pulse_count: Int = 0,
+  recent_pulses: Deque<Pulse> = Deque(),
+  recent_width: Int = 0,
+  heated_for: Duration = 0s,
+  warm_until: Duration = 0s,
+  ticked_at: Uptime? = none,
+  marked_at: Uptime? = none,
   has_heater_dropped: Bool = false,
   travel: Duration,  // How long the antenna would take to get here from the bow, with whole turns.
   tick_offset: u32,
@@ -39,9 +54,9 @@ pub fn Simulator.new(model: Model = Model {}) -> Simulator {
 pub fn Simulator.pass(edit self, time: Duration) {
   require time >= 0s
 
-  if not @is_heating() { @has_heater_dropped = true }
-  if @power.motor and not @is_jammed { @turn(time) }
   @now += time
+  @heat(time)
+  if @power.motor and not @is_jammed { @turn(time) }
 }
 
 // Returns which of this many equal sectors the antenna really points into.
@@ -49,17 +64,37 @@ pub fn Simulator.bearing(self, bearings: Size) -> Int {
   (@travel % @model.turn_time) * bearings / @model.turn_time
 }
 
-// Makes the tick counter gain or lose ticks.
-pub fn Simulator.miscount(edit self, ticks: i32) { @tick_offset = @tick_offset +% u32.wrap(ticks) }
+// Makes the tick counter gain or lose ticks. No driver could tell those from real ones, so they
+// count as movement until the bow mark is late.
+pub fn Simulator.miscount(edit self, ticks: i32) {
+  @tick_offset = @tick_offset +% u32.wrap(ticks)
+  if ticks != 0 { @ticked_at = @now }
+}
 
 // Reports a bow mark wherever the antenna happens to be.
-pub fn Simulator.give_false_mark(edit self) { @bow_mark = @ticks_at(@travel) }
+pub fn Simulator.give_false_mark(edit self) { @mark(@travel) }
+
+fn Simulator.mark(edit self, travel: Duration) {
+  @bow_mark = @ticks_at(travel)
+  @marked_at = @now - (@travel - travel)
+}
+
+fn Simulator.heat(edit self, time: Duration) {
+  if @is_heating() {
+    @heated_for += time
+    if @heated_for >= @model.warm_up { @warm_until = @now + @model.stays_warm }
+  } else {
+    @heated_for = 0s
+    @has_heater_dropped = true
+  }
+}
 
 fn Simulator.turn(edit self, time: Duration) {
+  @ticked_at = @now
   start = @travel
   @travel += time
   bow = @travel.round_down(@model.turn_time)
-  if bow > start and not @is_bow_sensor_broken { @bow_mark = @ticks_at(bow) }
+  if bow > start and not @is_bow_sensor_broken { @mark(bow) }
 }
 
 fn Simulator.ticks_at(self, travel: Duration) -> u32 {
@@ -67,6 +102,29 @@ fn Simulator.ticks_at(self, travel: Duration) -> u32 {
 }
 
 fn Simulator.is_heating(self) -> Bool { @power.heater and not @is_heater_broken }
+
+fn Simulator.is_recent(self, event: Uptime?, limit: Duration) -> Bool {
+  event is some(time) and @now - time <= limit
+}
+
+fn Simulator.check_ratings(edit self, pulse: Pulse) {
+  if @now >= @warm_until { panic("the transmitter fired while it was cold") }
+  if not (@is_recent(@ticked_at, @model.stall_after)
+      and @is_recent(@marked_at, @model.slowest_turn)) {
+    panic("the transmitter fired while the antenna was stalled")
+  }
+
+  while @recent_pulses.first() is some(oldest) and oldest.at < @now - @model.window {
+    @recent_width -= oldest.width
+    _ = @recent_pulses.pop_front()
+  }
+
+  @recent_pulses.push_back(pulse)
+  @recent_width += pulse.width
+  if @recent_width > @model.pulse_time_limit.micros() * 1000 {
+    panic("the transmitter went over its limit on pulse time")
+  }
+}
 
 pub Simulator is Scanner {
   fn read(edit self) -> Reading {
@@ -80,6 +138,15 @@ pub Simulator is Scanner {
   }
 
   fn switch(edit self, power: Power) { @power = power }
+
+  fn fire(edit self, pulse: Pulse) -> Scanner.fire {
+    @pass(@fire_delay)
+    if pulse.at < @now { return :missed }
+    @pass(pulse.at - @now)
+    @check_ratings(pulse)
+    @pulse_count += 1
+    :fired
+  }
 
   fn pause(edit self, length: Duration) { @pass(length) }
 }

@@ -14,13 +14,20 @@ pub type Antenna {
   // There has been a tick since this time. It's the time of the reading before the one that showed
   // the tick, since the motor may have stopped just after that.
   moved_after: Uptime?,
+  marked_after: Uptime?,  // The same, for a bow mark.
   bow: Bow,
 }
 
-pub fn Antenna.new() -> Antenna { Antenna { latest: none, moved_after: none, bow: :unknown } }
+pub fn Antenna.new() -> Antenna {
+  Antenna { latest: none, moved_after: none, marked_after: none, bow: :unknown }
+}
 
 pub fn Antenna.observe(edit self, reading: Reading, config: Config) {
-  if @latest is some(count) and count.ticks != reading.ticks { @moved_after = count.at }
+  if @latest is some(count) {
+    if count.ticks != reading.ticks { @moved_after = count.at }
+    if reading.bow_mark is not none { @marked_after = count.at }
+  }
+
   @latest = Count { ticks: reading.ticks, at: reading.now }
 
   if reading.bow_mark is some(mark) {
@@ -49,6 +56,11 @@ pub fn Antenna.forget_bow(edit self) { @bow = :unknown }
 // Whether the motor is certain to have ticked in the time leading up to `at`.
 pub fn Antenna.is_turning(self, at: Duration, stall_after: Span) -> Bool {
   @moved_after is some(time) and at - time <= stall_after
+}
+
+// Ticks alone don't show that the antenna turns, since a belt can snap and a sensor can chatter.
+pub fn Antenna.has_passed_bow(self, at: Duration, slowest_turn: Span) -> Bool {
+  @marked_after is some(time) and at - time <= slowest_turn
 }
 
 // Returns none until two bow marks have come a turn apart.

@@ -4,9 +4,15 @@ import ../scanner { Scanner }
 import ../simulator { Model, Simulator }
 
 // A small, quick radar, which takes 2ms to cross each bearing.
-pub const small = Config { warm_up: 50ms, ticks_per_turn: 256, bearings: 64 }
+pub const small = Config { warm_up: 50ms, slowest_turn: 200ms, ticks_per_turn: 256, bearings: 64 }
 pub const turn = 128ms
-pub const small_model = Model { turn_time: turn, ticks_per_turn: 256 }
+
+pub const small_model = Model {
+  warm_up: 50ms,
+  slowest_turn: 200ms,
+  turn_time: turn,
+  ticks_per_turn: 256,
+}
 
 pub unique data Rig { driver: Driver, scanner: Simulator }
 
@@ -34,7 +40,7 @@ pub fn Rig.run(edit self, time: Duration) -> List<Status> {
   var statuses = List<Status>()
   while @scanner.now < end {
     status = @step()
-    statuses.push(if status is :turning(_) { :turning(0) } else { status })
+    statuses.push(if status is :fired(_) { :fired(0) } else { status })
   }
 
   statuses.dedup()

@@ -1,0 +1,105 @@
+import sim
+import tasks
+import ../river_radar { Config, Mode }
+import ../scanner { Width }
+import ../simulator { Model, Simulator }
+import ./rig { Rig, small, small_model, turn }
+
+test "narrow pulses come at the spacing, and wide ones use nearly all of the limit" {
+  (width, pulses) = each((100, 400), (600, 165), (1000, 99))
+  var rig = Rig.running()
+  rig.driver.set_width(width)
+  _ = rig.step()
+  before = rig.scanner.pulse_count
+  expect rig.run(small.window) == [:fired(0)]
+  expect rig.scanner.pulse_count - before == pulses
+}
+
+test "a pulse that's asked for too late isn't fired" {
+  var rig = Rig.running()
+  before = rig.scanner.pulse_count
+  rig.scanner.fire_delay = 1ms
+  expect rig.run(10ms) == [:missed]
+  expect rig.scanner.pulse_count == before
+}
+
+test "firing stops at the first reading after the heater fails" {
+  var rig = Rig.running()
+  before = rig.scanner.pulse_count
+  rig.scanner.is_heater_broken = true
+  expect rig.run(turn) == [:warming_up]
+  expect rig.scanner.pulse_count == before
+}
+
+test "settings that can't work are refused" {
+  sim.allow_panics(1)
+  (bearings, limit) = each((257, 100us), (64, 1us), (64, 10us))
+  expect tasks.isolated(() => Config { ..small, bearings, pulse_time_limit: limit }) fails _
+}
+
+// The test below relies on the simulator to notice.
+test "the simulator catches a driver that was given the wrong ratings" {
+  sim.allow_panics(1)
+  model = each(
+    Model { ..small_model, warm_up: 1s },
+    Model { ..small_model, stall_after: 15ms },
+    Model { ..small_model, pulse_time_limit: 95us },
+  )
+
+  fire_until_jammed(small_model)
+  expect tasks.isolated(() => fire_until_jammed(model)) fails _
+}
+
+fn fire_until_jammed(model: Model) {
+  var rig = Rig(:transmit)
+  rig.scanner = Simulator(model)
+  rig.driver.set_width(1000)
+  _ = rig.run(turn * 4)
+  rig.scanner.is_jammed = true
+  _ = rig.run(turn)
+}
+
+type Millis = Int where 0 <= it <= 300
+type Micros = Int where 0 <= it <= 1000
+type Events = List<Event> where it.size <= 24
+
+type Event =
+  | run(Millis)
+  | be_busy(Millis)
+  | set_mode(Mode)
+  | set_width(Width)
+  | break_heater(Bool)
+  | jam(Bool)
+  | break_bow_sensor(Bool)
+  | miscount(i8)
+  | give_false_mark
+  | delay_firing(Micros)
+
+// The simulator panics at a pulse that's cold, stalled or over the limit.
+test "no run of faults draws an unsafe pulse, and the radar recovers afterward" (events: Events) {
+  var rig = Rig.running()
+  for event in events {
+    match event {
+      :run(ms) => _ = rig.run(ms * 1ms)
+      :be_busy(ms) => rig.scanner.pass(ms * 1ms)
+      :set_mode(mode) => rig.driver.set_mode(mode)
+      :set_width(width) => rig.driver.set_width(width)
+      :break_heater(is_broken) => rig.scanner.is_heater_broken = is_broken
+      :jam(is_jammed) => rig.scanner.is_jammed = is_jammed
+      :break_bow_sensor(is_broken) => rig.scanner.is_bow_sensor_broken = is_broken
+      :miscount(ticks) => rig.scanner.miscount(ticks)
+      :give_false_mark => rig.scanner.give_false_mark()
+      :delay_firing(micros) => rig.scanner.fire_delay = micros * 1us
+    }
+
+    _ = rig.run(5ms)
+  }
+
+  rig.driver.set_mode(:transmit)
+  rig.scanner.is_heater_broken = false
+  rig.scanner.is_jammed = false
+  rig.scanner.is_bow_sensor_broken = false
+  rig.scanner.fire_delay = 0s
+  _ = rig.run(small.warm_up + turn * 3)
+  expect rig.run(10ms) == [:fired(0)]
+}
