@@ -1,5 +1,4 @@
 // A driver's settings. The defaults suit a small river radar.
-import ./scanner { Width, max_width }
 
 // Nothing in a radar takes a day. The limit keeps sums of times far from overflowing.
 pub type Span = Duration where 0s < it <= 24h
@@ -37,17 +36,14 @@ pub data Config {
   where bearings <= ticks_per_turn, "there are more bearings than ticks",
     pulse_time_limit > 1us, "pulse_time_limit has no room for the widest pulse",
     // A pulse relies on a tick that's up to two gaps old, so a turning antenna would seem stalled.
-    2 * (max(spacing, rest(max_width, window, pulse_time_limit)) + lead_time) < stall_after,
+    2 * (max(spacing, rest_ratio(window, pulse_time_limit) * 1us) + lead_time) < stall_after,
     "pulses would be too far apart for stall_after"
 
-// How long after a pulse's start the next one has to wait, to keep within the limit.
-pub fn Config.rest_after(self, width: Width) -> Duration { rest(width, @window, @pulse_time_limit) }
-
-// A window can end before its last pulse has had its rest, so the limit's last microsecond is set
-// aside for that pulse.
-fn rest(width: Width, window: Span, limit: Span) -> Duration {
+// The time from one pulse to the next is at least this many times its width. A window can end
+// before its last pulse has had its rest, so the limit's last microsecond is set aside for that
+// pulse.
+pub fn rest_ratio(window: Span, limit: Span) -> Int {
   require limit > 1us
 
-  ratio = window.micros().ceil_div(limit.micros() - 1)
-  (width * ratio).ceil_div(1000) * 1us
+  window.micros().ceil_div(limit.micros() - 1)
 }

@@ -8,6 +8,7 @@ import ./config
 import ./parts/antenna { Antenna }
 import ./parts/duty { Duty }
 import ./parts/warm_up { WarmUp }
+import ./rules
 import ./scanner { Power, Pulse, Reading, Scanner, Uptime, Width }
 
 pub type Divisions = config.Divisions
@@ -51,7 +52,17 @@ pub unique type Driver {
   warm_up: WarmUp = WarmUp(),
   antenna: Antenna = Antenna(),
   duty: Duty = Duty(),
+  readings: ProofOnly<List<Reading>> = proof_only([]),
 }
+  claim @warm_up.follows(@readings) and @antenna.follows(@readings)
+  claim if @readings.last() is some(last) { last.now == @now }
+  claim @duty.is_sound(@config)
+
+  // Only a step adds to the record, and nothing changes the ratings that it's judged by.
+  claim every pub method except [step] {
+    @readings == old @readings and @duty.pulses == old @duty.pulses
+  }
+  claim every pub method { @config == old @config }
 
 // Returns a driver that's off.
 pub fn Driver.new(config: Config = Config {}) -> Driver { Driver { config } }
@@ -65,6 +76,34 @@ pub fn Driver.set_width(edit self, width: Width) { @width = width }
 // Reads the scanner, and then either fires one pulse or pauses. Once a step has failed, all later
 // ones do, so carry on with a new driver.
 pub fn Driver.step(edit self) -> Status fails ClockWentBack uses Scanner {
+  // The record is complete: it has each reading that was accepted, and each pulse.
+  claim Scanner.read.calls.size == 1 and Scanner.fire.calls.size <= 1
+  claim if succeeds {
+    last Scanner.read returned reading and @readings == old @readings + [reading]
+  }
+
+  claim @duty.pulses == old @duty.pulses + Scanner.fire.calls.map(call => call.args.pulse)
+
+  // Every pulse is asked for, warm, sent from a turning antenna, and within the limit.
+  claim before Scanner.fire(pulse) {
+    old @mode is :transmit
+      and last Scanner.read returned reading
+      and rules.was_heated(old @readings + [reading], pulse.at, old @config.warm_up)
+      and rules.has_ticked(old @readings + [reading], pulse.at, old @config.stall_after)
+      and rules.was_marked(old @readings + [reading], pulse.at, old @config.slowest_turn)
+      and rules.is_within_limit(
+        old @duty.pulses + [pulse],
+        old @config.window,
+        old @config.pulse_time_limit,
+      )
+  }
+
+  // A clock that has gone back can't be trusted to time a window.
+  claim last Scanner.read returned reading
+    and fails == (old @has_clock_failed or reading.now < old @now)
+  claim fails == @has_clock_failed
+  claim if fails { Scanner.fire never called }
+
   reading = Scanner.read()
   if @has_clock_failed or reading.now < @now {
     @has_clock_failed = true
@@ -91,7 +130,7 @@ fn Driver.wait(self, reason: Status) -> Status {
 }
 
 fn Driver.transmit(edit self, pulse: Pulse, bearing: Size) -> Status {
-  proved require pulse.at >= @duty.rested_at
+  proved require @duty.rested_at <= pulse.at and pulse.at.micros() <= 3 << 58
 
   // A pulse counts even if it's missed, so the limit doesn't depend on what the scanner reports.
   @duty.spend(pulse, @config)
@@ -100,6 +139,9 @@ fn Driver.transmit(edit self, pulse: Pulse, bearing: Size) -> Status {
 }
 
 fn Driver.observe(edit self, reading: Reading) {
+  proved require reading.now >= @now
+
+  @readings = proof_only(@readings + [reading])
   @now = reading.now
   @warm_up.observe(reading)
   @antenna.observe(reading, @config)

@@ -1,5 +1,6 @@
 // Works out whether the antenna is turning, and where it points, from motor ticks and bow marks.
 import ../config { Config, Span }
+import ../rules
 import ../scanner { Reading, Uptime }
 
 // What's known of the bow. The number is the tick count at the latest mark. One mark isn't trusted
@@ -20,6 +21,16 @@ pub type Antenna {
 
 pub fn Antenna.new() -> Antenna {
   Antenna { latest: none, moved_after: none, marked_after: none, bow: :unknown }
+}
+
+// Whether what this says about movement is borne out by these readings.
+pub spec fn Antenna.follows(self, readings: [Reading]) -> Bool {
+  count = @latest else return readings.size == 0 and @moved_after is none and @marked_after is none
+  last = readings.last() else return false
+  count.ticks == last.ticks
+    and count.at == last.now
+    and (if @moved_after is some(time) { rules.has_ticked(readings, time, 0s) })
+    and (if @marked_after is some(time) { rules.was_marked(readings, time, 0s) })
 }
 
 pub fn Antenna.observe(edit self, reading: Reading, config: Config) {

@@ -3,15 +3,31 @@
 // Each pulse earns a rest in proportion to its width. That needs no list of recent pulses, and it
 // spreads the pulses evenly, where a budget for each window would leave blind sectors once it had
 // been spent.
-import ../config { Config }
+import ../config { Config, rest_ratio }
+import ../rules
 import ../scanner { Pulse }
 
-pub type Duty { pub readonly rested_at: Duration }
+pub type Duty { pub readonly rested_at: Duration, pub readonly pulses: ProofOnly<List<Pulse>> }
 
-pub fn Duty.new() -> Duty { Duty { rested_at: 0s } }
+pub fn Duty.new() -> Duty { Duty { rested_at: 0s, pulses: proof_only([]) } }
+
+// The second part is why the first stays true: from any time on, the pulses have earned no more
+// rest than they've been given.
+pub spec fn Duty.is_sound(self, config: Config) -> Bool {
+  spec ratio = rest_ratio(config.window, config.pulse_time_limit)
+  rules.is_within_limit(@pulses, config.window, config.pulse_time_limit) and every start: Int {
+    rules.pulse_time(@pulses, start, start + config.window.micros()) * ratio
+      <= max(0, @rested_at.micros() - start) * 1000
+  }
+}
 
 pub fn Duty.spend(edit self, pulse: Pulse, config: Config) {
-  proved require pulse.at >= @rested_at
+  proved require @rested_at <= pulse.at and pulse.at.micros() <= 3 << 58
+  proved require @is_sound(config)
+  claim @is_sound(config)
+  claim @pulses == old @pulses + [pulse]
 
-  @rested_at = pulse.at + config.rest_after(pulse.width)
+  @pulses = proof_only(@pulses + [pulse])
+  rest_ns = pulse.width * rest_ratio(config.window, config.pulse_time_limit)
+  @rested_at = pulse.at + rest_ns.ceil_div(1000) * 1us
 }
