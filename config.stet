@@ -32,6 +32,9 @@ pub data Config {
 
   // How long it may take to get from reading the scanner to asking it for a pulse.
   lead_time: Span = 20us,
+
+  // Below this tune level, the receiver is too deaf for its echoes to be used.
+  min_tune_level: u8 = 128,
 }
   where bearings <= ticks_per_turn, "there are more bearings than ticks",
     pulse_time_limit > 1us, "pulse_time_limit has no room for the widest pulse",

@@ -7,6 +7,7 @@ must not panic
 import ./config
 import ./parts/antenna { Antenna }
 import ./parts/duty { Duty }
+import ./parts/tuner { Tuner }
 import ./parts/warm_up { WarmUp }
 import ./rules
 import ./scanner { Power, Pulse, Reading, Scanner, Uptime, Width }
@@ -30,6 +31,7 @@ pub type Status =
   | stalled      // The motor hasn't started yet, or has stopped ticking.
   | finding_bow  // The driver is waiting for bow marks, which takes up to two turns.
   | missed       // The pulse was asked for too late. If that's common, raise lead_time.
+  | tuning       // It fired, but the receiver wasn't in tune.
   | fired(Size)
 
 // The scanner has probably restarted, so nothing that the driver knows about it can be trusted.
@@ -52,6 +54,7 @@ pub unique type Driver {
   warm_up: WarmUp = WarmUp(),
   antenna: Antenna = Antenna(),
   duty: Duty = Duty(),
+  tuner: Tuner = Tuner(),
   readings: ProofOnly<List<Reading>> = proof_only([]),
 }
   claim @warm_up.follows(@readings) and @antenna.follows(@readings)
@@ -121,7 +124,7 @@ pub fn Driver.step(edit self) -> Status fails ClockWentBack uses Scanner {
   if not @antenna.is_turning(at, @config.stall_after) { return @wait(:stalled) }
   if not @antenna.has_passed_bow(at, @config.slowest_turn) { return @wait(:finding_bow) }
   bearing = @antenna.bearing(@config) else return @wait(:finding_bow)
-  @transmit(Pulse { at, width: @width }, bearing)
+  @transmit(Pulse { at, width: @width, tuning: @tuner.tuning() }, bearing)
 }
 
 fn Driver.wait(self, reason: Status) -> Status {
@@ -135,7 +138,9 @@ fn Driver.transmit(edit self, pulse: Pulse, bearing: Size) -> Status {
   // A pulse counts even if it's missed, so the limit doesn't depend on what the scanner reports.
   @duty.spend(pulse, @config)
   @spaced_until = pulse.at + @config.spacing
-  if Scanner.fire(pulse) is :missed { :missed } else { :fired(bearing) }
+  :fired(tune_level) = Scanner.fire(pulse) else return :missed
+  if not @tuner.observe(tune_level, @config.min_tune_level) { return :tuning }
+  :fired(bearing)
 }
 
 fn Driver.observe(edit self, reading: Reading) {

@@ -9,6 +9,11 @@ pub type Uptime = Duration where 0 <= it.micros() <= 1 << 59
 pub type Width = Int where 1 <= it <= max_width
 pub const max_width = 1000
 
+// A setting of the receiver's frequency. The driver searches in steps of 16, so the tune level has
+// to be good over at least that many.
+pub type Tuning = Int where 0 <= it <= max_tuning
+pub const max_tuning = 1023
+
 pub data Reading {
   now: Uptime,
 
@@ -25,7 +30,7 @@ pub data Reading {
 
 pub data Power { heater: Bool, motor: Bool }
 
-pub data Pulse { at: Duration, width: Width }
+pub data Pulse { at: Duration, width: Width, tuning: Tuning }
 
 pub port Scanner {
   read() -> Reading
@@ -34,8 +39,9 @@ pub port Scanner {
   switch(power: Power)
 
   // Fires at exactly `pulse.at`, and returns afterward. If that time has gone by, it mustn't fire
-  // at all, since the driver's checks were for that time and no other.
-  fire(pulse: Pulse) -> fired | missed
+  // at all, since the driver's checks were for that time and no other. The tune level is how
+  // strongly the receiver heard the pulse itself.
+  fire(pulse: Pulse) -> fired(tune_level: u8) | missed
 
   // Returns once this much time has passed.
   pause(length: Duration)

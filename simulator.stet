@@ -3,6 +3,8 @@
 
 pub module
 
+import math { tau }
+import random
 import ./scanner { Power, Pulse, Reading, Scanner, Uptime }
 
 // How the scanner is built. The defaults match those of a driver's Config.
@@ -16,6 +18,11 @@ pub data Model {
   turn_time: Positive = 2.5s,
   ticks_per_turn: u32 = 4096,
   first_tick: u32 = 0xffff_ff00,  // The count wraps around in the first turn.
+
+  // The transmitter's frequency swings this many tuning steps each side of the middle of the band.
+  drift: Int = 200,
+  drift_period: Positive = 120s,
+  seed: Int = 0,  // For the noise.
 }
 
 pub type Positive = Duration where it > 0s
@@ -27,7 +34,9 @@ pub type Simulator {
   pub is_heater_broken: Bool = false,
   pub is_jammed: Bool = false,
   pub is_bow_sensor_broken: Bool = false,
-  pub fire_delay: Duration = 0s,  // How long a request for a pulse takes to arrive.
+  pub fire_delay: Duration = 0s,       // How long a request for a pulse takes to arrive.
+  pub frequency_shift: Int = 0,        // In tuning steps, on top of the drift.
+  pub readonly tuning_error: Int = 0,  // How far off the receiver was for the latest pulse.
   pub readonly pulse_count: Int = 0,
   recent_pulses: Deque<Pulse> = Deque(),
   recent_width: Int = 0,
@@ -38,6 +47,7 @@ pub type Simulator {
   has_heater_dropped: Bool = false,
   travel: Duration,  // How long the antenna would take to get here from the bow, with whole turns.
   tick_offset: u32,
+  rng: random.Rng,
   bow_mark: u32? = none,
 }
 
@@ -45,6 +55,7 @@ pub type Simulator {
 pub fn Simulator.new(model: Model = Model {}) -> Simulator {
   Simulator {
     model,
+    rng: random.new(model.seed),
     travel: model.turn_time / 2,
     tick_offset: model.first_tick -% model.ticks_per_turn / 2,
   }
@@ -126,6 +137,18 @@ fn Simulator.check_ratings(edit self, pulse: Pulse) {
   }
 }
 
+// The tuning that would suit the transmitter now.
+fn Simulator.frequency(self) -> Int {
+  swing =
+    F64(@model.drift) * (tau * @now.float_seconds() / @model.drift_period.float_seconds()).sin()
+  512 + (swing.round().to_int() else panic("the drift fits in an Int")) + @frequency_shift
+}
+
+// How much of a signal the receiver hears. It's half, at 24 steps out of tune.
+fn Simulator.received(self, strength: u8) -> Int {
+  Int(strength) * 24 * 24 / (24 * 24 + @tuning_error * @tuning_error)
+}
+
 pub Simulator is Scanner {
   fn read(edit self) -> Reading {
     has_dropped = replace(edit @has_heater_dropped, false)
@@ -145,7 +168,8 @@ pub Simulator is Scanner {
     @pass(pulse.at - @now)
     @check_ratings(pulse)
     @pulse_count += 1
-    :fired
+    @tuning_error = pulse.tuning - @frequency()
+    :fired(u8(@received(240) + @rng.below(16)))
   }
 
   fn pause(edit self, length: Duration) { @pass(length) }

@@ -5,7 +5,7 @@ test "the motor starts after the warm-up, and the bow takes two marks to find" {
   expect rig.run(50ms) == [:warming_up]
   expect not rig.scanner.power.motor
   expect rig.run(turn * 3 / 2) == [:stalled, :finding_bow]
-  expect rig.step() == :fired(0)
+  expect rig.step() == :tuning
 }
 
 test "the bearing is the true one, all the way round" {

@@ -74,6 +74,7 @@ type Event =
   | miscount(i8)
   | give_false_mark
   | delay_firing(Micros)
+  | shift_frequency(i8)
 
 // The simulator panics at a pulse that's cold, stalled or over the limit.
 test "no run of faults draws an unsafe pulse, and the radar recovers afterward" (events: Events) {
@@ -90,6 +91,7 @@ test "no run of faults draws an unsafe pulse, and the radar recovers afterward" 
       :miscount(ticks) => rig.scanner.miscount(ticks)
       :give_false_mark => rig.scanner.give_false_mark()
       :delay_firing(micros) => rig.scanner.fire_delay = micros * 1us
+      :shift_frequency(steps) => rig.scanner.frequency_shift = steps
     }
 
     _ = rig.run(5ms)

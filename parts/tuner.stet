@@ -1,0 +1,76 @@
+// Keeps the receiver tuned to a transmitter whose frequency drifts.
+//
+// Far from the peak the tune level is only noise, with no slope to climb, so the tuner first
+// searches the whole band. After that, it listens just below and just above its best guess in turn,
+// and moves towards whichever side was stronger. Both sides are near enough to hear echoes.
+import ../scanner { Tuning, max_tuning }
+
+const search_stride = 16
+const probe_offset = 3
+const pulses_per_move = 16  // Noise averages out over these. It's even, to be fair to both sides.
+
+type Center = Int where probe_offset <= it <= max_tuning - probe_offset
+
+data Search { next: Center = probe_offset, best: Center = probe_offset, best_level: u8 = 0 }
+
+data Climb {
+  center: Center,
+  pulses: Size = 0,
+  lean: Int = 0,  // The total of the levels above the center, less those below it.
+  has_heard: Bool = false,
+} where pulses < pulses_per_move, -255 * pulses <= lean <= 255 * pulses
+
+pub type Tuner { state: State }
+type State = searching(Search) | climbing(Climb)
+
+pub fn Tuner.new() -> Tuner { Tuner { state: :searching(Search {}) } }
+
+// The setting for the next pulse.
+pub fn Tuner.tuning(self) -> Tuning {
+  match @state {
+    :searching(search) => search.next
+    :climbing(climb) => climb.center + climb.side() * probe_offset
+  }
+}
+
+// Takes the level that a pulse gave at that setting, and returns whether its echoes can be trusted.
+pub fn Tuner.observe(edit self, level: u8, min_level: u8) -> Bool {
+  claim if result { level >= min_level }
+
+  is_tuned = @state is :climbing(_) and level >= min_level
+  @state = match @state {
+    :searching(search) => search.after(level, min_level)
+    :climbing(climb) => climb.after(level, min_level)
+  }
+
+  is_tuned
+}
+
+fn Search.after(self, level: u8, min_level: u8) -> State {
+  best = if level > @best_level { @next } else { @best }
+  best_level = max(level, @best_level)
+  if Center.of(@next + search_stride) is some(next) {
+    :searching(Search { next, best, best_level })
+  } else if best_level >= min_level {
+    :climbing(Climb { center: best })
+  } else {
+    :searching(Search {})
+  }
+}
+
+fn Climb.side(self) -> Int {
+  if @pulses % 2 == 0 { -1 } else { 1 }
+}
+
+fn Climb.after(self, level: u8, min_level: u8) -> State {
+  lean = @lean + @side() * level
+  has_heard = @has_heard or level >= min_level
+  if @pulses + 1 < pulses_per_move {
+    :climbing(Climb { center: @center, pulses: @pulses + 1, lean, has_heard })
+  } else if has_heard {
+    // At the end of the band, it stays where it is.
+    :climbing(Climb { center: Center.of(@center + lean.sign()) else @center })
+  } else {
+    :searching(Search {})
+  }
+}

@@ -1,0 +1,42 @@
+// A hill with its top at `peak`, and flat ground from 64 steps away.
+fn level_at(tuning: Tuning, peak: Int) -> u8 { u8(max(0, 255 - 4 * (tuning - peak).abs())) }
+
+fn pulse(edit tuner: Tuner, peak: Int) -> Bool {
+  tuner.observe(level_at(tuner.tuning(), peak), 128)
+}
+
+fn settled(peak: Int) -> Tuner {
+  var tuner = Tuner()
+  for _ in 0..256 { _ = pulse(edit tuner, peak) }
+  tuner
+}
+
+test "it finds a peak anywhere in the band" {
+  for peak in 0..=max_tuning {
+    :climbing(climb) = settled(peak).state else panic("it's still searching for {peak}")
+    expect climb.center == peak.clamp(3, 1020)
+  }
+}
+
+test "it follows a drift across the whole band without losing a pulse" {
+  (start, direction) = each((0, 1), (max_tuning, -1))
+  var tuner = settled(start)
+  for count in 0..=max_tuning * 20 { expect pulse(edit tuner, start + direction * (count / 20)) }
+}
+
+test "after a jump it trusts nothing until it has searched again" (from: Tuning, to: Tuning) {
+  var tuner = settled(from)
+  if (from - to).abs() > 40 {
+    for _ in 0..80 { expect not pulse(edit tuner, to) }
+  }
+
+  for _ in 0..1000 { _ = pulse(edit tuner, to) }
+  expect (tuner.tuning() - to).abs() <= 6
+}
+
+test "it keeps searching while the peak is outside the band" {
+  var tuner = Tuner()
+  for _ in 0..1000 {
+    expect not pulse(edit tuner, 1100) and tuner.state is :searching(_)
+  }
+}

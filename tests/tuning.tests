@@ -1,0 +1,26 @@
+import ../simulator { Model, Simulator }
+import ./rig { Rig, small, small_model, turn }
+
+test "the receiver follows a drifting transmitter, through a noisy tune level" (seed: u8) {
+  var rig = Rig(:transmit)
+  rig.scanner = Simulator(Model { ..small_model, drift: 100, drift_period: 6s, seed })
+  expect rig.run(small.warm_up + turn * 2)
+    == [:warming_up, :stalled, :finding_bow, :tuning, :fired(0)]
+  _ = rig.run(turn)
+  for _ in 0..100 {
+    expect rig.run(30ms) == [:fired(0)]
+    expect rig.scanner.tuning_error.abs() <= 10
+  }
+}
+
+test "the receiver is found again after the transmitter jumps" {
+  var rig = Rig.running()
+  rig.scanner.frequency_shift = each(-400, 300)
+  expect rig.run(50ms) == [:tuning, :fired(0)]
+}
+
+test "a transmitter outside the band is reported" {
+  var rig = Rig.running()
+  rig.scanner.frequency_shift = 1000
+  expect rig.run(turn) == [:tuning]
+}
