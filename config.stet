@@ -1,4 +1,5 @@
 // A driver's settings. The defaults suit a small river radar.
+import ./parts/stagger
 
 // Nothing in a radar takes a day. The limit keeps sums of times far from overflowing.
 pub type Span = Duration where 0s < it <= 24h
@@ -27,7 +28,8 @@ pub data Config {
   window: Span = 100ms,
   pulse_time_limit: Span = 100us,
 
-  // The shortest time between two pulses, and how long a step takes while the driver is waiting.
+  // The shortest time between two pulses, which staggering makes up to 60us longer. It's also how
+  // long a step takes while the driver is waiting.
   spacing: Span = 250us,
 
   // How long it may take to get from reading the scanner to asking it for a pulse.
@@ -39,8 +41,8 @@ pub data Config {
   where bearings <= ticks_per_turn, "there are more bearings than ticks",
     pulse_time_limit > 1us, "pulse_time_limit has no room for the widest pulse",
     // A pulse relies on a tick that's up to two gaps old, so a turning antenna would seem stalled.
-    2 * (max(spacing, rest_ratio(window, pulse_time_limit) * 1us) + lead_time) < stall_after,
-    "pulses would be too far apart for stall_after"
+    2 * (max(spacing, rest_ratio(window, pulse_time_limit) * 1us) + lead_time + stagger.max_delay)
+      < stall_after, "pulses would be too far apart for stall_after"
 
 // The time from one pulse to the next is at least this many times its width. A window can end
 // before its last pulse has had its rest, so the limit's last microsecond is set aside for that

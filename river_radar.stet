@@ -7,6 +7,7 @@ must not panic
 import ./config
 import ./parts/antenna { Antenna }
 import ./parts/duty { Duty }
+import ./parts/stagger { Stagger }
 import ./parts/tuner { Tuner }
 import ./parts/warm_up { WarmUp }
 import ./rules
@@ -54,6 +55,7 @@ pub unique type Driver {
   warm_up: WarmUp = WarmUp(),
   antenna: Antenna = Antenna(),
   duty: Duty = Duty(),
+  stagger: Stagger,
   tuner: Tuner = Tuner(),
   readings: ProofOnly<List<Reading>> = proof_only([]),
 }
@@ -67,8 +69,11 @@ pub unique type Driver {
   }
   claim every pub method { @config == old @config }
 
-// Returns a driver that's off.
-pub fn Driver.new(config: Config = Config {}) -> Driver { Driver { config } }
+// Returns a driver that's off. The serial number picks its pattern of gaps between pulses, so it
+// should differ from one boat to the next.
+pub fn Driver.new(serial_number: Int, config: Config = Config {}) -> Driver {
+  Driver { config, stagger: Stagger(serial_number) }
+}
 
 // Takes effect on the next step.
 pub fn Driver.set_mode(edit self, mode: Mode) { @mode = mode }
@@ -120,7 +125,8 @@ pub fn Driver.step(edit self) -> Status fails ClockWentBack uses Scanner {
   if not @is_warm() { return @wait(:warming_up) }
   if @mode is :standby { return @wait(:standby) }
 
-  at = max(@now + @config.lead_time, max(@spaced_until, @duty.rested_at))
+  earliest = max(@now + @config.lead_time, max(@spaced_until, @duty.rested_at))
+  at = earliest + @stagger.next_delay()
   if not @antenna.is_turning(at, @config.stall_after) { return @wait(:stalled) }
   if not @antenna.has_passed_bow(at, @config.slowest_turn) { return @wait(:finding_bow) }
   bearing = @antenna.bearing(@config) else return @wait(:finding_bow)

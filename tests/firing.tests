@@ -6,13 +6,13 @@ import ../simulator { Model, Simulator }
 import ./rig { Rig, small, small_model, turn }
 
 test "narrow pulses come at the spacing, and wide ones use nearly all of the limit" {
-  (width, pulses) = each((100, 400), (600, 165), (1000, 99))
+  (width, shortest_gap) = each((100, 250us), (600, 607us), (1000, 1011us))
   var rig = Rig.running()
   rig.driver.set_width(width)
   _ = rig.step()
   before = rig.scanner.pulse_count
-  expect rig.run(small.window) == [:fired(0)]
-  expect rig.scanner.pulse_count - before == pulses
+  expect rig.gaps(400).min() == shortest_gap
+  expect rig.scanner.pulse_count - before == 400
 }
 
 test "a pulse that's asked for too late isn't fired" {

@@ -17,7 +17,7 @@ pub const small_model = Model {
 pub unique data Rig { driver: Driver, scanner: Simulator }
 
 pub fn Rig.new(mode: Mode, config: Config = small) -> Rig {
-  var driver = Driver.new(config)
+  var driver = Driver.new(1, config)
   driver.set_mode(mode)
   Rig { driver, scanner: Simulator(small_model) }
 }
@@ -45,4 +45,16 @@ pub fn Rig.run(edit self, time: Duration) -> List<Status> {
 
   statuses.dedup()
   statuses
+}
+
+// Takes this many steps, and returns how long each took.
+pub fn Rig.gaps(edit self, count: Size) -> List<Duration> {
+  var gaps = List<Duration>()
+  for _ in 0..count {
+    before = @scanner.now
+    _ = @step()
+    gaps.push(@scanner.now - before)
+  }
+
+  gaps
 }
