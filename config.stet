@@ -24,6 +24,16 @@ pub data Config {
   // The number of rows in the picture. They run clockwise, and row 0 starts at the bow.
   bearings: Divisions = 2048,
 
+  // The number of distances in a row, from the nearest to the furthest.
+  cells: Divisions = 1024,
+
+  // Pulses are only compared if the antenna moved by no more than this between them. Keep it below
+  // the beam's width.
+  beam_ticks: u16 = 8,
+
+  // An echo that's weaker than this is taken for noise.
+  min_echo: u8 = 24,
+
   // The transmitter is on the air for at most pulse_time_limit in any stretch as long as `window`.
   window: Span = 100ms,
   pulse_time_limit: Span = 100us,
