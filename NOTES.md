@@ -4,7 +4,7 @@
 - **How many pulses have to agree?** SPEC.md says "consecutive pulses". The driver asks for three. With two, a radar whose period equals one of our gaps still gets through, however the gaps vary.
 - **What are the scanner's ratings?** SPEC.md gives no numbers, so each is a setting, with a default that suits a small river radar. Check them against the real scanner's data sheet.
 - **How soon is a stall known?** The driver stops firing within `stall_after` of the last tick. If ticks keep coming while the antenna stands still, as with a snapped belt or a chattering sensor, only the missing bow mark shows it, and that takes up to `slowest_turn`.
-- **What if several pulses fall on one bearing?** Each one finishes a whole row, which replaces the last.
+- **What if several pulses fall on one bearing?** Each leaves a finished row, with the strongest agreed echo at each distance so far in that pass. So a bearing may be reported several times running.
 
 ## Rules that must always hold
 1. The transmitter never fires while it's cold.

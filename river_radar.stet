@@ -5,8 +5,10 @@ pub module
 must not panic
 
 import ./config
-import ./parts/antenna { Antenna }
+import ./parts/agreement { Origin, Traces }
+import ./parts/antenna { Antenna, Position }
 import ./parts/duty { Duty }
+import ./parts/picture { Picture }
 import ./parts/stagger { Stagger }
 import ./parts/tuner { Tuner }
 import ./parts/warm_up { WarmUp }
@@ -29,11 +31,12 @@ pub type Status =
   | off
   | warming_up
   | standby
-  | stalled      // The motor hasn't started yet, or has stopped ticking.
-  | finding_bow  // The driver is waiting for bow marks, which takes up to two turns.
-  | missed       // The pulse was asked for too late. If that's common, raise lead_time.
-  | tuning       // It fired, but the receiver wasn't in tune.
-  | fired(Size)
+  | stalled               // The motor hasn't started yet, or has stopped ticking.
+  | finding_bow           // The driver is waiting for bow marks, which takes up to two turns.
+  | missed                // The pulse was asked for too late. If that's common, raise lead_time.
+  | tuning                // It fired, but the receiver wasn't in tune.
+  | gathering             // It fired, but doesn't yet have three pulses that can be compared.
+  | filed(bearing: Size)  // It fired, and this bearing's row is finished.
 
 // The scanner has probably restarted, so nothing that the driver knows about it can be trusted.
 pub data ClockWentBack {}
@@ -57,8 +60,13 @@ pub unique type Driver {
   duty: Duty = Duty(),
   stagger: Stagger,
   tuner: Tuner = Tuner(),
+  traces: Traces,
+  picture: Picture,
   readings: ProofOnly<List<Reading>> = proof_only([]),
 }
+  where picture.bearings == config.bearings,
+    picture.cells == config.cells,
+    traces.cells() == config.cells
   claim @warm_up.follows(@readings) and @antenna.follows(@readings)
   claim if @readings.last() is some(last) { last.now == @now }
   claim @duty.is_sound(@config)
@@ -72,7 +80,12 @@ pub unique type Driver {
 // Returns a driver that's off. The serial number picks its pattern of gaps between pulses, so it
 // should differ from one boat to the next.
 pub fn Driver.new(serial_number: Int, config: Config = Config {}) -> Driver {
-  Driver { config, stagger: Stagger(serial_number) }
+  Driver {
+    config,
+    stagger: Stagger(serial_number),
+    traces: Traces(config.cells),
+    picture: Picture(config.bearings, config.cells),
+  }
 }
 
 // Takes effect on the next step.
@@ -93,7 +106,7 @@ pub fn Driver.step(edit self) -> Status fails ClockWentBack uses Scanner {
   claim @duty.pulses == old @duty.pulses + Scanner.fire.calls.map(call => call.args.pulse)
 
   // Every pulse is asked for, warm, sent from a turning antenna, and within the limit.
-  claim before Scanner.fire(pulse) {
+  claim before Scanner.fire(pulse, _) {
     old @mode is :transmit
       and last Scanner.read returned reading
       and rules.was_heated(old @readings + [reading], pulse.at, old @config.warm_up)
@@ -129,8 +142,15 @@ pub fn Driver.step(edit self) -> Status fails ClockWentBack uses Scanner {
   at = earliest + @stagger.next_delay()
   if not @antenna.is_turning(at, @config.stall_after) { return @wait(:stalled) }
   if not @antenna.has_passed_bow(at, @config.slowest_turn) { return @wait(:finding_bow) }
-  bearing = @antenna.bearing(@config) else return @wait(:finding_bow)
-  @transmit(Pulse { at, width: @width, tuning: @tuner.tuning() }, bearing)
+  position = @antenna.position(@config) else return @wait(:finding_bow)
+  @transmit(Pulse { at, width: @width, tuning: @tuner.tuning() }, position, reading.ticks)
+}
+
+// Returns the strength of the echo at each distance on a bearing.
+pub fn Driver.row(self, bearing: Size) -> [u8] {
+  require bearing < @config.bearings
+
+  @picture.row(bearing)
 }
 
 fn Driver.wait(self, reason: Status) -> Status {
@@ -138,15 +158,24 @@ fn Driver.wait(self, reason: Status) -> Status {
   reason
 }
 
-fn Driver.transmit(edit self, pulse: Pulse, bearing: Size) -> Status {
+fn Driver.transmit(edit self, pulse: Pulse, position: Position, ticks: u32) -> Status {
+  require position.bearing < @config.bearings
   proved require @duty.rested_at <= pulse.at and pulse.at.micros() <= 3 << 58
 
   // A pulse counts even if it's missed, so the limit doesn't depend on what the scanner reports.
   @duty.spend(pulse, @config)
   @spaced_until = pulse.at + @config.spacing
-  :fired(tune_level) = Scanner.fire(pulse) else return :missed
+
+  @traces.rotate()
+  :fired(tune_level) = Scanner.fire(pulse, edit @traces.newest_echoes()) else return :missed
   if not @tuner.observe(tune_level, @config.min_tune_level) { return :tuning }
-  :fired(bearing)
+  @traces.trust_newest(Origin { at: pulse.at, ticks })
+  if not @traces.can_be_compared(@config) { return :gathering }
+
+  // The antenna was read just after the middle pulse, so the three are centered on this bearing.
+  @picture.open_row(position, pulse.at)
+  @traces.add_to_row(@config.min_echo, edit @picture.row(position.bearing))
+  :filed(position.bearing)
 }
 
 fn Driver.observe(edit self, reading: Reading) {

@@ -40,8 +40,9 @@ pub port Scanner {
 
   // Fires at exactly `pulse.at`, and returns afterward. If that time has gone by, it mustn't fire
   // at all, since the driver's checks were for that time and no other. The tune level is how
-  // strongly the receiver heard the pulse itself.
-  fire(pulse: Pulse) -> fired(tune_level: u8) | missed
+  // strongly the receiver heard the pulse itself. A pulse that's fired fills all of `echoes` with
+  // the strength at each distance, nearest first.
+  fire(pulse: Pulse, edit echoes: [u8]) -> fired(tune_level: u8) | missed
 
   // Returns once this much time has passed.
   pause(length: Duration)

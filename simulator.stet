@@ -1,4 +1,5 @@
-// A simulated scanner, for tests and demos. Its public fields are faults that you can cause.
+// A simulated scanner, for tests and demos. Set its public fields to change what it sees, and
+// to cause faults.
 // It panics if a pulse would have damaged a real scanner, or put someone in a standing beam.
 
 pub module
@@ -25,11 +26,25 @@ pub data Model {
   seed: Int = 0,  // For the noise.
 }
 
+// Another boat's radar. Its times are in nanoseconds.
+pub data ForeignRadar { period: Int, width: Int = 300, start: Int = 0, strength: u8 = 255 }
+  where 0 < width < period
+
+// An echo takes this many nanoseconds to cross a cell and come back, so a cell is 3 m long.
+pub const cell_time = 20
+
+const max_noise = 15
+
 pub type Positive = Duration where it > 0s
 
 pub type Simulator {
   pub readonly model: Model,
   pub readonly now: Uptime = 0s,
+
+  // The strength of the true echoes, by bearing and then by cell. Any number of rows make a full
+  // turn, and there's open water beyond the end of each.
+  pub scene: List<List<u8>> = [[]],
+  pub foreign_radars: List<ForeignRadar> = [],
   pub readonly power: Power = Power { heater: false, motor: false },
   pub is_heater_broken: Bool = false,
   pub is_jammed: Bool = false,
@@ -145,8 +160,26 @@ fn Simulator.frequency(self) -> Int {
 }
 
 // How much of a signal the receiver hears. It's half, at 24 steps out of tune.
-fn Simulator.received(self, strength: u8) -> Int {
-  Int(strength) * 24 * 24 / (24 * 24 + @tuning_error * @tuning_error)
+fn Simulator.received(self, strength: u8) -> u8 {
+  u8(Int(strength) * 24 * 24 / (24 * 24 + @tuning_error * @tuning_error))
+}
+
+fn Simulator.listen(edit self, edit echoes: [u8]) {
+  for edit echo in echoes { echo = u8(@rng.below(max_noise + 1)) }
+  for cell, strength in @scene[@bearing(@scene.size)].first_items(echoes.size) {
+    echoes[cell] = max(echoes[cell], @received(strength))
+  }
+
+  for radar in @foreign_radars {
+    // This starts with the radar's latest pulse, which may still be arriving.
+    var arrival = -(@now.micros() * 1000 - radar.start).floor_mod(radar.period)
+    while arrival < echoes.size * cell_time {
+      first = max(0, arrival.ceil_div(cell_time))
+      end = min(echoes.size, (arrival + radar.width).ceil_div(cell_time))
+      for cell in first..end { echoes[cell] = max(echoes[cell], @received(radar.strength)) }
+      arrival += radar.period
+    }
+  }
 }
 
 pub Simulator is Scanner {
@@ -162,14 +195,15 @@ pub Simulator is Scanner {
 
   fn switch(edit self, power: Power) { @power = power }
 
-  fn fire(edit self, pulse: Pulse) -> Scanner.fire {
+  fn fire(edit self, pulse: Pulse, edit echoes: [u8]) -> Scanner.fire {
     @pass(@fire_delay)
     if pulse.at < @now { return :missed }
     @pass(pulse.at - @now)
     @check_ratings(pulse)
     @pulse_count += 1
     @tuning_error = pulse.tuning - @frequency()
-    :fired(u8(@received(240) + @rng.below(16)))
+    @listen(edit echoes)
+    :fired(@received(240) + u8(@rng.below(max_noise + 1)))
   }
 
   fn pause(edit self, length: Duration) { @pass(length) }

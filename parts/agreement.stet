@@ -40,7 +40,8 @@ pub fn Traces.can_be_compared(self, config: Config) -> Bool {
     and third.ticks -% first.ticks <= config.beam_ticks
 }
 
-pub fn Traces.write_row(self, min_echo: u8, edit row: [u8]) {
+// Adds the agreed echoes to a row, wherever they're stronger than what it has.
+pub fn Traces.add_to_row(self, min_echo: u8, edit row: [u8]) {
   require row.size == @cells()
 
   keep_agreed(@oldest.echoes, @middle.echoes, @newest.echoes, min_echo, edit row)
@@ -52,15 +53,15 @@ simd fn keep_agreed(first: [u8], second: [u8], third: [u8], min_echo: u8, edit r
   // No echo is stronger than any of the pulses heard it, and none that they all heard is lost.
   claim every cell in 0..row.size {
     spec heard = [first[cell], second[cell], third[cell]]
-    if heard.all(echo => echo >= min_echo) {
+    if heard.all(echo => echo >= min_echo and echo > (old row)[cell]) {
       heard.has(row[cell]) and heard.all(echo => echo >= row[cell])
     } else {
-      row[cell] == 0
+      row[cell] == (old row)[cell]
     }
   }
 
   for cell in 0..row.size {
     weakest = min(first[cell], min(second[cell], third[cell]))
-    row[cell] = if weakest >= min_echo { weakest } else { 0 }
+    row[cell] = max(row[cell], if weakest >= min_echo { weakest } else { 0 })
   }
 }

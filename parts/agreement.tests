@@ -7,15 +7,15 @@ fn plain_echo(heard: [u8], min_echo: u8) -> u8 {
   0
 }
 
-test "a row matches the plain version" (cells: List<[u8; 3]>, min_echo: u8) {
-  var traces = Traces(cells.size), row = List.filled(cells.size, u8(99))
+test "a row matches the plain version" (cells: List<[u8; 3]>, min_echo: u8, had: u8) {
+  var traces = Traces(cells.size), row = List.filled(cells.size, had)
   for pulse in 0..3 {
     traces.rotate()
     traces.newest_echoes().copy_from(cells.map(heard => heard[pulse]))
   }
 
-  traces.write_row(min_echo, edit row)
-  expect row == cells.map(heard => plain_echo(heard, min_echo))
+  traces.add_to_row(min_echo, edit row)
+  expect row == cells.map(heard => max(had, plain_echo(heard, min_echo)))
 }
 
 // Each pulse is its time in microseconds and its tick count, or none if it isn't trusted.

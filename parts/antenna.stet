@@ -9,6 +9,9 @@ type Bow = unknown | seen(u32) | confirmed(u32)
 
 data Count { ticks: u32, at: Uptime }
 
+// `turn` counts the bow marks, and wraps around.
+pub data Position { turn: u32, bearing: Size }
+
 pub type Antenna {
   latest: Count?,
 
@@ -17,10 +20,11 @@ pub type Antenna {
   moved_after: Uptime?,
   marked_after: Uptime?,  // The same, for a bow mark.
   bow: Bow,
+  turn: u32,
 }
 
 pub fn Antenna.new() -> Antenna {
-  Antenna { latest: none, moved_after: none, marked_after: none, bow: :unknown }
+  Antenna { latest: none, moved_after: none, marked_after: none, bow: :unknown, turn: 0 }
 }
 
 // Whether what this says about movement is borne out by these readings.
@@ -42,6 +46,7 @@ pub fn Antenna.observe(edit self, reading: Reading, config: Config) {
   @latest = Count { ticks: reading.ticks, at: reading.now }
 
   if reading.bow_mark is some(mark) {
+    @turn = @turn +% 1
     @bow = match @bow {
       :seen(last) | :confirmed(last) if is_one_turn(mark -% last, config) => :confirmed(mark)
       else => :seen(mark)
@@ -75,13 +80,13 @@ pub fn Antenna.has_passed_bow(self, at: Duration, slowest_turn: Span) -> Bool {
 }
 
 // Returns none until two bow marks have come a turn apart.
-pub fn Antenna.bearing(self, config: Config) -> Size? {
-  claim if result is some(bearing) { bearing < config.bearings }
+pub fn Antenna.position(self, config: Config) -> Position? {
+  claim if result is some(position) { position.bearing < config.bearings }
 
   :confirmed(mark) = @bow else return none
   count = try @latest
 
   // A mark may be a few ticks late. Until it comes, the antenna is still on the last bearing.
   ticks = min(Int(count.ticks -% mark), config.ticks_per_turn - 1)
-  ticks * config.bearings / config.ticks_per_turn
+  Position { turn: @turn, bearing: ticks * config.bearings / config.ticks_per_turn }
 }

@@ -103,5 +103,5 @@ test "no run of faults draws an unsafe pulse, and the radar recovers afterward" 
   rig.scanner.is_bow_sensor_broken = false
   rig.scanner.fire_delay = 0s
   _ = rig.run(small.warm_up + turn * 3)
-  expect rig.run(10ms) == [:fired(0)]
+  expect rig.run(10ms) == [:filed(0)]
 }

@@ -4,7 +4,14 @@ import ../scanner { Scanner }
 import ../simulator { Model, Simulator }
 
 // A small, quick radar, which takes 2ms to cross each bearing.
-pub const small = Config { warm_up: 50ms, slowest_turn: 200ms, ticks_per_turn: 256, bearings: 64 }
+pub const small = Config {
+  warm_up: 50ms,
+  slowest_turn: 200ms,
+  ticks_per_turn: 256,
+  bearings: 64,
+  cells: 32,
+}
+
 pub const turn = 128ms
 
 pub const small_model = Model {
@@ -40,7 +47,7 @@ pub fn Rig.run(edit self, time: Duration) -> List<Status> {
   var statuses = List<Status>()
   while @scanner.now < end {
     status = @step()
-    statuses.push(if status is :fired(_) { :fired(0) } else { status })
+    statuses.push(if status is :filed(_) { :filed(0) } else { status })
   }
 
   statuses.dedup()

@@ -5,10 +5,10 @@ test "the receiver follows a drifting transmitter, through a noisy tune level" (
   var rig = Rig(:transmit)
   rig.scanner = Simulator(Model { ..small_model, drift: 100, drift_period: 6s, seed })
   expect rig.run(small.warm_up + turn * 2)
-    == [:warming_up, :stalled, :finding_bow, :tuning, :fired(0)]
+    == [:warming_up, :stalled, :finding_bow, :tuning, :gathering, :filed(0)]
   _ = rig.run(turn)
   for _ in 0..100 {
-    expect rig.run(30ms) == [:fired(0)]
+    expect rig.run(30ms) == [:filed(0)]
     expect rig.scanner.tuning_error.abs() <= 10
   }
 }
@@ -16,7 +16,7 @@ test "the receiver follows a drifting transmitter, through a noisy tune level" (
 test "the receiver is found again after the transmitter jumps" {
   var rig = Rig.running()
   rig.scanner.frequency_shift = each(-400, 300)
-  expect rig.run(50ms) == [:tuning, :fired(0)]
+  expect rig.run(50ms) == [:tuning, :gathering, :filed(0)]
 }
 
 test "a transmitter outside the band is reported" {

@@ -1,0 +1,38 @@
+// A row of echoes for each bearing.
+import ../config { Divisions }
+import ./antenna { Position }
+
+// When a row was started, and in which turn of the antenna.
+data Stamp { turn: u32, at: Duration }
+
+pub type Picture {
+  pub readonly bearings: Divisions,
+  pub readonly cells: Divisions,
+  echoes: List<u8>,
+  stamps: List<Stamp?>,
+} where echoes.size == bearings * cells, stamps.size == bearings
+
+pub fn Picture.new(bearings: Divisions, cells: Divisions) -> Picture {
+  Picture {
+    bearings,
+    cells,
+    echoes: List.filled(bearings * cells, u8(0)),
+    stamps: List<Stamp?>.filled(bearings, none),
+  }
+}
+
+pub fn Picture.row(self, bearing: Size) -> edit [u8] {
+  require bearing < @bearings
+
+  @echoes[bearing * @cells..(bearing + 1) * @cells]
+}
+
+// Readies a row for more echoes. The first pulse of each pass clears it, and later ones add to it,
+// so that a buoy isn't wiped out by a pulse that went just past it.
+pub fn Picture.open_row(edit self, position: Position, at: Duration) {
+  require position.bearing < @bearings
+
+  if @stamps[position.bearing] is some(stamp) and stamp.turn == position.turn { return }
+  @stamps[position.bearing] = Stamp { turn: position.turn, at }
+  @row(position.bearing).fill(0)
+}

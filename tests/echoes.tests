@@ -1,0 +1,93 @@
+import ../simulator { ForeignRadar }
+import ./rig { Rig, small, turn }
+
+// Returns a scene with one thing in it, on a few of `rows` bearings and at one distance.
+fn scene_with(rows: Size, first: Size, count: Size, cell: Size) -> List<List<u8>> {
+  List.filled_by(rows, row => {
+    List.filled_by(cell + 1, at => if at == cell and first <= row < first + count {
+      u8(200)
+    } else {
+      0
+    })
+  })
+}
+
+// The bearing and the cell of each echo in the picture.
+fn echoes(rig: Rig) -> List<(Int, Int)> {
+  var found = List<(Int, Int)>()
+  for bearing in 0..small.bearings {
+    for cell, strength in rig.driver.row(bearing) {
+      if strength > 0 { found.push((bearing, cell)) }
+    }
+  }
+
+  found
+}
+
+test "a barge is shown where it is, and is gone from there once it has moved" {
+  var rig = Rig.running()
+  rig.scanner.scene = scene_with(64, 0, 2, 0)
+  _ = rig.run(turn)
+  expect echoes(rig) == [(0, 0), (1, 0)]
+  rig.scanner.scene = scene_with(64, 63, 1, 31)
+  _ = rig.run(turn)
+  expect echoes(rig) == [(63, 31)]
+}
+
+test "a buoy that fills only half of a bearing is still shown" {
+  var rig = Rig.running()
+  rig.scanner.scene = scene_with(128, each(40, 41), 1, 7)
+  _ = rig.run(turn)
+  expect echoes(rig) == [(20, 7)]
+}
+
+test "a row is finished when its step returns, and an echo needs three pulses" {
+  var rig = Rig.running()
+  rig.scanner.scene = [[0, 200]]
+  for pulses in 1..=600 {
+    :filed(bearing) = rig.step() else panic("each pulse files a row")
+    expect (rig.driver.row(bearing)[1] > 150) == (pulses >= 3)
+  }
+}
+
+// These periods equal the gaps that the driver uses, or divide them, so they line up most often.
+test "a steady radar leaves no trace, even when its period is one of our gaps" {
+  micros = each(250, 254, 282, 310, 125, 141, 64, 500)
+  var rig = Rig.running()
+  rig.scanner.foreign_radars = [ForeignRadar { period: micros * 1000, width: 2000 }]
+  var hits = 0
+  for _ in 0..3000 {
+    :filed(bearing) = rig.step() else panic("each pulse files a row")
+    expect rig.driver.row(bearing).all(strength => strength == 0)
+    hits += Int(rig.scanner.now.micros() % micros < 2)
+  }
+
+  expect hits > 0
+}
+
+type Period = Int where 64_000 <= it <= 2_000_000
+
+test "a foreign radar neither adds to a barge nor hides it" (period: Period, start: u32) {
+  var rig = Rig.running()
+  rig.scanner.foreign_radars = [ForeignRadar { period, start, width: 2000 }]
+  rig.scanner.scene = scene_with(64, 9, 1, 12)
+  _ = rig.run(turn)
+  expect echoes(rig) == [(9, 12)]
+}
+
+test "a program that's steadily a little slow still gets every row" {
+  var rig = Rig.running()
+  for count in 0..500 {
+    rig.scanner.pass(700us)
+    status = rig.step()
+    if count >= 2 { expect status is :filed(_) }
+  }
+}
+
+test "pulses that point different ways aren't compared" {
+  var rig = Rig.running()
+  for _ in 0..50 {
+    rig.scanner.pass(3ms)
+    expect rig.step() == :gathering
+  }
+}
