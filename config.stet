@@ -14,7 +14,8 @@ pub data Config {
   // The antenna counts as stalled if its motor hasn't ticked for this long.
   stall_after: Span = 20ms,
 
-  // Nor does the driver fire if there's been no bow mark for this long, whatever the ticks say.
+  // Nor does the driver fire if there's been no bow mark for this long, whatever the ticks say. A
+  // row that's older than this is stale.
   slowest_turn: Span = 4s,
   ticks_per_turn: Divisions = 4096,
 

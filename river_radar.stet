@@ -38,6 +38,10 @@ pub type Status =
   | gathering             // It fired, but doesn't yet have three pulses that can be compared.
   | filed(bearing: Size)  // It fired, and this bearing's row is finished.
 
+// The strength of the echo at each distance, nearest first, with 0 where there's none. A stale row
+// has whatever was last filed there, and says nothing of what's on that bearing now.
+pub type Row = fresh([u8]) | stale([u8])
+
 // The scanner has probably restarted, so nothing that the driver knows about it can be trusted.
 pub data ClockWentBack {}
 
@@ -119,6 +123,15 @@ pub fn Driver.step(edit self) -> Status fails ClockWentBack uses Scanner {
       )
   }
 
+  // The row that a step reports is fresh by then, and a driver that has shut down has no such row.
+  claim if succeeds and result is :filed(bearing) {
+    bearing < @config.bearings and @row(bearing) is :fresh(_)
+  }
+
+  claim if fails {
+    every bearing in 0..@config.bearings { @row(bearing) is :stale(_) }
+  }
+
   // A clock that has gone back can't be trusted to time a window.
   claim last Scanner.read returned reading
     and fails == (old @has_clock_failed or reading.now < old @now)
@@ -128,6 +141,7 @@ pub fn Driver.step(edit self) -> Status fails ClockWentBack uses Scanner {
   reading = Scanner.read()
   if @has_clock_failed or reading.now < @now {
     @has_clock_failed = true
+    @antenna.forget_bow()
     Scanner.switch(Power { heater: false, motor: false })
     fail ClockWentBack {}
   }
@@ -146,11 +160,20 @@ pub fn Driver.step(edit self) -> Status fails ClockWentBack uses Scanner {
   @transmit(Pulse { at, width: @width, tuning: @tuner.tuning() }, position, reading.ticks)
 }
 
-// Returns the strength of the echo at each distance on a bearing.
-pub fn Driver.row(self, bearing: Size) -> [u8] {
+// Returns a bearing's row, as of the latest step.
+pub fn Driver.row(self, bearing: Size) -> Row {
   require bearing < @config.bearings
 
-  @picture.row(bearing)
+  echoes = @picture.row(bearing)
+  if @is_fresh(bearing) { :fresh(echoes) } else { :stale(echoes) }
+}
+
+// While the bow is lost, any row could have been filed under the wrong bearing.
+fn Driver.is_fresh(self, bearing: Size) -> Bool {
+  require bearing < @config.bearings
+
+  @antenna.position(@config) is some(position)
+    and @picture.is_fresh(bearing, position, @now, @config.slowest_turn)
 }
 
 fn Driver.wait(self, reason: Status) -> Status {
@@ -173,7 +196,7 @@ fn Driver.transmit(edit self, pulse: Pulse, position: Position, ticks: u32) -> S
   if not @traces.can_be_compared(@config) { return :gathering }
 
   // The antenna was read just after the middle pulse, so the three are centered on this bearing.
-  @picture.open_row(position, pulse.at)
+  @picture.open_row(position, @now, @config.slowest_turn)
   @traces.add_to_row(@config.min_echo, edit @picture.row(position.bearing))
   :filed(position.bearing)
 }

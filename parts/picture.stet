@@ -1,5 +1,5 @@
-// A row of echoes for each bearing.
-import ../config { Divisions }
+// A row of echoes for each bearing, with a record of when it was swept.
+import ../config { Divisions, Span }
 import ./antenna { Position }
 
 // When a row was started, and in which turn of the antenna.
@@ -27,12 +27,34 @@ pub fn Picture.row(self, bearing: Size) -> edit [u8] {
   @echoes[bearing * @cells..(bearing + 1) * @cells]
 }
 
+// A row is fresh if it's from the antenna's latest pass over its bearing, and isn't too old. That's
+// worked out from its stamp, so skipping any number of bearings takes no work.
+pub fn Picture.is_fresh(
+  self,
+  bearing: Size,
+  antenna: Position,
+  now: Duration,
+  max_age: Span,
+) -> Bool {
+  require bearing < @bearings
+
+  stamp = @stamps[bearing] else return false
+  is_latest =
+    stamp.turn == antenna.turn or (stamp.turn +% 1 == antenna.turn and bearing >= antenna.bearing)
+  is_latest and now - stamp.at <= max_age
+}
+
 // Readies a row for more echoes. The first pulse of each pass clears it, and later ones add to it,
 // so that a buoy isn't wiped out by a pulse that went just past it.
-pub fn Picture.open_row(edit self, position: Position, at: Duration) {
+pub fn Picture.open_row(edit self, position: Position, now: Duration, max_age: Span) {
   require position.bearing < @bearings
 
-  if @stamps[position.bearing] is some(stamp) and stamp.turn == position.turn { return }
-  @stamps[position.bearing] = Stamp { turn: position.turn, at }
+  if @stamps[position.bearing] is some(stamp)
+      and stamp.turn == position.turn
+      and now - stamp.at <= max_age {
+    return
+  }
+
+  @stamps[position.bearing] = Stamp { turn: position.turn, at: now }
   @row(position.bearing).fill(0)
 }

@@ -16,7 +16,7 @@ fn scene_with(rows: Size, first: Size, count: Size, cell: Size) -> List<List<u8>
 fn echoes(rig: Rig) -> List<(Int, Int)> {
   var found = List<(Int, Int)>()
   for bearing in 0..small.bearings {
-    for cell, strength in rig.driver.row(bearing) {
+    for cell, strength in rig.fresh_row(bearing) {
       if strength > 0 { found.push((bearing, cell)) }
     }
   }
@@ -46,7 +46,7 @@ test "a row is finished when its step returns, and an echo needs three pulses" {
   rig.scanner.scene = [[0, 200]]
   for pulses in 1..=600 {
     :filed(bearing) = rig.step() else panic("each pulse files a row")
-    expect (rig.driver.row(bearing)[1] > 150) == (pulses >= 3)
+    expect (rig.fresh_row(bearing)[1] > 150) == (pulses >= 3)
   }
 }
 
@@ -58,7 +58,7 @@ test "a steady radar leaves no trace, even when its period is one of our gaps" {
   var hits = 0
   for _ in 0..3000 {
     :filed(bearing) = rig.step() else panic("each pulse files a row")
-    expect rig.driver.row(bearing).all(strength => strength == 0)
+    expect rig.fresh_row(bearing).all(strength => strength == 0)
     hits += Int(rig.scanner.now.micros() % micros < 2)
   }
 

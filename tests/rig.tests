@@ -65,3 +65,14 @@ pub fn Rig.gaps(edit self, count: Size) -> List<Duration> {
 
   gaps
 }
+
+pub fn Rig.fresh_row(self, bearing: Size) -> [u8] {
+  :fresh(echoes) = @driver.row(bearing) else panic("bearing {bearing} is stale")
+  echoes
+}
+
+pub fn Rig.stale_bearings(self) -> List<Int> {
+  List
+    .filled_by(small.bearings, bearing => bearing)
+    .filter(bearing => @driver.row(bearing) is :stale(_))
+}

@@ -1,0 +1,125 @@
+import ../river_radar { ClockWentBack }
+import ../scanner { Width }
+import ../simulator { Simulator }
+import ./rig { Rig, small, turn }
+
+// Returns a radar with a whole fresh picture, whose antenna has just reached this bearing.
+fn swept_to(bearing: Size) -> Rig {
+  var rig = Rig.running()
+  _ = rig.run(turn)
+  while rig.step() != :filed((bearing + 63) % 64) {}
+  while rig.step() != :filed(bearing) {}
+  expect rig.stale_bearings().is_empty()
+  rig
+}
+
+test "everything is stale until it has been swept" {
+  var rig = Rig(:transmit)
+  expect rig.stale_bearings().size == 64
+  while rig.step() is not :filed(_) { expect rig.stale_bearings().size == 64 }
+  expect rig.stale_bearings().size == 63
+}
+
+test "bearings that go by while the program is busy are stale until the next turn" {
+  var rig = swept_to(61)
+  rig.scanner.pass(10ms)
+  _ = rig.run(4ms)
+  expect rig.stale_bearings() == [0, 1, 62, 63]
+  _ = rig.run(turn - 20ms)
+  expect rig.stale_bearings() == [0, 1, 62, 63]
+  _ = rig.run(20ms)
+  expect rig.stale_bearings().is_empty()
+}
+
+test "a deaf receiver gives stale rows, and not open water" {
+  var rig = swept_to(10)
+  rig.scanner.frequency_shift = 1000
+  _ = rig.run(9ms)
+  expect rig.stale_bearings() == [11, 12, 13]
+  _ = rig.run(turn)
+  expect rig.stale_bearings().size == 64
+}
+
+test "rows age while the antenna is jammed, the oldest first" {
+  var rig = swept_to(10)
+  rig.scanner.is_jammed = true
+  _ = rig.run(small.slowest_turn - turn + 7ms)
+  expect rig.stale_bearings() == [11, 12, 13]
+  _ = rig.run(turn)
+  expect rig.stale_bearings().size == 64
+}
+
+test "rows from a miscounted turn don't come back when the bow is found" {
+  var rig = swept_to(10)
+  rig.scanner.miscount(-20)
+  while rig.step() is not :finding_bow {}
+  while rig.step() is not :filed(_) { expect rig.stale_bearings().size == 64 }
+  expect rig.stale_bearings().size == 63
+}
+
+test "standby makes everything stale at once, and keeps the echoes" {
+  var rig = swept_to(10)
+  rig.scanner.scene = [[200]]
+  _ = rig.run(turn)
+  rig.driver.set_mode(:standby)
+  _ = rig.step()
+  expect rig.stale_bearings().size == 64
+  expect rig.driver.row(30) is :stale(echoes) and echoes[0] > 150
+}
+
+test "a failed clock makes everything stale" {
+  var rig = swept_to(10)
+  rig.scanner = Simulator()
+  expect rig.step() fails ClockWentBack {}
+  expect rig.stale_bearings().size == 64
+}
+
+type Millis = Int where 0 <= it <= 100
+type Events = List<Event> where it.size <= 12
+type Event = run(Millis) | be_busy(Millis) | jam(Bool) | detune(Bool) | set_width(Width)
+
+// The model marks each bearing as the antenna really leaves it, and knows nothing of turns.
+type Marks { antenna: Int, first_filed: List<Duration?>, is_filed_on_this_pass: Bool = false }
+
+fn Marks.move_to(edit self, bearing: Int) {
+  while @antenna != bearing {
+    if not @is_filed_on_this_pass { @first_filed[@antenna] = none }
+    @antenna = (@antenna + 1) % 64
+    @is_filed_on_this_pass = false
+  }
+}
+
+fn Marks.step(edit self, edit rig: Rig) {
+  now = rig.scanner.now
+  @move_to(rig.scanner.bearing(64))
+  if rig.step() is :filed(bearing) {
+    expect bearing == @antenna
+    if not (@is_filed_on_this_pass and @is_fresh(bearing, now)) { @first_filed[bearing] = now }
+    @is_filed_on_this_pass = true
+  }
+}
+
+fn Marks.is_fresh(self, bearing: Size, now: Duration) -> Bool {
+  @first_filed[bearing] is some(time) and now - time <= small.slowest_turn
+}
+
+test "the stale bearings are those that a plain model marks" (events: Events) {
+  var rig = Rig(:transmit)
+  var marks = Marks { antenna: 32, first_filed: List<Duration?>.filled(64, none) }
+  while rig.scanner.now < turn * 3 { marks.step(edit rig) }
+  for event in events {
+    match event {
+      :run(ms) => for _ in 0..ms * 4 { marks.step(edit rig) }
+      :be_busy(ms) => rig.scanner.pass(ms * 1ms)
+      :jam(is_jammed) => rig.scanner.is_jammed = is_jammed
+      :detune(is_off) => rig.scanner.frequency_shift = if is_off { 1000 } else { 0 }
+      :set_width(width) => rig.driver.set_width(width)
+    }
+
+    now = rig.scanner.now
+    marks.step(edit rig)
+    expect every bearing in 0..64 {
+      (rig.driver.row(bearing) is :fresh(_)) == marks.is_fresh(bearing, now)
+    }
+  }
+}
