@@ -1,5 +1,5 @@
 // Laws that are only here for their proofs.
-import ./parts/stagger
+import ./rules
 import ./scanner { Uptime }
 
 // A radar that fires at a steady rate. Its times are in nanoseconds.
@@ -19,7 +19,7 @@ pub proof fn steady_radar_never_lines_up(
   delay: Int,
 ) {
   require radar.period >= 64_000, radar.width <= 2000
-  require stagger.are_staggered(ours[1] - ours[0], ours[2] - ours[1])
+  require rules.is_staggered(ours[0], ours[1], ours[2])
 
   claim not (is_heard(radar, theirs[0], ours[0], delay)
     and is_heard(radar, theirs[1], ours[1], delay)

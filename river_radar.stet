@@ -2,7 +2,9 @@
 
 pub module
 
-must not panic
+// The driver has no panic of its own. The stricter `must not panic` would also bind each user's
+// scanner, and the simulator panics on purpose.
+must only panic explicitly
 
 import ./config
 import ./parts/agreement { Origin, Traces }
@@ -15,11 +17,10 @@ import ./parts/warm_up { WarmUp }
 import ./rules
 import ./scanner { Power, Pulse, Reading, Scanner, Uptime, Width }
 
-pub type Divisions = config.Divisions
-
-pub type Span = config.Span
-
+// The settings, and the types of their fields. config.stet describes each one.
 pub type Config = config.Config
+pub type Divisions = config.Divisions
+pub type Span = config.Span
 
 pub type Mode =
   | off
@@ -73,7 +74,7 @@ pub unique type Driver {
     traces.cells() == config.cells
   claim @warm_up.follows(@readings) and @antenna.follows(@readings)
   claim if @readings.last() is some(last) { last.now == @now }
-  claim @duty.is_sound(@config)
+  claim @duty.is_sound(@config) and @traces.follows(@duty.pulses)
 
   // Only a step adds to the record, and nothing changes the ratings that it's judged by.
   claim every pub method except [step] {
@@ -121,6 +122,13 @@ pub fn Driver.step(edit self) -> Status fails ClockWentBack uses Scanner {
         old @config.window,
         old @config.pulse_time_limit,
       )
+  }
+
+  // Echoes are filed only from a pulse that was heard in tune, and that was staggered.
+  claim if succeeds and result is :filed(_) {
+    last Scanner.fire returned :fired(level)
+      and level >= @config.min_tune_level
+      and rules.ends_staggered(@duty.pulses)
   }
 
   // The row that a step reports is fresh by then, and a driver that has shut down has no such row.

@@ -38,3 +38,14 @@ pub spec fn is_within_limit(pulses: [Pulse], window: Duration, limit: Duration) 
     pulse_time(pulses, start, start + window.micros()) <= limit.micros() * 1000
   }
 }
+
+// The two gaps between three pulses differ by 4 to 60 µs. proved.stet shows why that's enough.
+pub spec fn is_staggered(first: Duration, second: Duration, third: Duration) -> Bool {
+  spec change = third.micros() - 2 * second.micros() + first.micros()
+  4 <= change <= 60 or -60 <= change <= -4
+}
+
+pub spec fn ends_staggered(pulses: [Pulse]) -> Bool {
+  spec n = pulses.size
+  n >= 3 and is_staggered(pulses[n - 3].at, pulses[n - 2].at, pulses[n - 1].at)
+}

@@ -35,6 +35,7 @@ pub const cell_time = 20
 
 const max_noise = 15
 
+pub type Scene = List<List<u8>> where it.size > 0
 pub type Positive = Duration where it > 0s
 
 pub type Simulator {
@@ -43,7 +44,7 @@ pub type Simulator {
 
   // The strength of the true echoes, by bearing and then by cell. Any number of rows make a full
   // turn, and there's open water beyond the end of each.
-  pub scene: List<List<u8>> = [[]],
+  pub scene: Scene = [[]],
   pub foreign_radars: List<ForeignRadar> = [],
   pub readonly power: Power = Power { heater: false, motor: false },
   pub is_heater_broken: Bool = false,

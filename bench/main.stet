@@ -29,15 +29,24 @@ Replay is Scanner {
   fn pause(edit self, length: Duration) { @now += length }
 }
 
+// Returns how many of the pulses filed a row.
+fn run_pulses(edit driver: Driver) -> Int {
+  // This is claimed here and not on Driver.step, where it would bind every user's scanner too.
+  claim never allocates
+
+  var rows = 0
+  for _ in 0..pulses { rows += Int(driver.step() is :filed(_)) }
+  rows
+}
+
 fn measure(bearings: Size, cells: Size) {
   var driver = Driver(1, Config { bearings, cells }), rng = random.new(1)
   driver.set_mode(:transmit)
   with Scanner = Replay { recording: rng.bytes(recorded_pulses * cells) } {
     while driver.step() is not :filed(_) {}
 
-    var rows = 0
     start = Clock.monotonic()
-    for _ in 0..pulses { rows += Int(driver.step() is :filed(_)) }
+    rows = run_pulses(edit driver)
     mean_ns = (Clock.monotonic() - start).micros() * 1000 / pulses
 
     // Reading the clock costs as much as a small step, so the slowest is found in a second run.

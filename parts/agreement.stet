@@ -1,5 +1,6 @@
 // Keeps an echo only if the last three pulses agree on its distance.
 import ../config { Config }
+import ../scanner { Pulse }
 import ./stagger
 
 // When a pulse was fired, and the tick count just before.
@@ -14,6 +15,17 @@ pub type Traces { oldest: Trace, middle: Trace, newest: Trace }
 pub fn Traces.new(cells: Size) -> Traces {
   blank = Trace { origin: none, echoes: List.filled(cells, u8(0)) }
   Traces { oldest: blank, middle: blank, newest: blank }
+}
+
+// Whether each trusted trace has the time of its own pulse, among the last three of these.
+pub spec fn Traces.follows(self, pulses: [Pulse]) -> Bool {
+  @oldest.is_from(pulses, 3) and @middle.is_from(pulses, 2) and @newest.is_from(pulses, 1)
+}
+
+spec fn Trace.is_from(self, pulses: [Pulse], ago: Int) -> Bool {
+  if @origin is some(origin) {
+    1 <= ago <= pulses.size and pulses[pulses.size - ago].at == origin.at
+  }
 }
 
 pub fn Traces.cells(self) -> Size { @newest.echoes.size }
