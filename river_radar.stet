@@ -140,6 +140,17 @@ pub fn Driver.step(edit self) -> Status fails ClockWentBack uses Scanner {
     every bearing in 0..@config.bearings { @row(bearing) is :stale(_) }
   }
 
+  // The heater runs when it's asked for, and the motor once the transmitter is warm too.
+  claim Scanner.switch.calls.size == 1
+  claim last Scanner.switch(power) returned _
+    and power.heater == (succeeds and @mode is not :off)
+    and power.motor
+      == (succeeds and @mode is :transmit and rules.was_heated(@readings, @now, @config.warm_up))
+
+  // Whatever stopped the motor, the picture mustn't go on looking live.
+  claim last Scanner.switch(power) returned _
+    and (power.motor or every bearing in 0..@config.bearings { @row(bearing) is :stale(_) })
+
   // A clock that has gone back can't be trusted to time a window.
   claim last Scanner.read returned reading
     and fails == (old @has_clock_failed or reading.now < old @now)

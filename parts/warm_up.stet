@@ -13,6 +13,8 @@ pub spec fn WarmUp.follows(self, readings: [Reading]) -> Bool {
   readings.size > 0
     and readings[0].now <= since <= readings[readings.size - 1].now
     and every reading in readings { reading.is_heater_steady or reading.now <= since }
+    and (readings[0].now == since
+      or any reading in readings { not reading.is_heater_steady and reading.now == since })
 }
 
 pub fn WarmUp.observe(edit self, reading: Reading) {

@@ -67,10 +67,34 @@ test "standby makes everything stale at once, and keeps the echoes" {
   expect rig.driver.row(30) is :stale(echoes) and echoes[0] > 150
 }
 
+type Stop = standby | off | heater_break
+
+// It's so brief that the rows would still be young enough, and the next mark would still fit.
+test "any stop of the motor makes everything stale, until two more marks have come" {
+  var rig = swept_to(60)
+  match each(Stop.all) {
+    :standby => rig.driver.set_mode(:standby)
+    :off => rig.driver.set_mode(:off)
+    :heater_break => rig.scanner.is_heater_broken = true
+  }
+
+  _ = rig.step()
+  expect not rig.scanner.power.motor
+  expect rig.stale_bearings().size == 64
+
+  rig.driver.set_mode(:transmit)
+  rig.scanner.is_heater_broken = false
+  while not rig.scanner.power.motor { _ = rig.step() }
+  expect rig.run(turn).all(status => status is :stalled | :finding_bow)
+  while rig.step() is not :filed(_) { expect rig.stale_bearings().size == 64 }
+  expect rig.stale_bearings().size == 63
+}
+
 test "a failed clock makes everything stale" {
   var rig = swept_to(10)
   rig.scanner = Simulator()
   expect rig.step() fails ClockWentBack {}
+  expect not rig.scanner.power.motor
   expect rig.stale_bearings().size == 64
 }
 
