@@ -75,6 +75,7 @@ pub unique type Driver {
   claim @warm_up.follows(@readings) and @antenna.follows(@readings)
   claim if @readings.last() is some(last) { last.now == @now }
   claim @duty.is_sound(@config) and @traces.follows(@duty.pulses)
+  claim max(@spaced_until, @duty.rested_at).micros() == rules.next_due(@duty.pulses, @config)
 
   // Only a step adds to the record, and nothing changes the ratings that it's judged by.
   claim every pub method except [step] {
@@ -123,6 +124,18 @@ pub fn Driver.step(edit self) -> Status fails ClockWentBack uses Scanner {
         old @config.pulse_time_limit,
       )
   }
+
+  // The scanner always gets its lead time, and only the stagger holds back a pulse that's due.
+  claim before Scanner.fire(pulse, _) {
+    last Scanner.read returned reading
+      and pulse.at - reading.now >= old @config.lead_time
+      and rules.is_on_schedule(pulse, old @duty.pulses, reading.now, old @config)
+      and pulse.width == old @width
+  }
+
+  // A step that doesn't fire takes as long as the spacing.
+  claim if succeeds { Scanner.fire.calls.size + Scanner.pause.calls.size == 1 }
+  claim before Scanner.pause(length) { length == old @config.spacing }
 
   // Echoes are filed only from a pulse that was heard in tune, and that was staggered.
   claim if succeeds and result is :filed(_) {

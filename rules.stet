@@ -1,5 +1,6 @@
 // The safety rules, in terms of all that has passed between the driver and the scanner. The claims
 // use these definitions, which are never compiled, and which share nothing with the driver's code.
+import ./config { Config }
 import ./scanner { Pulse, Reading }
 
 // The readings go back at least `needed` before `at`, and none since then reports a break.
@@ -37,6 +38,24 @@ pub spec fn is_within_limit(pulses: [Pulse], window: Duration, limit: Duration) 
   every start: Int {
     pulse_time(pulses, start, start + window.micros()) <= limit.micros() * 1000
   }
+}
+
+// The rest that a pulse of this width earns, in microseconds.
+pub spec fn rest(width: Int, config: Config) -> Int {
+  spec ratio = config.window.micros().ceil_div(config.pulse_time_limit.micros() - 1)
+  (width * ratio).ceil_div(1000)
+}
+
+// The earliest microsecond at which another pulse may follow these.
+pub spec fn next_due(pulses: [Pulse], config: Config) -> Int {
+  last = pulses.last() else return 0
+  last.at.micros() + max(config.spacing.micros(), rest(last.width, config))
+}
+
+// The pulse is 0 to 60 µs after it's due, or after the lead time if that ends later.
+pub spec fn is_on_schedule(pulse: Pulse, earlier: [Pulse], now: Duration, config: Config) -> Bool {
+  spec earliest = max(next_due(earlier, config), now.micros() + config.lead_time.micros())
+  earliest <= pulse.at.micros() <= earliest + 60
 }
 
 // The two gaps between three pulses differ by 4 to 60 µs. proved.stet shows why that's enough.

@@ -26,6 +26,7 @@ pub fn Duty.spend(edit self, pulse: Pulse, config: Config) {
   proved require @is_sound(config)
   claim @is_sound(config)
   claim @pulses == old @pulses + [pulse]
+  claim @rested_at.micros() == pulse.at.micros() + rules.rest(pulse.width, config)
 
   @pulses = proof_only(@pulses + [pulse])
   rest_ns = pulse.width * rest_ratio(config.window, config.pulse_time_limit)

@@ -23,6 +23,20 @@ test "a pulse that's asked for too late isn't fired" {
   expect rig.scanner.pulse_count == before
 }
 
+// The lead time only matters once the caller is so late that the next pulse is already due.
+test "a scanner that needs all of the lead time is never asked too late" {
+  lead_time = each(20us, 400us)
+  excess = each(0us, 1us)
+  var rig = Rig.running(Config { ..small, lead_time }), missed = 0
+  rig.scanner.fire_delay = lead_time + excess
+  for micros in 0..600 {
+    rig.scanner.pass(micros * 1us)
+    missed += Int(rig.step() is :missed)
+  }
+
+  expect (missed == 0) == (excess == 0us)
+}
+
 test "firing stops at the first reading after the heater fails" {
   var rig = Rig.running()
   before = rig.scanner.pulse_count
@@ -35,6 +49,13 @@ test "settings that can't work are refused" {
   sim.allow_panics(1)
   (bearings, limit) = each((257, 100us), (64, 1us), (64, 10us))
   expect tasks.isolated(() => Config { ..small, bearings, pulse_time_limit: limit }) fails _
+}
+
+test "stall_after has to be longer than two gaps, with their lead time and stagger" {
+  sim.allow_panics(1)
+  (spacing, two_gaps) = each((250us, 2182us), (2ms, 4160us))
+  expect tasks.isolated(() => Config { spacing, stall_after: two_gaps + 1us }) succeeds
+  expect tasks.isolated(() => Config { spacing, stall_after: two_gaps }) fails _
 }
 
 // The test below relies on the simulator to notice.

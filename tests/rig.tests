@@ -23,16 +23,16 @@ pub const small_model = Model {
 
 pub unique data Rig { driver: Driver, scanner: Simulator }
 
-pub fn Rig.new(mode: Mode, config: Config = small) -> Rig {
+pub fn Rig.new(mode: Mode, config: Config = small, model: Model = small_model) -> Rig {
   var driver = Driver.new(1, config)
   driver.set_mode(mode)
-  Rig { driver, scanner: Simulator(small_model) }
+  Rig { driver, scanner: Simulator(model) }
 }
 
 // Returns a radar that has finished starting, with its antenna pointing to starboard.
-pub fn Rig.running() -> Rig {
-  var rig = Rig(:transmit)
-  _ = rig.run(small.warm_up + turn * 11 / 4)
+pub fn Rig.running(config: Config = small, model: Model = small_model) -> Rig {
+  var rig = Rig(:transmit, config, model)
+  _ = rig.run(config.warm_up + model.turn_time * 11 / 4)
   rig
 }
 
