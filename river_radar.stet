@@ -16,6 +16,7 @@ import ./parts/tuner { Tuner }
 import ./parts/warm_up { WarmUp }
 import ./rules
 import ./scanner { Power, Pulse, Reading, Scanner, Uptime, Width }
+import ./sweep { Sweep }
 
 // The settings, and the types of their fields. config.stet describes each one.
 pub type Config = config.Config
@@ -68,18 +69,20 @@ pub unique type Driver {
   traces: Traces,
   picture: Picture,
   readings: ProofOnly<List<Reading>> = proof_only([]),
+  sweep: ProofOnly<Sweep> = proof_only(Sweep {}),
 }
   where picture.bearings == config.bearings,
     picture.cells == config.cells,
     traces.cells() == config.cells
   claim @warm_up.follows(@readings) and @antenna.follows(@readings)
+  claim @antenna.matches(@sweep, @config)
   claim if @readings.last() is some(last) { last.now == @now }
   claim @duty.is_sound(@config) and @traces.follows(@duty.pulses)
   claim max(@spaced_until, @duty.rested_at).micros() == rules.next_due(@duty.pulses, @config)
 
   // Only a step adds to the record, and nothing changes the ratings that it's judged by.
   claim every pub method except [step] {
-    @readings == old @readings and @duty.pulses == old @duty.pulses
+    @readings == old @readings and @duty.pulses == old @duty.pulses and @sweep == old @sweep
   }
   claim every pub method { @config == old @config }
 
@@ -110,6 +113,10 @@ pub fn Driver.step(edit self) -> Status fails ClockWentBack uses Scanner {
   }
 
   claim @duty.pulses == old @duty.pulses + Scanner.fire.calls.map(call => call.args.pulse)
+
+  claim last Scanner.read returned reading
+    and last Scanner.switch(power) returned _
+    and @sweep == if power.motor { (old @sweep).after(reading, @config) } else { Sweep {} }
 
   // Every pulse is asked for, warm, sent from a turning antenna, and within the limit.
   claim before Scanner.fire(pulse, _) {
@@ -144,6 +151,10 @@ pub fn Driver.step(edit self) -> Status fails ClockWentBack uses Scanner {
       and rules.ends_staggered(@duty.pulses)
   }
 
+  // Nothing is fired until the bow is found, and a row goes where the ticks since the mark say.
+  claim Scanner.fire never called or @sweep.bearing(@config) is not none
+  claim if succeeds and result is :filed(bearing) { @sweep.bearing(@config) == bearing }
+
   // The row that a step reports is fresh by then, and a driver that has shut down has no such row.
   claim if succeeds and result is :filed(bearing) {
     bearing < @config.bearings and @row(bearing) is :fresh(_)
@@ -173,7 +184,7 @@ pub fn Driver.step(edit self) -> Status fails ClockWentBack uses Scanner {
   reading = Scanner.read()
   if @has_clock_failed or reading.now < @now {
     @has_clock_failed = true
-    @antenna.forget_bow()
+    @forget_bow()
     Scanner.switch(Power { heater: false, motor: false })
     fail ClockWentBack {}
   }
@@ -240,7 +251,13 @@ fn Driver.observe(edit self, reading: Reading) {
   @now = reading.now
   @warm_up.observe(reading)
   @antenna.observe(reading, @config)
-  if not @power().motor { @antenna.forget_bow() }
+  @sweep = proof_only(@sweep.after(reading, @config))
+  if not @power().motor { @forget_bow() }
+}
+
+fn Driver.forget_bow(edit self) {
+  @antenna.forget_bow()
+  @sweep = proof_only(Sweep {})
 }
 
 fn Driver.power(self) -> Power {

@@ -2,6 +2,7 @@
 import ../config { Config, Span }
 import ../rules
 import ../scanner { Reading, Uptime }
+import ../sweep { Sweep }
 
 // What's known of the bow. The number is the tick count at the latest mark. One mark isn't trusted
 // by itself, since a false one would turn the whole picture.
@@ -37,7 +38,19 @@ pub spec fn Antenna.follows(self, readings: [Reading]) -> Bool {
     and (if @marked_after is some(time) { rules.was_marked(readings, time, 0s) })
 }
 
+// Whether this knows as much of the bow as the sweep does.
+pub spec fn Antenna.matches(self, sweep: Sweep, config: Config) -> Bool {
+  @position(config)?.bearing == sweep.bearing(config) and match @bow {
+    :unknown => sweep.marks.size == 0
+    :seen(mark) | :confirmed(mark) => sweep.marks.last() == mark and @latest is not none
+  }
+}
+
 pub fn Antenna.observe(edit self, reading: Reading, config: Config) {
+  claim every sweep: Sweep {
+    if (old self).matches(sweep, config) { @matches(sweep.after(reading, config), config) }
+  }
+
   if @latest is some(count) {
     if count.ticks != reading.ticks { @moved_after = count.at }
     if reading.bow_mark is not none { @marked_after = count.at }

@@ -1,4 +1,6 @@
-import ./rig { Rig, small, turn }
+import ../river_radar { Config }
+import ../simulator { Model }
+import ./rig { Rig, small, small_model, turn }
 
 test "the motor starts after the warm-up, and the bow takes two marks to find" {
   var rig = Rig(:transmit)
@@ -13,6 +15,15 @@ test "the bearing is the true one, all the way round" {
   for _ in 0..1000 {
     bearing = rig.scanner.bearing(small.bearings)
     expect rig.step() == :filed(bearing)
+  }
+}
+
+test "the bearing is true to a tick when rows are uneven, and as the tick count wraps" {
+  config = Config { ..small, bearings: each(1, 100, 256) }
+  var rig = Rig.running(config, Model { ..small_model, first_tick: u32.wrap(-800) })
+  for _ in 0..1000 {
+    tick = rig.scanner.bearing(256)
+    expect rig.step() == :filed(tick * config.bearings / 256)
   }
 }
 
@@ -56,6 +67,17 @@ test "a mark may be a little early or late" {
   rig.scanner.miscount(each(-4, 4))
   _ = rig.gaps(2)  // Pulses aren't compared across a count that went back.
   expect rig.run(turn * 2) == [:filed(0)]
+}
+
+test "echoes go to the last row while a mark is late, until the slack has run out" {
+  tick_slack: u16 = each(4, 7)
+  var rig = Rig.running(Config { ..small, tick_slack })
+  rig.scanner.is_bow_sensor_broken = true
+  while rig.scanner.bearing(256) != 0 { _ = rig.step() }
+  rig.scanner.scene = [[200]]
+  while rig.scanner.bearing(256) <= tick_slack { expect rig.step() == :filed(63) }
+  expect rig.fresh_row(63)[0] > 150 and rig.fresh_row(0)[0] == 0
+  expect rig.step() == :finding_bow
 }
 
 test "a turn with too many or too few ticks loses the bow, until it's found again" {
