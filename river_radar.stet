@@ -75,7 +75,11 @@ pub unique type Driver {
     picture.cells == config.cells,
     traces.cells() == config.cells
   claim @warm_up.follows(@readings) and @antenna.follows(@readings)
-  claim @antenna.matches(@sweep, @config)
+  claim @antenna.matches(@sweep, @config) and @picture.matches(@sweep, @antenna.turn)
+  claim if @antenna.marked_after is some(marked) { marked <= @now }
+  claim every _, time in @sweep.this_turn {
+    @antenna.marked_after is some(marked) and marked <= time
+  }
   claim if @readings.last() is some(last) { last.now == @now }
   claim @duty.is_sound(@config) and @traces.follows(@duty.pulses)
   claim max(@spaced_until, @duty.rested_at).micros() == rules.next_due(@duty.pulses, @config)
@@ -114,9 +118,11 @@ pub fn Driver.step(edit self) -> Status fails ClockWentBack uses Scanner {
 
   claim @duty.pulses == old @duty.pulses + Scanner.fire.calls.map(call => call.args.pulse)
 
-  claim last Scanner.read returned reading
-    and last Scanner.switch(power) returned _
-    and @sweep == if power.motor { (old @sweep).after(reading, @config) } else { Sweep {} }
+  claim if last Scanner.read returned reading and last Scanner.switch(power) returned _ {
+    spec moved = if power.motor { (old @sweep).after(reading, @config) } else { Sweep {} }
+    @sweep
+      == if succeeds and result is :filed(bearing) { moved.with_row(bearing, @now) } else { moved }
+  }
 
   // Every pulse is asked for, warm, sent from a turning antenna, and within the limit.
   claim before Scanner.fire(pulse, _) {
@@ -206,6 +212,7 @@ pub fn Driver.step(edit self) -> Status fails ClockWentBack uses Scanner {
 // Returns a bearing's row, as of the latest step.
 pub fn Driver.row(self, bearing: Size) -> Row {
   require bearing < @config.bearings
+  claim (result is :fresh(_)) == @sweep.has_swept(bearing, @now, @config)
 
   echoes = @picture.row(bearing)
   if @is_fresh(bearing) { :fresh(echoes) } else { :stale(echoes) }
@@ -226,6 +233,7 @@ fn Driver.wait(self, reason: Status) -> Status {
 
 fn Driver.transmit(edit self, pulse: Pulse, position: Position, ticks: u32) -> Status {
   require position.bearing < @config.bearings
+  proved require position.turn == @antenna.turn and @antenna.marked_after is not none
   proved require @duty.rested_at <= pulse.at and pulse.at.micros() <= 3 << 58
 
   // A pulse counts even if it's missed, so the limit doesn't depend on what the scanner reports.
@@ -239,8 +247,9 @@ fn Driver.transmit(edit self, pulse: Pulse, position: Position, ticks: u32) -> S
   if not @traces.can_be_compared(@config) { return :gathering }
 
   // The antenna was read just after the middle pulse, so the three are centered on this bearing.
-  @picture.open_row(position, @now, @config.slowest_turn)
+  @picture.open_row(position, @now)
   @traces.add_to_row(@config.min_echo, edit @picture.row(position.bearing))
+  @sweep = proof_only(@sweep.with_row(position.bearing, @now))
   :filed(position.bearing)
 }
 

@@ -1,12 +1,16 @@
-// What the readings say of where the antenna points. Like rules.stet, this is only for the claims,
-// and shares nothing with the driver's code.
+// A plain account of where the antenna points, and which bearings it has swept. Like rules.stet,
+// this is only for the claims, and shares nothing with the driver's code.
 import ./config { Config }
-import ./scanner { Reading }
+import ./scanner { Reading, Uptime }
 
 pub spec data Sweep {
   // The tick count at each bow mark since the motor was last off, or a mark was last overdue.
   marks: List<u32> = [],
   ticks: u32 = 0,
+
+  // When each bearing was first filed since the latest mark, and in the turn before it.
+  this_turn: SpecMap<Int, Uptime> = SpecMap(),
+  last_turn: SpecMap<Int, Uptime> = SpecMap(),
 }
 
 // The count wraps around.
@@ -15,8 +19,12 @@ pub spec fn ticks_between(earlier: Int, later: Int) -> Int {
 }
 
 pub spec fn Sweep.after(self, reading: Reading, config: Config) -> Sweep {
-  var next = Sweep { ..self, ticks: reading.ticks }
-  if reading.bow_mark is some(mark) { next.marks = @marks + [mark] }
+  spec next = if reading.bow_mark is some(mark) {
+    Sweep { marks: @marks + [mark], ticks: reading.ticks, last_turn: @this_turn }
+  } else {
+    Sweep { ..self, ticks: reading.ticks }
+  }
+
   spec is_overdue = next.marks.last() is some(mark)
     and ticks_between(mark, reading.ticks) > config.ticks_per_turn + config.tick_slack
   if is_overdue { Sweep {} } else { next }
@@ -31,4 +39,17 @@ pub spec fn Sweep.bearing(self, config: Config) -> Int? {
   spec ticks = ticks_between(latest, @ticks)
   if ticks >= config.ticks_per_turn { return config.bearings - 1 }
   ticks * config.bearings / config.ticks_per_turn
+}
+
+pub spec fn Sweep.with_row(self, bearing: Size, now: Uptime) -> Sweep {
+  if @this_turn.has(bearing) { return self }
+  Sweep { ..self, this_turn: @this_turn.with_entry(bearing, now) }
+}
+
+// Whether a bearing was filed on the antenna's latest pass over it, at most slowest_turn ago.
+pub spec fn Sweep.has_swept(self, bearing: Size, now: Uptime, config: Config) -> Bool {
+  antenna = @bearing(config) else return false
+  spec is_passed = @this_turn.has(bearing) or bearing < antenna
+  spec turn = if is_passed { @this_turn } else { @last_turn }
+  turn.get(bearing) is some(time) and now - time <= config.slowest_turn
 }

@@ -32,6 +32,8 @@ pub fn Traces.cells(self) -> Size { @newest.echoes.size }
 
 // Makes room for the next pulse. The buffers change places, so no echo is copied.
 pub fn Traces.rotate(edit self) {
+  claim @cells() == (old self).cells()
+
   swap(edit @oldest, edit @middle)
   swap(edit @middle, edit @newest)
   @newest.origin = none

@@ -10,8 +10,8 @@ type Bow = unknown | seen(u32) | confirmed(u32)
 
 data Count { ticks: u32, at: Uptime }
 
-// `turn` counts the bow marks, and wraps around.
-pub data Position { turn: u32, bearing: Size }
+// `turn` counts the bow marks.
+pub data Position { turn: Int, bearing: Size }
 
 pub type Antenna {
   latest: Count?,
@@ -19,9 +19,9 @@ pub type Antenna {
   // There has been a tick since this time. It's the time of the reading before the one that showed
   // the tick, since the motor may have stopped just after that.
   moved_after: Uptime?,
-  marked_after: Uptime?,  // The same, for a bow mark.
+  pub readonly marked_after: Uptime?,  // The same, for a bow mark.
   bow: Bow,
-  turn: u32,
+  pub readonly turn: Int,
 }
 
 pub fn Antenna.new() -> Antenna {
@@ -59,7 +59,7 @@ pub fn Antenna.observe(edit self, reading: Reading, config: Config) {
   @latest = Count { ticks: reading.ticks, at: reading.now }
 
   if reading.bow_mark is some(mark) {
-    @turn = @turn +% 1
+    @turn += 1
     @bow = match @bow {
       :seen(last) | :confirmed(last) if is_one_turn(mark -% last, config) => :confirmed(mark)
       else => :seen(mark)

@@ -1,9 +1,11 @@
 // A row of echoes for each bearing, with a record of when it was swept.
 import ../config { Divisions, Span }
+import ../scanner { Uptime }
+import ../sweep { Sweep }
 import ./antenna { Position }
 
 // When a row was started, and in which turn of the antenna.
-data Stamp { turn: u32, at: Duration }
+data Stamp { turn: Int, at: Duration }
 
 pub type Picture {
   pub readonly bearings: Divisions,
@@ -19,6 +21,23 @@ pub fn Picture.new(bearings: Divisions, cells: Divisions) -> Picture {
     echoes: List.filled(bearings * cells, u8(0)),
     stamps: List<Stamp?>.filled(bearings, none),
   }
+}
+
+// Whether the stamps of this turn and the last are the sweep's, as far back as it has marks.
+pub spec fn Picture.matches(self, sweep: Sweep, turn: Int) -> Bool {
+  opaque
+  every bearing in 0..@bearings {
+    spec stamp = @stamps[bearing]
+    (if stamp is some(known) { known.turn <= turn })
+      and (if sweep.marks.size >= 1 { sweep.this_turn.get(bearing) == time_in(turn, stamp) })
+      and (if sweep.marks.size >= 2 and not sweep.this_turn.has(bearing) {
+        sweep.last_turn.get(bearing) == time_in(turn - 1, stamp)
+      })
+  }
+}
+
+spec fn time_in(turn: Int, stamp: Stamp?) -> Duration? {
+  if stamp is some(known) and known.turn == turn { known.at } else { none }
 }
 
 pub fn Picture.row(self, bearing: Size) -> edit [u8] {
@@ -39,22 +58,22 @@ pub fn Picture.is_fresh(
   require bearing < @bearings
 
   stamp = @stamps[bearing] else return false
-  is_latest =
-    stamp.turn == antenna.turn or (stamp.turn +% 1 == antenna.turn and bearing >= antenna.bearing)
+  is_latest = stamp.turn == antenna.turn
+    or (i128(stamp.turn) + 1 == antenna.turn and bearing >= antenna.bearing)
   is_latest and now - stamp.at <= max_age
 }
 
 // Readies a row for more echoes. The first pulse of each pass clears it, and later ones add to it,
 // so that a buoy isn't wiped out by a pulse that went just past it.
-pub fn Picture.open_row(edit self, position: Position, now: Duration, max_age: Span) {
+pub fn Picture.open_row(edit self, position: Position, now: Uptime) {
   require position.bearing < @bearings
-
-  if @stamps[position.bearing] is some(stamp)
-      and stamp.turn == position.turn
-      and now - stamp.at <= max_age {
-    return
+  claim every sweep: Sweep {
+    if (old self).matches(sweep, position.turn) {
+      @matches(sweep.with_row(position.bearing, now), position.turn)
+    }
   }
 
+  if @stamps[position.bearing] is some(stamp) and stamp.turn == position.turn { return }
   @stamps[position.bearing] = Stamp { turn: position.turn, at: now }
   @row(position.bearing).fill(0)
 }
