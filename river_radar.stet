@@ -14,7 +14,7 @@ import ./parts/picture { Picture }
 import ./parts/stagger { Stagger }
 import ./parts/tuner { Tuner }
 import ./parts/warm_up { WarmUp }
-import ./rules
+import ./rules { Answer }
 import ./scanner { Power, Pulse, Reading, Scanner, Uptime, Width }
 import ./sweep { Sweep }
 
@@ -69,6 +69,7 @@ pub unique type Driver {
   traces: Traces,
   picture: Picture,
   readings: ProofOnly<List<Reading>> = proof_only([]),
+  answers: ProofOnly<List<Answer>> = proof_only([]),
   sweep: ProofOnly<Sweep> = proof_only(Sweep {}),
 }
   where picture.bearings == config.bearings,
@@ -81,12 +82,12 @@ pub unique type Driver {
     @antenna.marked_after is some(marked) and marked <= time
   }
   claim if @readings.last() is some(last) { last.now == @now }
-  claim @duty.is_sound(@config) and @traces.follows(@duty.pulses)
+  claim @duty.is_sound(@config) and @traces.follows(@duty.pulses) and @traces.matches(@answers)
   claim max(@spaced_until, @duty.rested_at).micros() == rules.next_due(@duty.pulses, @config)
 
-  // Only a step adds to the record, and nothing changes the ratings that it's judged by.
+  // Only a step changes the picture or the record, and nothing changes the ratings.
   claim every pub method except [step] {
-    @readings == old @readings and @duty.pulses == old @duty.pulses and @sweep == old @sweep
+    identical(self, Driver { ..old self, mode: @mode, width: @width })
   }
   claim every pub method { @config == old @config }
 
@@ -117,6 +118,12 @@ pub fn Driver.step(edit self) -> Status fails ClockWentBack uses Scanner {
   }
 
   claim @duty.pulses == old @duty.pulses + Scanner.fire.calls.map(call => call.args.pulse)
+  claim @answers.size == (old @answers).size + Scanner.fire.calls.size
+    and (old @answers).is_prefix_of(@answers)
+  claim every Scanner.fire(_, echoes) returned _ {
+    spec is_heard = succeeds and result is :gathering | :filed(_)
+    @readings.last() is some(reading) and @answers.last() == Answer { reading, is_heard, echoes }
+  }
 
   claim if last Scanner.read returned reading and last Scanner.switch(power) returned _ {
     spec moved = if power.motor { (old @sweep).after(reading, @config) } else { Sweep {} }
@@ -150,11 +157,28 @@ pub fn Driver.step(edit self) -> Status fails ClockWentBack uses Scanner {
   claim if succeeds { Scanner.fire.calls.size + Scanner.pause.calls.size == 1 }
   claim before Scanner.pause(length) { length == old @config.spacing }
 
-  // Echoes are filed only from a pulse that was heard in tune, and that was staggered.
-  claim if succeeds and result is :filed(_) {
+  // A pulse counts as heard only if it was in tune. It then files a row, if and only if it's the
+  // last of three that were heard, staggered and sent the same way.
+  claim if succeeds and result is :gathering | :filed(_) {
     last Scanner.fire returned :fired(level)
       and level >= @config.min_tune_level
-      and rules.ends_staggered(@duty.pulses)
+      and (result is :filed(_))
+        == (rules.ends_staggered(@duty.pulses)
+          and rules.ends_comparable(@answers, @config.beam_ticks))
+  }
+
+  // That row gains what the three agree on, and keeps nothing from an earlier turn.
+  claim if succeeds and result is :filed(bearing) {
+    last Scanner.read returned reading and every cell in 0..@config.cells {
+      spec is_same_pass = reading.bow_mark is none and (old @sweep).this_turn.has(bearing)
+      spec kept = if is_same_pass { (old self).shown(bearing)[cell] } else { 0 }
+      @shown(bearing)[cell] == max(kept, rules.agreed_echo(@answers, cell, @config.min_echo))
+    }
+  }
+
+  // No other row's echoes change.
+  claim every bearing in 0..@config.bearings {
+    (succeeds and result == :filed(bearing)) or @shown(bearing) == (old self).shown(bearing)
   }
 
   // Nothing is fired until the bow is found, and a row goes where the ticks since the mark say.
@@ -206,7 +230,7 @@ pub fn Driver.step(edit self) -> Status fails ClockWentBack uses Scanner {
   if not @antenna.is_turning(at, @config.stall_after) { return @wait(:stalled) }
   if not @antenna.has_passed_bow(at, @config.slowest_turn) { return @wait(:finding_bow) }
   position = @antenna.position(@config) else return @wait(:finding_bow)
-  @transmit(Pulse { at, width: @width, tuning: @tuner.tuning() }, position, reading.ticks)
+  @transmit(Pulse { at, width: @width, tuning: @tuner.tuning() }, position, reading)
 }
 
 // Returns a bearing's row, as of the latest step.
@@ -216,6 +240,18 @@ pub fn Driver.row(self, bearing: Size) -> Row {
 
   echoes = @picture.row(bearing)
   if @is_fresh(bearing) { :fresh(echoes) } else { :stale(echoes) }
+}
+
+// The echoes that a user reads, whether they're fresh or stale.
+spec fn Driver.shown(self, bearing: Size) -> [u8] {
+  opaque
+
+  require bearing < @config.bearings
+  claim result == @picture.row(bearing)
+
+  match @row(bearing) {
+    :fresh(echoes) | :stale(echoes) => echoes
+  }
 }
 
 // While the bow is lost, any row could have been filed under the wrong bearing.
@@ -231,7 +267,7 @@ fn Driver.wait(self, reason: Status) -> Status {
   reason
 }
 
-fn Driver.transmit(edit self, pulse: Pulse, position: Position, ticks: u32) -> Status {
+fn Driver.transmit(edit self, pulse: Pulse, position: Position, reading: Reading) -> Status {
   require position.bearing < @config.bearings
   proved require position.turn == @antenna.turn and @antenna.marked_after is not none
   proved require @duty.rested_at <= pulse.at and pulse.at.micros() <= 3 << 58
@@ -241,16 +277,29 @@ fn Driver.transmit(edit self, pulse: Pulse, position: Position, ticks: u32) -> S
   @spaced_until = pulse.at + @config.spacing
 
   @traces.rotate()
-  :fired(tune_level) = Scanner.fire(pulse, edit @traces.newest_echoes()) else return :missed
-  if not @tuner.observe(tune_level, @config.min_tune_level) { return :tuning }
-  @traces.trust_newest(Origin { at: pulse.at, ticks })
+  outcome = Scanner.fire(pulse, edit @traces.newest_echoes())
+  is_heard = outcome is :fired(level) and @tuner.observe(level, @config.min_tune_level)
+  @answers = proof_only(@answers + [Answer { reading, is_heard, echoes: @traces.newest_echoes() }])
+  if outcome is :missed { return :missed }
+  if not is_heard { return :tuning }
+  @traces.trust_newest(Origin { at: pulse.at, ticks: reading.ticks })
   if not @traces.can_be_compared(@config) { return :gathering }
 
   // The antenna was read just after the middle pulse, so the three are centered on this bearing.
+  @file_row(position)
+  :filed(position.bearing)
+}
+
+fn Driver.file_row(edit self, position: Position) {
+  require position.bearing < @config.bearings
+  proved require position.turn == @antenna.turn and @antenna.marked_after is not none
+  claim every other in 0..@config.bearings {
+    other == position.bearing or @picture.row(other) == (old @picture).row(other)
+  }
+
   @picture.open_row(position, @now)
   @traces.add_to_row(@config.min_echo, edit @picture.row(position.bearing))
   @sweep = proof_only(@sweep.with_row(position.bearing, @now))
-  :filed(position.bearing)
 }
 
 fn Driver.observe(edit self, reading: Reading) {

@@ -2,6 +2,7 @@
 // use these definitions, which are never compiled, and which share nothing with the driver's code.
 import ./config { Config }
 import ./scanner { Pulse, Reading }
+import ./sweep { ticks_between }
 
 // The readings go back at least `needed` before `at`, and none since then reports a break.
 pub spec fn was_heated(readings: [Reading], at: Duration, needed: Duration) -> Bool {
@@ -68,3 +69,28 @@ pub spec fn ends_staggered(pulses: [Pulse]) -> Bool {
   spec n = pulses.size
   n >= 3 and is_staggered(pulses[n - 3].at, pulses[n - 2].at, pulses[n - 1].at)
 }
+
+// What came of a pulse.
+pub spec data Answer {
+  reading: Reading,  // The one just before the pulse.
+  is_heard: Bool,    // It was fired, and the receiver was in tune.
+  echoes: List<u8>,
+}
+
+// The last three pulses were all heard, with the antenna pointing much the same way.
+pub spec fn ends_comparable(answers: [Answer], beam_ticks: Int) -> Bool {
+  [.., first, second, third] = answers else return false
+  first.is_heard
+    and second.is_heard
+    and third.is_heard
+    and ticks_between(first.reading.ticks, third.reading.ticks) <= beam_ticks
+}
+
+// The weakest of the last three pulses' echoes at a distance, or 0 if that's below min_echo.
+pub spec fn agreed_echo(answers: [Answer], cell: Int, min_echo: u8) -> u8 {
+  [.., first, second, third] = answers else return 0
+  spec weakest = min(first.echo(cell), min(second.echo(cell), third.echo(cell)))
+  if weakest >= min_echo { weakest } else { 0 }
+}
+
+spec fn Answer.echo(self, cell: Int) -> u8 { @echoes.get(cell) else 0 }

@@ -1,5 +1,6 @@
 // Keeps an echo only if the last three pulses agree on its distance.
 import ../config { Config }
+import ../rules { Answer }
 import ../scanner { Pulse }
 import ./stagger
 
@@ -26,6 +27,17 @@ spec fn Trace.is_from(self, pulses: [Pulse], ago: Int) -> Bool {
   if @origin is some(origin) {
     1 <= ago <= pulses.size and pulses[pulses.size - ago].at == origin.at
   }
+}
+
+// Whether the traces are trusted just if the last three pulses were heard, and have their echoes.
+pub spec fn Traces.matches(self, answers: [Answer]) -> Bool {
+  @oldest.holds(answers, 3) and @middle.holds(answers, 2) and @newest.holds(answers, 1)
+}
+
+spec fn Trace.holds(self, answers: [Answer], ago: Int) -> Bool {
+  answer = answers.get(answers.size - ago) else return @origin is none
+  origin = @origin else return not answer.is_heard
+  answer.is_heard and answer.echoes == @echoes and answer.reading.ticks == origin.ticks
 }
 
 pub fn Traces.cells(self) -> Size { @newest.echoes.size }

@@ -1,3 +1,5 @@
+import ../river_radar { Config }
+import ../scanner { Pulse, Scanner }
 import ../simulator { ForeignRadar }
 import ./rig { Rig, small, turn }
 
@@ -48,6 +50,34 @@ test "a row is finished when its step returns, and an echo needs three pulses" {
     :filed(bearing) = rig.step() else panic("each pulse files a row")
     expect (rig.fresh_row(bearing)[1] > 150) == (pulses >= 3)
   }
+}
+
+// Gives the driver these exact echoes, without the simulator's noise or its loss from mistuning.
+type Scripted { echoes: List<u8> }
+
+Scripted is Scanner {
+  forward read, switch, pause
+
+  fn fire(self, pulse: Pulse, edit echoes: [u8]) -> Scanner.fire {
+    outcome = Scanner.fire(pulse, edit echoes)
+    echoes.copy_from(@echoes)
+    outcome
+  }
+}
+
+test "a faint echo is shown at its weakest strength, if all three pulses reach min_echo" {
+  faint: u8 = each(16, 24, 200)
+  var rig = Rig.running(Config { ..small, bearings: 1, cells: 5, min_echo: faint })
+  for echoes in [
+    [faint, 255, faint - 1, 255, 255],
+    [faint, faint + 1, 255, faint - 1, 255],
+    [faint, 255, 255, 255, faint - 1],
+  ] {
+    expect rig.fresh_row(0) == [0, 0, 0, 0, 0]
+    _ = with Scanner = edit rig.scanner, Scanner = Scripted { echoes } { rig.driver.step() }
+  }
+
+  expect rig.fresh_row(0) == [faint, faint + 1, 0, 0, 0]
 }
 
 // These periods equal the gaps that the driver uses, or divide them, so they line up most often.
