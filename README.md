@@ -35,7 +35,7 @@ fn main() {
 | `step()` | Reads the scanner, and fires one pulse or pauses. Returns `:filed(bearing)` when that row is finished, or else why there's no row. It fails if the scanner's clock goes back. |
 | `row(bearing)` | Returns `:fresh(echoes)` or `:stale(echoes)`, as of the latest step. |
 
-For a real scanner, write the four operations in scanner.stet. `fire` has to trigger at exactly the time that it's given, or not at all. Call `step` again within a millisecond or so. A program that falls behind gets stale rows, and never an unsafe pulse.
+For a real scanner, write the four operations in scanner.stet. `fire` has to trigger at exactly the time that it's given, or not at all. With the default settings, **call `step` again within 230 µs of each pulse** (see "Getting every row"). A program that falls behind gets stale rows, and never an unsafe pulse.
 
 The demo draws a river with and without the driver's filter, in a terminal 98 columns wide. The benchmark times a step.
 
@@ -43,6 +43,35 @@ The demo draws a river with and without the driver's filter, in a terminal 98 co
     stet build bench/main.stet -o tmp/bench && tmp/bench
 
 On one x86-64 core, a step took about 65 ns with the defaults, and 540 ns with 4096 bearings of 8192 cells. Pulses are at least 250 µs apart by default.
+
+## Getting every row
+Two times decide whether the picture is whole.
+- The **gap** between pulses is `spacing`, or the pulse's rest if that's longer. The rest is the width times `window / (pulse_time_limit - 1 µs)`, with the ratio rounded up, and the answer rounded up to a microsecond. By default, the gap is 250 µs for widths up to 247 ns, and grows to 1011 µs at 1000 ns. Staggering adds up to 60 µs.
+- The **delay** is the longest time from a pulse to the next step's reading. It includes the time that `fire` spends listening, as well as your own work.
+
+Once the radar is scanning, and while nothing fails, every step files a row and every row stays fresh if all of these hold:
+
+| Limit | If it isn't met |
+|-|-|
+| delay ≤ gap - `lead_time` | An uneven delay spoils the stagger, so steps report `:gathering`. A random delay of up to 1 ms leaves most rows stale. Raise `spacing`, and check the next limit. |
+| gap + 60 µs + delay ≤ the time to cross a bearing | **Bearings are skipped and go stale, though every step reports `:filed`.** Use fewer bearings, a shorter gap or a slower antenna. |
+| 2 × (gap + 60 µs) + delay ≤ the time of `beam_ticks` ticks | Pulses point too far apart to be compared, so steps report `:gathering`. |
+| That sum plus a tick's time ≤ `stall_after`, and plus a turn's time ≤ `slowest_turn` | Steps report `:stalled` or `:finding_bow`. |
+
+A bearing is `ticks_per_turn / bearings` ticks wide, rounded down. If the antenna's speed varies, the limits have to hold at each speed. With the other settings at their defaults, they come to this:
+
+| `spacing` | `bearings` | Width | Turn | Longest delay |
+|-|-|-|-|-|
+| 250 µs | 2048 | 100 ns | 2.5 s or 1.25 s | 230 µs |
+| 250 µs | 2048 | 1000 ns | 2.5 s | 149 µs |
+| 250 µs | 2048 | 1000 ns | 1.25 s | None will do, as a turn has only about 1,200 pulses |
+| 250 µs | 1024 | 1000 ns | 1.25 s | 149 µs |
+| 1020 µs | 2048 | 100 ns | 2.5 s | 140 µs |
+| 1020 µs | 1024 | 100 ns | 2.5 s | 1000 µs |
+
+Even with no delay, 2048 bearings need a turn of 2.2 s or more at 1000 ns, or a width of at most 544 ns with a 1.25 s turn. The driver isn't told the antenna's speed, so it can't refuse settings that break these limits.
+
+Two things can cost a row even within them. A change of width that changes the gap may cost one step's `:filed`, and a bow mark that comes early leaves stale any last rows that it cut off.
 
 ## What's proved
 These hold for any readings, any settings and any order of calls, for one driver on a scanner that keeps the promises in scanner.stet. rules.stet has the definitions.

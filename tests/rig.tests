@@ -73,6 +73,6 @@ pub fn Rig.fresh_row(self, bearing: Size) -> [u8] {
 
 pub fn Rig.stale_bearings(self) -> List<Int> {
   List
-    .filled_by(small.bearings, bearing => bearing)
+    .filled_by(@driver.config.bearings, bearing => bearing)
     .filter(bearing => @driver.row(bearing) is :stale(_))
 }
