@@ -1,6 +1,8 @@
 // Laws that are only here for their proofs.
+import ./config { Config }
 import ./rules
-import ./scanner { Uptime }
+import ./scanner { Reading, Uptime }
+import ./sweep { Sweep, ticks_between }
 
 // A radar that fires at a steady rate. Its times are in nanoseconds.
 pub data SteadyRadar { start: Int, period: Int, width: Int }
@@ -24,4 +26,44 @@ pub proof fn steady_radar_never_lines_up(
   claim not (is_heard(radar, theirs[0], ours[0], delay)
     and is_heard(radar, theirs[1], ours[1], delay)
     and is_heard(radar, theirs[2], ours[2], delay))
+}
+
+// If the antenna moves by no more than a bearing's ticks between two readings, and its mark is
+// neither early nor late, it's then on the same bearing or the next.
+pub proof fn no_bearing_is_skipped(sweep: Sweep, mark: u32, reading: Reading, config: Config) {
+  spec moved = ticks_between(sweep.ticks, reading.ticks)
+  spec left = config.ticks_per_turn - ticks_between(mark, sweep.ticks)
+
+  require sweep.marks.last() == mark, left > 0
+  require moved * config.bearings <= config.ticks_per_turn
+  require match reading.bow_mark {
+    some(next) => moved >= left and ticks_between(mark, next) == config.ticks_per_turn
+    none => moved < left
+  }
+
+  claim if sweep.bearing(config) is some(from) {
+    sweep.after(reading, config).bearing(config) is some(to)
+      and (to == from or to == from + 1 or (from == config.bearings - 1 and to == 0))
+  }
+
+  spec ticks = ticks_between(mark, sweep.ticks)
+  if moved < left {
+    prove ticks_between(mark, reading.ticks) == ticks + moved
+    moves_on_by_at_most_one(ticks, moved, config.bearings, config.ticks_per_turn)
+  } else {
+    prove reading.bow_mark is some(next) and ticks_between(next, reading.ticks) == moved - left
+    crosses_the_bow(ticks, moved - left, config.bearings, config.ticks_per_turn)
+  }
+}
+
+proof fn moves_on_by_at_most_one(ticks: Int, moved: Int, bearings: Int, turn: Int) {
+  require ticks >= 0, moved >= 0, bearings > 0, turn > 0, moved * bearings <= turn
+
+  claim 0 <= (ticks + moved) * bearings / turn - ticks * bearings / turn <= 1
+}
+
+proof fn crosses_the_bow(from: Int, to: Int, bearings: Int, turn: Int) {
+  require 0 <= from < turn, to >= 0, bearings > 0, (turn - from + to) * bearings <= turn
+
+  claim from * bearings / turn == bearings - 1 and to * bearings / turn == 0
 }

@@ -84,12 +84,24 @@ pub unique type Driver {
   claim if @readings.last() is some(last) { last.now == @now }
   claim @duty.is_sound(@config) and @traces.follows(@duty.pulses) and @traces.matches(@answers)
   claim max(@spaced_until, @duty.rested_at).micros() == rules.next_due(@duty.pulses, @config)
+  claim @answers.size == @duty.pulses.size and @knows_latest_delay()
 
   // Only a step changes the picture or the record, and nothing changes the ratings.
   claim every pub method except [step] {
     identical(self, Driver { ..old self, mode: @mode, width: @width })
   }
   claim every pub method { @config == old @config }
+
+// If the latest step fired promptly, its pulse was held back by the stagger's delay and no more.
+spec fn Driver.knows_latest_delay(self) -> Bool {
+  spec last = @answers.size - 1
+  (if @answers.last() is some(answer) { answer.step <= @readings.size })
+    and if rules.was_prompt(@answers, @duty.pulses, last, @readings.size, @config) {
+      @duty.pulses is [.., previous, latest]
+        and latest.at.micros()
+          == rules.due_after(previous, @config) + @stagger.latest_delay().micros()
+    }
+}
 
 // Returns a driver that's off. The serial number picks its pattern of gaps between pulses, so it
 // should differ from one boat to the next.
@@ -122,7 +134,8 @@ pub fn Driver.step(edit self) -> Status fails ClockWentBack uses Scanner {
     and (old @answers).is_prefix_of(@answers)
   claim every Scanner.fire(_, echoes) returned _ {
     spec is_heard = succeeds and result is :gathering | :filed(_)
-    @readings.last() is some(reading) and @answers.last() == Answer { reading, is_heard, echoes }
+    @readings.last() is some(reading)
+      and @answers.last() == Answer { step: @readings.size, reading, is_heard, echoes }
   }
 
   claim if last Scanner.read returned reading and last Scanner.switch(power) returned _ {
@@ -165,6 +178,17 @@ pub fn Driver.step(edit self) -> Status fails ClockWentBack uses Scanner {
       and (result is :filed(_))
         == (rules.ends_staggered(@duty.pulses)
           and rules.ends_comparable(@answers, @config.beam_ticks))
+  }
+
+  // However uneven a caller is, two prompt steps running at one width give staggered pulses.
+  claim if Scanner.fire called
+      and @duty.pulses is [.., first, second, _]
+      and first.width == second.width {
+    spec last = @answers.size - 1
+    if rules.was_prompt(@answers, @duty.pulses, last - 1, @readings.size - 1, @config)
+        and rules.was_prompt(@answers, @duty.pulses, last, @readings.size, @config) {
+      rules.ends_staggered(@duty.pulses)
+    }
   }
 
   // That row gains what the three agree on, and keeps nothing from an earlier turn.
@@ -270,6 +294,11 @@ fn Driver.wait(self, reason: Status) -> Status {
 fn Driver.transmit(edit self, pulse: Pulse, position: Position, reading: Reading) -> Status {
   require position.bearing < @config.bearings
   proved require position.turn == @antenna.turn and @antenna.marked_after is not none
+  spec due = rules.next_due(old @duty.pulses, old @config)
+  proved require if reading.now.micros() + @config.lead_time.micros() <= due {
+    pulse.at.micros() == due + @stagger.latest_delay().micros()
+  }
+
   proved require @duty.rested_at <= pulse.at and pulse.at.micros() <= 3 << 58
 
   // A pulse counts even if it's missed, so the limit doesn't depend on what the scanner reports.
@@ -279,7 +308,9 @@ fn Driver.transmit(edit self, pulse: Pulse, position: Position, reading: Reading
   @traces.rotate()
   outcome = Scanner.fire(pulse, edit @traces.newest_echoes())
   is_heard = outcome is :fired(level) and @tuner.observe(level, @config.min_tune_level)
-  @answers = proof_only(@answers + [Answer { reading, is_heard, echoes: @traces.newest_echoes() }])
+  @answers = proof_only(
+    @answers + [Answer { step: @readings.size, reading, is_heard, echoes: @traces.newest_echoes() }]
+  )
   if outcome is :missed { return :missed }
   if not is_heard { return :tuning }
   @traces.trust_newest(Origin { at: pulse.at, ticks: reading.ticks })

@@ -50,7 +50,11 @@ pub spec fn rest(width: Int, config: Config) -> Int {
 // The earliest microsecond at which another pulse may follow these.
 pub spec fn next_due(pulses: [Pulse], config: Config) -> Int {
   last = pulses.last() else return 0
-  last.at.micros() + max(config.spacing.micros(), rest(last.width, config))
+  due_after(last, config)
+}
+
+pub spec fn due_after(pulse: Pulse, config: Config) -> Int {
+  pulse.at.micros() + max(config.spacing.micros(), rest(pulse.width, config))
 }
 
 // The pulse is 0 to 60 µs after it's due, or after the lead time if that ends later.
@@ -72,6 +76,7 @@ pub spec fn ends_staggered(pulses: [Pulse]) -> Bool {
 
 // What came of a pulse.
 pub spec data Answer {
+  step: Int,         // How many readings there had been.
   reading: Reading,  // The one just before the pulse.
   is_heard: Bool,    // It was fired, and the receiver was in tune.
   echoes: List<u8>,
@@ -94,3 +99,17 @@ pub spec fn agreed_echo(answers: [Answer], cell: Int, min_echo: u8) -> u8 {
 }
 
 spec fn Answer.echo(self, cell: Int) -> u8 { @echoes.get(cell) else 0 }
+
+// Pulse number `i` was fired by this step, which began at least a lead time before it was due.
+pub spec fn was_prompt(
+  answers: [Answer],
+  pulses: [Pulse],
+  i: Int,
+  step: Int,
+  config: Config,
+) -> Bool {
+  answer = answers.get(i) else return false
+  previous = pulses.get(i - 1) else return false
+  answer.step == step
+    and answer.reading.now.micros() + config.lead_time.micros() <= due_after(previous, config)
+}

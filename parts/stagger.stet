@@ -13,6 +13,8 @@ pub type Stagger { rng: random.Rng, slot: Slot }
 
 pub fn Stagger.new(seed: Int) -> Stagger { Stagger { rng: random.new(seed), slot: 0 } }
 
+pub spec fn Stagger.latest_delay(self) -> Duration { @slot * slot_time }
+
 // Returns the time to add to the next gap. It's never the same twice running.
 pub fn Stagger.next_delay(edit self) -> Duration {
   claim 0s <= result <= max_delay and result == @slot * slot_time
