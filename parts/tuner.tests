@@ -40,3 +40,24 @@ test "it keeps searching while the peak is outside the band" {
     expect not pulse(edit tuner, 1100) and tuner.state is :searching(_)
   }
 }
+
+test "a level of exactly the minimum is enough, once the search is over" {
+  var tuner = Tuner()
+  for _ in 0..64 { expect not tuner.observe(128, 128) }
+  for _ in 0..64 { expect tuner.observe(128, 128) }
+}
+
+test "it searches again only after a whole round of 16 weak pulses" {
+  strong = each(0, 7, 15)
+  var tuner = Tuner { state: :climbing(Climb { center: 500 }) }
+  for count in 0..16 {
+    _ = tuner.observe(if count == strong { 128 } else { 127 }, 128)
+  }
+
+  for _ in 0..16 {
+    expect tuner.state is :climbing(_)
+    expect not tuner.observe(127, 128)
+  }
+
+  expect tuner.state is :searching(_)
+}

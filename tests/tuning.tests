@@ -1,3 +1,4 @@
+import ../river_radar { Config }
 import ../simulator { Model, Simulator }
 import ./rig { Rig, small, small_model, turn }
 
@@ -23,4 +24,13 @@ test "a transmitter outside the band is reported" {
   var rig = Rig.running()
   rig.scanner.frequency_shift = 1000
   expect rig.run(turn) == [:tuning]
+}
+
+// At 36 steps past the end of the band, the simulator's tune level is between 55 and 90.
+test "a weak signal is used only if min_tune_level allows it" {
+  min_tune_level: u8 = each(50, 100)
+  var rig = Rig.running(Config { ..small, min_tune_level }, Model { ..small_model, drift: 0 })
+  rig.scanner.frequency_shift = 511 + 36
+  _ = rig.run(turn)
+  expect rig.run(turn) == [if min_tune_level == 50 { :filed(0) } else { :tuning }]
 }
