@@ -218,6 +218,9 @@ pub fn Driver.step(edit self) -> Status fails ClockWentBack uses Scanner {
     every bearing in 0..@config.bearings { @row(bearing) is :stale(_) }
   }
 
+  // Only the caller chooses these.
+  claim @mode == old @mode and @width == old @width
+
   // The heater runs when it's asked for, and the motor once the transmitter is warm too.
   claim Scanner.switch.calls.size == 1
   claim last Scanner.switch(power) returned _
