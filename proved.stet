@@ -48,10 +48,8 @@ pub proof fn no_bearing_is_skipped(sweep: Sweep, mark: u32, reading: Reading, co
 
   spec ticks = ticks_between(mark, sweep.ticks)
   if moved < left {
-    prove ticks_between(mark, reading.ticks) == ticks + moved
     moves_on_by_at_most_one(ticks, moved, config.bearings, config.ticks_per_turn)
   } else {
-    prove reading.bow_mark is some(next) and ticks_between(next, reading.ticks) == moved - left
     crosses_the_bow(ticks, moved - left, config.bearings, config.ticks_per_turn)
   }
 }

@@ -297,12 +297,15 @@ fn Driver.wait(self, reason: Status) -> Status {
 fn Driver.transmit(edit self, pulse: Pulse, position: Position, reading: Reading) -> Status {
   require position.bearing < @config.bearings
   proved require position.turn == @antenna.turn and @antenna.marked_after is not none
+  proved require @duty.rested_at <= pulse.at and pulse.at.micros() <= 3 << 58
   spec due = rules.next_due(old @duty.pulses, old @config)
   proved require if reading.now.micros() + @config.lead_time.micros() <= due {
     pulse.at.micros() == due + @stagger.latest_delay().micros()
   }
 
-  proved require @duty.rested_at <= pulse.at and pulse.at.micros() <= 3 << 58
+  claim every bearing in 0..@config.bearings {
+    result == :filed(bearing) or @picture.row(bearing) == (old @picture).row(bearing)
+  }
 
   // A pulse counts even if it's missed, so the limit doesn't depend on what the scanner reports.
   @duty.spend(pulse, @config)
