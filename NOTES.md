@@ -5,6 +5,7 @@
 - **What are the scanner's ratings?** SPEC.md gives no numbers, so each is a setting, with a default that suits a small river radar. Check them against the real scanner's data sheet.
 - **How soon is a stall known?** The driver stops firing within `stall_after` of the last tick. If ticks keep coming while the antenna stands still, as with a snapped belt or a chattering sensor, only the missing bow mark shows it, and that takes up to `slowest_turn`. Until then, rows are filed where the ticks say. They all go stale when the mark fails to fit.
 - **What if several pulses fall on one bearing?** Each leaves a finished row, with the strongest agreed echo at each distance so far in that pass. So a bearing may be reported several times running.
+- **Is it enough for skipped bearings to go stale?** If pulses are too far apart for the antenna's speed, `step` still reports `:filed`, and only `row` shows the loss. The driver isn't told that speed, so it doesn't refuse such settings. README.md gives the limits.
 
 ## Rules that must always hold
 1. The transmitter never fires while it's cold.
@@ -13,11 +14,12 @@
 4. An echo is shown only if consecutive pulses agree on its distance, so another boat's radar leaves no streak.
 5. A bearing that wasn't swept is marked stale. Old echoes, or a deaf receiver's silence, are never passed off as the river.
 6. A barge is shown at its true bearing and distance, and its row is finished before the next pulse.
+7. While nothing fails, a caller that keeps within the limits in README.md gets every row.
 
 ## Other rules
 - A new driver always waits a whole warm-up, and so does any break in the heater, however short. A new driver knows nothing of an earlier one's pulses.
 - The motor runs only in transmit mode, once the transmitter is warm.
-- Firing needs two bow marks that are a turn apart, give or take `tick_slack`. A mark that's early, late or missing, or switching the motor off, makes every row stale and starts that again.
+- Firing needs two bow marks that are a turn apart, give or take `tick_slack`. A mark that's early, late or missing, or any stop of the motor (for standby, switching off or a break in the heater), makes every row stale and starts that again.
 - A row is stale once the antenna has passed its bearing without filing it, or once it's older than `slowest_turn`.
 - A gap of more than `stall_after` between two readings counts as a stall, even if there were ticks in it.
 - Wide pulses are spaced further apart to keep within the limit. They're never narrowed or sent in bursts. A missed pulse counts towards the limit.

@@ -74,19 +74,26 @@ Even with no delay, 2048 bearings need a turn of 2.2 s or more at 1000 ns, or a 
 Two things can cost a row even within them. A change of width that changes the gap may cost one step's `:filed`, and a bow mark that comes early leaves stale any last rows that it cut off.
 
 ## What's proved
-These hold for any readings, any settings and any order of calls, for one driver on a scanner that keeps the promises in scanner.stet. rules.stet has the definitions.
+These hold for any readings, any settings and any order of calls, for one driver on a scanner that keeps the promises in scanner.stet. rules.stet and sweep.stet have the definitions.
 - **Never cold.** A pulse is fired only in transmit mode, only if the readings go back a whole `warm_up` before it, and only if none in that time showed a break in the heater.
 - **Never stalled.** A pulse is fired only within `stall_after` of a motor tick, and within `slowest_turn` of a bow mark.
 - **Within the limit.** The pulses in any `window`, wherever it starts, add up to at most `pulse_time_limit`, however the width is changed.
-- **No streaks.** A row is filed only if the last three pulses were staggered, which is checked on every pulse. No steady radar can line up with three such pulses, if it fires at most 15,625 times a second, for at most 2 µs. The filter adds an echo only at a distance where all three of its inputs reach `min_echo`, and loses none where they all do. That its inputs are the last three pulses' echoes is only tested.
-- A row is filed only if the latest pulse was heard in tune, and it's fresh when `step` reports it.
-- Once the clock has gone back, nothing more is fired and every row is stale.
-- The driver's own code doesn't panic, given valid settings and a bearing that's in range. A step doesn't allocate, which is checked with the benchmark's scanner.
+- **On time.** A pulse has the width that was set. It's timed for a gap after the pulse before or `lead_time` after the step's reading, whichever is later, plus 0 to 60 µs.
+- **Only agreed echoes, and all of them.** When a step files a row, each cell that `row` returns has the weakest of the last three pulses' echoes there, or 0 if that's below `min_echo`. It keeps a stronger echo only if that was filed there since the latest bow mark. No other row's echoes change.
+- **No streaks.** A row is filed only if those three pulses were all heard at `min_tune_level` or more, were within `beam_ticks` by their readings, and were staggered. Those are checked on every pulse. No steady radar can line up with three staggered pulses, if it fires at most 15,625 times a second, for at most 2 µs.
+- **The right row.** Nothing is fired without two bow marks a turn apart. A row is filed at the bearing that the step's reading gives, by its ticks since the latest mark, or at the last bearing while a mark is late.
+- **Stale unless swept.** A row is fresh exactly when the bow is known, the row was filed on the antenna's latest pass over it, and that pass first filed it at most `slowest_turn` ago. A row is fresh when `step` reports it.
+- **A stopped motor leaves no live picture.** The heater is switched on unless the mode is `:off`, and the motor just when the mode is `:transmit` and the warm-up is over. Any step that leaves the motor off makes every row stale and forgets the bow.
+- **Keeping up, in two parts.** If three steps running fire at one width, and no delay between them is over gap - `lead_time`, their pulses are staggered. The third then files a row if all were heard and within `beam_ticks`. And two readings that are at most a bearing's ticks apart skip no bearing, if the bow mark is on time.
+- Once the clock has gone back, the heater and motor are switched off, nothing more is fired and every row is stale.
+- The driver's own code doesn't panic, given valid settings, a bearing that's in range, and fewer than 2^63 bow marks. A step doesn't allocate, which is checked with the benchmark's scanner.
+
+The proofs stop at the `Scanner` port. They take its readings as true, and say nothing of how long the code takes to run. A Config's settings are checked at run time, when it's made.
 
 ## What's only tested
 - That the radar does start firing, and recovers after faults.
-- That echoes are filed at their true bearing.
-- Which rows are stale, against a plain model that marks each bearing as the antenna passes.
-- That the tuner finds the transmitter and follows its drift.
+- That the limits in "Getting every row" together give a whole picture. Uneven callers are tried on each row of its table of delays, and on generated settings that only just meet the limits.
+- That the bearing which the ticks give is where the simulated antenna really points, and that the stale rows are those it really passed.
+- That the tuner finds the transmitter, follows its drift, and accepts a pulse that's in tune.
 
 The simulator also checks the first three rules at run time, and panics if a pulse breaks one. Nothing has been tried on real hardware. Two or more foreign radars, or one that staggers its own pulses, can agree by chance and leave a speck.
