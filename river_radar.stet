@@ -303,6 +303,8 @@ fn Driver.transmit(edit self, pulse: Pulse, position: Position, reading: Reading
     pulse.at.micros() == due + @stagger.latest_delay().micros()
   }
 
+  proved require @sweep.bearing(@config) == position.bearing
+  claim if result is :filed(bearing) { @sweep.bearing(@config) == bearing }
   claim every bearing in 0..@config.bearings {
     result == :filed(bearing) or @picture.row(bearing) == (old @picture).row(bearing)
   }

@@ -42,6 +42,8 @@ pub spec fn Sweep.bearing(self, config: Config) -> Int? {
 }
 
 pub spec fn Sweep.with_row(self, bearing: Size, now: Uptime) -> Sweep {
+  claim every config: Config { result.bearing(config) == @bearing(config) }
+
   if @this_turn.has(bearing) { return self }
   Sweep { ..self, this_turn: @this_turn.with_entry(bearing, now) }
 }
