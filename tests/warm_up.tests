@@ -1,6 +1,7 @@
-import ../river_radar { ClockWentBack, Config }
-import ../simulator { Simulator }
-import ./rig { Rig }
+import ../river_radar { ClockWentBack, Config, Status }
+import ../scanner { Reading, Scanner }
+import ../simulator { Model, Simulator }
+import ./rig { Rig, small, small_model, turn }
 
 test "the heater stays off until it's asked for" {
   var rig = Rig(:off)
@@ -41,6 +42,31 @@ test "switching off and on again takes a whole warm-up" {
   rig.driver.set_mode(:standby)
   expect rig.run(50ms) == [:warming_up]
   expect rig.step() == :standby
+}
+
+// Reports a steady heater, even while it's switched off.
+type StuckSensor {}
+
+StuckSensor is Scanner {
+  forward switch, fire, pause
+
+  fn read(self) -> Reading { Reading { ..Scanner.read(), is_heater_steady: true } }
+}
+
+fn step_with_stuck_sensor(edit rig: Rig) -> Status {
+  with Scanner = edit rig.scanner, Scanner = StuckSensor {} { rig.driver.step() }
+}
+
+test "time with the heater switched off isn't warm-up, whatever its sensor says" {
+  var rig = Rig(:standby, Config { ..small, warm_up: 1s }, Model { ..small_model, warm_up: 1s })
+  _ = rig.run(each(0s, 2s))
+  rig.driver.set_mode(:off)
+  while rig.scanner.now < 4s { expect step_with_stuck_sensor(edit rig) == :off }
+
+  rig.driver.set_mode(:transmit)
+  while step_with_stuck_sensor(edit rig) is not :filed(_) { expect rig.scanner.now < 5s + turn * 2 }
+
+  expect rig.scanner.now > 5s + turn
 }
 
 test "a clock that goes back shuts the scanner down for good" {
