@@ -71,6 +71,9 @@ pub unique type Driver {
   readings: ProofOnly<List<Reading>> = proof_only([]),
   answers: ProofOnly<List<Answer>> = proof_only([]),
   sweep: ProofOnly<Sweep> = proof_only(Sweep {}),
+
+  // The readings since the last step that had the heater switched off.
+  heating: ProofOnly<List<Reading>> = proof_only([]),
 }
   where picture.bearings == config.bearings,
     picture.cells == config.cells,
@@ -129,6 +132,12 @@ pub fn Driver.step(edit self) -> Status fails ClockWentBack uses Scanner {
     last Scanner.read returned reading and @readings == old @readings + [reading]
   }
 
+  claim if succeeds
+      and last Scanner.read returned reading
+      and last Scanner.switch(power) returned _ {
+    @heating == if power.heater { old @heating + [reading] } else { [] }
+  }
+
   claim @duty.pulses == old @duty.pulses + Scanner.fire.calls.map(call => call.args.pulse)
   claim @answers.size == (old @answers).size + Scanner.fire.calls.size
     and (old @answers).is_prefix_of(@answers)
@@ -148,7 +157,7 @@ pub fn Driver.step(edit self) -> Status fails ClockWentBack uses Scanner {
   claim before Scanner.fire(pulse, _) {
     old @mode is :transmit
       and last Scanner.read returned reading
-      and rules.was_heated(old @readings + [reading], pulse.at, old @config.warm_up)
+      and rules.was_heated(old @heating + [reading], pulse.at, old @config.warm_up)
       and rules.has_ticked(old @readings + [reading], pulse.at, old @config.stall_after)
       and rules.was_marked(old @readings + [reading], pulse.at, old @config.slowest_turn)
       and rules.is_within_limit(
@@ -347,6 +356,7 @@ fn Driver.observe(edit self, reading: Reading) {
   @readings = proof_only(@readings + [reading])
   @now = reading.now
   @warm_up.observe(reading)
+  @heating = proof_only(if @mode is :off { [] } else { @heating + [reading] })
   @antenna.observe(reading, @config)
   @sweep = proof_only(@sweep.after(reading, @config))
   if not @power().motor { @forget_bow() }
