@@ -17,7 +17,7 @@
 7. While nothing fails, a caller that keeps within the limits in README.md gets every row.
 
 ## Other rules
-- A new driver always waits a whole warm-up, and so does any break in the heater, however short. A new driver knows nothing of an earlier one's pulses.
+- A new driver always waits a whole warm-up, and so does any break in the heater, however short. Switching off counts as a break, whatever the heater's sensor says. A new driver knows nothing of an earlier one's pulses.
 - The motor runs only in transmit mode, once the transmitter is warm.
 - Firing needs two bow marks that are a turn apart, give or take `tick_slack`. A mark that's early, late or missing, or any stop of the motor (for standby, switching off or a break in the heater), makes every row stale and starts that again.
 - A row is stale once the antenna has passed its bearing without filing it, or once it's older than `slowest_turn`.

@@ -75,7 +75,7 @@ Two things can cost a row even within them. A change of width that changes the g
 
 ## What's proved
 These hold for any readings, any settings and any order of calls, for one driver on a scanner that keeps the promises in scanner.stet. rules.stet and sweep.stet have the definitions.
-- **Never cold.** A pulse is fired only in transmit mode, only if the readings go back a whole `warm_up` before it, and only if none in that time showed a break in the heater.
+- **Never cold.** A pulse is fired only in transmit mode, only if the driver has had the heater switched on for a whole `warm_up` before it, and only if no reading in that time showed a break in the heater.
 - **Never stalled.** A pulse is fired only within `stall_after` of a motor tick, and within `slowest_turn` of a bow mark.
 - **Within the limit.** The pulses in any `window`, wherever it starts, add up to at most `pulse_time_limit`, however the width is changed.
 - **On time.** A pulse has the width that was set. It's timed for a gap after the pulse before or `lead_time` after the step's reading, whichever is later, plus 0 to 60 µs.

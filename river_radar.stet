@@ -78,13 +78,14 @@ pub unique type Driver {
   where picture.bearings == config.bearings,
     picture.cells == config.cells,
     traces.cells() == config.cells
-  claim @warm_up.follows(@readings) and @antenna.follows(@readings)
+  claim @warm_up.follows(@heating) and @antenna.follows(@readings)
   claim @antenna.matches(@sweep, @config) and @picture.matches(@sweep, @antenna.turn)
   claim if @antenna.marked_after is some(marked) { marked <= @now }
   claim every _, time in @sweep.this_turn {
     @antenna.marked_after is some(marked) and marked <= time
   }
   claim if @readings.last() is some(last) { last.now == @now }
+  claim if @heating.last() is some(last) { last.now == @now }
   claim @duty.is_sound(@config) and @traces.follows(@duty.pulses) and @traces.matches(@answers)
   claim max(@spaced_until, @duty.rested_at).micros() == rules.next_due(@duty.pulses, @config)
   claim @answers.size == @duty.pulses.size and @knows_latest_delay()
@@ -235,7 +236,7 @@ pub fn Driver.step(edit self) -> Status fails ClockWentBack uses Scanner {
   claim last Scanner.switch(power) returned _
     and power.heater == (succeeds and @mode is not :off)
     and power.motor
-      == (succeeds and @mode is :transmit and rules.was_heated(@readings, @now, @config.warm_up))
+      == (succeeds and @mode is :transmit and rules.was_heated(@heating, @now, @config.warm_up))
 
   // Whatever stopped the motor, the picture mustn't go on looking live.
   claim last Scanner.switch(power) returned _
@@ -355,7 +356,9 @@ fn Driver.observe(edit self, reading: Reading) {
 
   @readings = proof_only(@readings + [reading])
   @now = reading.now
-  @warm_up.observe(reading)
+
+  // The heater's sensor could be stuck, so it isn't believed while the heater is switched off.
+  if @mode is :off { @warm_up = WarmUp() } else { @warm_up.observe(reading) }
   @heating = proof_only(if @mode is :off { [] } else { @heating + [reading] })
   @antenna.observe(reading, @config)
   @sweep = proof_only(@sweep.after(reading, @config))
