@@ -96,4 +96,4 @@ The proofs stop at the `Scanner` port. They take its readings as true, and say n
 - That the bearing which the ticks give is where the simulated antenna really points, and that the stale rows are those it really passed.
 - That the tuner finds the transmitter, follows its drift, and accepts a pulse that's in tune.
 
-The simulator also checks the first three rules at run time, and panics if a pulse breaks one. Nothing has been tried on real hardware. Two or more foreign radars, or one that staggers its own pulses, can agree by chance and leave a speck.
+The simulator also checks the first three rules at run time, and panics if a pulse breaks one. Nothing has been tried on real hardware. Two or more foreign radars, or one that staggers its own pulses, can agree by chance and leave a speck. Even one steady radar can widen a real barge by a pulse or two, if its pulses come at the barge's distance.

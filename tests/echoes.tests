@@ -1,6 +1,6 @@
 import ../river_radar { Config }
 import ../scanner { Pulse, Scanner }
-import ../simulator { ForeignRadar }
+import ../simulator { ForeignRadar, cell_time }
 import ./rig { Rig, small, turn }
 
 // Returns a scene with one thing in it, on a few of `rows` bearings and at one distance.
@@ -97,12 +97,35 @@ test "a steady radar leaves no trace, even when its period is one of our gaps" {
 
 type Period = Int where 64_000 <= it <= 2_000_000
 
-test "a foreign radar neither adds to a barge nor hides it" (period: Period, start: u32) {
-  var rig = Rig.running()
+// Returns the bearings at which a turn shows a barge that's in cell 12 of bearing 9. The picture
+// has to have an echo just where three pulses running met the barge or the foreign radar.
+fn barge_bearings(period: Period, start: u32) -> List<Int> {
+  var rig = Rig.running(), hits_running = 0, bearings = List<Int>()
   rig.scanner.foreign_radars = [ForeignRadar { period, start, width: 2000 }]
   rig.scanner.scene = scene_with(64, 9, 1, 12)
-  _ = rig.run(turn)
-  expect echoes(rig) == [(9, 12)]
+  end = rig.scanner.now + turn
+  while rig.scanner.now < end {
+    :filed(bearing) = rig.step() else panic("each pulse files a row")
+    phase = (rig.scanner.now.micros() * 1000 + 12 * cell_time - start).floor_mod(period)
+    hits_running = if rig.scanner.bearing(64) == 9 or phase < 2000 { hits_running + 1 } else { 0 }
+    if hits_running >= 3 { bearings.push(bearing) }
+  }
+
+  bearings.dedup()
+  expect echoes(rig) == bearings.map(bearing => (bearing, 12))
+  bearings
+}
+
+test "a foreign radar can't hide a barge, and can only add to its edge" (
+  period: Period,
+  start: u32,
+) {
+  expect barge_bearings(period, start) is [9] | [8, 9] | [9, 10] | [8, 9, 10]
+}
+
+test "foreign pulses at a barge's distance widen it, if they come just as the beam reaches it" {
+  expect barge_bearings(134_877, 0) == [8, 9]
+  expect barge_bearings(134_877, 2000) == [9]
 }
 
 test "a program that's steadily a little slow still gets every row" {
