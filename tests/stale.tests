@@ -49,6 +49,19 @@ test "rows age while the antenna is jammed, the oldest first" {
   expect rig.stale_bearings().size == 64
 }
 
+test "rows filed from a jammed antenna's false ticks are stale once the mark is overdue" {
+  var rig = swept_to(0)
+  overdue_at = rig.scanner.now + small.slowest_turn
+  rig.scanner.is_jammed = true
+  while rig.scanner.now < overdue_at {
+    rig.scanner.miscount(1)
+    _ = rig.run(2ms)
+  }
+
+  expect rig.step() == :finding_bow
+  expect rig.stale_bearings().size == 64
+}
+
 test "rows from a miscounted turn don't come back when the bow is found" {
   var rig = swept_to(10)
   rig.scanner.miscount(-20)
