@@ -275,6 +275,9 @@ pub fn Driver.row(self, bearing: Size) -> Row {
   require bearing < @config.bearings
   claim (result is :fresh(_)) == @sweep.has_swept(bearing, @now, @config)
 
+  // However the ticks run on, an antenna that has stopped going round leaves no live picture.
+  claim if result is :fresh(_) { rules.was_marked(@readings, @now, @config.slowest_turn) }
+
   echoes = @picture.row(bearing)
   if @is_fresh(bearing) { :fresh(echoes) } else { :stale(echoes) }
 }
