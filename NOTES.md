@@ -3,7 +3,7 @@
 ## Open questions
 - **How many pulses have to agree?** SPEC.md says "consecutive pulses". The driver asks for three. With two, a radar whose period equals one of our gaps still gets through, however the gaps vary.
 - **What are the scanner's ratings?** SPEC.md gives no numbers, so each is a setting, with a default that suits a small river radar. Check them against the real scanner's data sheet.
-- **How soon is a stall known?** The driver stops firing within `stall_after` of the last tick. If ticks keep coming while the antenna stands still, as with a snapped belt or a chattering sensor, only the missing bow mark shows it, and that takes up to `slowest_turn`. Until then, rows are filed where the ticks say. They all go stale when the mark fails to fit.
+- **How soon is a stall known?** The driver stops firing within `stall_after` of the last tick. If ticks keep coming while the antenna stands still, as with a snapped belt or a chattering sensor, only the missing bow mark shows it, and that takes up to `slowest_turn`. Until then, rows are filed where the ticks say. They all go stale when the mark is overdue or fails to fit.
 - **What if several pulses fall on one bearing?** Each leaves a finished row, with the strongest agreed echo at each distance so far in that pass. So a bearing may be reported several times running.
 - **Is it enough for skipped bearings to go stale?** If pulses are too far apart for the antenna's speed, `step` still reports `:filed`, and only `row` shows the loss. The driver isn't told that speed, so it doesn't refuse such settings. README.md gives the limits.
 
@@ -19,7 +19,8 @@
 ## Other rules
 - A new driver always waits a whole warm-up, and so does any break in the heater, however short. Switching off counts as a break, whatever the heater's sensor says. A new driver knows nothing of an earlier one's pulses.
 - The motor runs only in transmit mode, once the transmitter is warm.
-- Firing needs two bow marks that are a turn apart, give or take `tick_slack`. A mark that's early, late or missing, or any stop of the motor (for standby, switching off or a break in the heater), makes every row stale and starts that again.
+- Firing needs two bow marks that are a turn apart, give or take `tick_slack`. A mark that's early, late or missing by the tick count, or any stop of the motor (for standby, switching off or a break in the heater), makes every row stale and starts that again.
+- After `slowest_turn` with no bow mark, nothing is fired and every row is stale until a mark comes that fits. A mark is timed from the reading before it, so a long gap between readings can cause that too.
 - A row is stale once the antenna has passed its bearing without filing it, or once it's older than `slowest_turn`.
 - A gap of more than `stall_after` between two readings counts as a stall, even if there were ticks in it.
 - Wide pulses are spaced further apart to keep within the limit. They're never narrowed or sent in bursts. A missed pulse counts towards the limit.

@@ -273,10 +273,10 @@ pub fn Driver.step(edit self) -> Status fails ClockWentBack uses Scanner {
 // Returns a bearing's row, as of the latest step.
 pub fn Driver.row(self, bearing: Size) -> Row {
   require bearing < @config.bearings
-  claim (result is :fresh(_)) == @sweep.has_swept(bearing, @now, @config)
 
   // However the ticks run on, an antenna that has stopped going round leaves no live picture.
-  claim if result is :fresh(_) { rules.was_marked(@readings, @now, @config.slowest_turn) }
+  spec is_going_round = rules.was_marked(@readings, @now, @config.slowest_turn)
+  claim (result is :fresh(_)) == (is_going_round and @sweep.has_swept(bearing, @now, @config))
 
   echoes = @picture.row(bearing)
   if @is_fresh(bearing) { :fresh(echoes) } else { :stale(echoes) }
@@ -294,11 +294,12 @@ spec fn Driver.shown(self, bearing: Size) -> [u8] {
   }
 }
 
-// While the bow is lost, any row could have been filed under the wrong bearing.
+// While the bow is lost or overdue, any row could have been filed under the wrong bearing.
 fn Driver.is_fresh(self, bearing: Size) -> Bool {
   require bearing < @config.bearings
 
   @antenna.position(@config) is some(position)
+    and @antenna.has_passed_bow(@now, @config.slowest_turn)
     and @picture.is_fresh(bearing, position, @now, @config.slowest_turn)
 }
 

@@ -36,6 +36,9 @@ pub spec fn Antenna.follows(self, readings: [Reading]) -> Bool {
     and count.at == last.now
     and (if @moved_after is some(time) { rules.has_ticked(readings, time, 0s) })
     and (if @marked_after is some(time) { rules.was_marked(readings, time, 0s) })
+    and every i in 1..readings.size {
+      readings[i].bow_mark is none or (@marked_after is some(time) and readings[i - 1].now <= time)
+    }
 }
 
 // Whether this knows as much of the bow as the sweep does.

@@ -115,13 +115,20 @@ type Millis = Int where 0 <= it <= 100
 type Events = List<Event> where it.size <= 12
 type Event = run(Millis) | be_busy(Millis) | jam(Bool) | detune(Bool) | set_width(Width)
 
-// The model marks each bearing as the antenna really leaves it, and knows nothing of turns.
-type Marks { antenna: Int, first_filed: List<Duration?>, is_filed_on_this_pass: Bool = false }
+// The model marks each bearing as the antenna really leaves it, and doesn't count turns.
+type Marks {
+  antenna: Int,
+  first_filed: List<Duration?>,
+  is_filed_on_this_pass: Bool = false,
+  read_at: Duration = 0s,
+  passed_bow_after: Duration = 0s,
+}
 
 fn Marks.move_to(edit self, bearing: Int) {
   while @antenna != bearing {
     if not @is_filed_on_this_pass { @first_filed[@antenna] = none }
     @antenna = (@antenna + 1) % 64
+    if @antenna == 0 { @passed_bow_after = @read_at }
     @is_filed_on_this_pass = false
   }
 }
@@ -129,15 +136,16 @@ fn Marks.move_to(edit self, bearing: Int) {
 fn Marks.step(edit self, edit rig: Rig) {
   now = rig.scanner.now
   @move_to(rig.scanner.bearing(64))
+  @read_at = now
   if rig.step() is :filed(bearing) {
     expect bearing == @antenna
-    if not (@is_filed_on_this_pass and @is_fresh(bearing, now)) { @first_filed[bearing] = now }
+    if not @is_filed_on_this_pass { @first_filed[bearing] = now }
     @is_filed_on_this_pass = true
   }
 }
 
 fn Marks.is_fresh(self, bearing: Size, now: Duration) -> Bool {
-  @first_filed[bearing] is some(time) and now - time <= small.slowest_turn
+  @first_filed[bearing] is some(time) and now - min(time, @passed_bow_after) <= small.slowest_turn
 }
 
 test "the stale bearings are those that a plain model marks" (events: Events) {
