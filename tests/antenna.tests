@@ -54,6 +54,20 @@ test "a sensor that chatters on a jammed antenna doesn't keep the transmitter fi
   }
 }
 
+test "a tick count that rocks to and fro on a jammed antenna doesn't count as turning" {
+  var rig = Rig.running()
+  rig.scanner.is_jammed = true
+  for rock in 0..20 {
+    rig.scanner.miscount(if rock % 2 == 0 { 1 } else { -1 })
+    statuses = rig.run(6ms)
+    if rock > 0 { expect statuses == [:finding_bow] }
+  }
+
+  rig.scanner.is_jammed = false
+  expect rig.run(turn * 3 / 2) == [:finding_bow]
+  expect rig.run(turn) == [:finding_bow, :gathering, :filed(0)]
+}
+
 test "ticks from early in a long gap between readings don't count as turning" {
   var rig = Rig.running()
   rig.scanner.pass(1ms)

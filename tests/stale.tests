@@ -70,6 +70,16 @@ test "rows from a miscounted turn don't come back when the bow is found" {
   expect rig.stale_bearings().size == 63
 }
 
+test "a tick count that goes back doesn't make unswept rows fresh again" {
+  var rig = swept_to(10)
+  rig.scanner.frequency_shift = 1000
+  _ = rig.run(9ms)
+  expect rig.stale_bearings() == [11, 12, 13]
+  rig.scanner.miscount(each(-4, -20))
+  _ = rig.step()
+  expect rig.driver.row(13) is :stale(_)
+}
+
 test "standby makes everything stale at once, and keeps the echoes" {
   var rig = swept_to(10)
   rig.scanner.scene = [[200]]
