@@ -28,6 +28,17 @@ pub proof fn steady_radar_never_lines_up(
     and is_heard(radar, theirs[2], ours[2], delay))
 }
 
+// Between bow marks, no reading can turn the bearing back, or make a stale row fresh.
+pub proof fn no_reading_undoes_a_pass(sweep: Sweep, now: Uptime, reading: Reading, config: Config) {
+  require reading.bow_mark is none, now <= reading.now
+
+  spec next = sweep.after(reading, config)
+  claim if next.bearing(config) is some(to) { sweep.bearing(config) is some(from) and from <= to }
+  claim every bearing: Size {
+    if next.has_swept(bearing, reading.now, config) { sweep.has_swept(bearing, now, config) }
+  }
+}
+
 // If the antenna moves by no more than a bearing's ticks between two readings, and its mark is
 // neither early nor late, it's then on the same bearing or the next.
 pub proof fn no_bearing_is_skipped(sweep: Sweep, mark: u32, reading: Reading, config: Config) {
