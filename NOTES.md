@@ -19,7 +19,7 @@
 ## Other rules
 - A new driver always waits a whole warm-up, and so does any break in the heater, however short. Switching off counts as a break, whatever the heater's sensor says. A new driver knows nothing of an earlier one's pulses.
 - The motor runs only in transmit mode, once the transmitter is warm.
-- Firing needs two bow marks that are a turn apart, give or take `tick_slack`. A mark that's early, late or missing by the tick count, or any stop of the motor (for standby, switching off or a break in the heater), makes every row stale and starts that again.
+- Firing needs two bow marks that are a turn apart, give or take `tick_slack`. A mark that's early, late or missing by the tick count, a count that goes back, or any stop of the motor (for standby, switching off or a break in the heater), makes every row stale and starts that again.
 - After `slowest_turn` with no bow mark, nothing is fired and every row is stale until a mark comes that fits. A mark is timed from the reading before it, so a long gap between readings can cause that too.
 - A row is stale once the antenna has passed its bearing without filing it, or once it's older than `slowest_turn`.
 - A gap of more than `stall_after` between two readings counts as a stall, even if there were ticks in it.

@@ -37,6 +37,19 @@ pub proof fn no_reading_undoes_a_pass(sweep: Sweep, now: Uptime, reading: Readin
   claim every bearing: Size {
     if next.has_swept(bearing, reading.now, config) { sweep.has_swept(bearing, now, config) }
   }
+
+  if sweep.marks.last() is some(mark) and next.bearing(config) is not none {
+    spec from = ticks_between(mark, sweep.ticks)
+    spec to = ticks_between(mark, reading.ticks)
+    keeps_order(from, to, config.bearings, config.ticks_per_turn)
+  }
+}
+
+proof fn keeps_order(from: Int, to: Int, bearings: Int, turn: Int) {
+  require 0 <= from <= to, bearings > 0, turn > 0
+
+  claim from * bearings / turn <= to * bearings / turn
+  claim if from < turn { from * bearings / turn < bearings }
 }
 
 // If the antenna moves by no more than a bearing's ticks between two readings, and its mark is

@@ -21,7 +21,8 @@ pub data Reading {
   // to remember a break, however short, until it's read.
   is_heater_steady: Bool,
 
-  // Counts the motor's ticks. It may start anywhere, and wraps around.
+  // Counts the motor's ticks. It may start anywhere, and wraps around. If it goes back, the driver
+  // stops firing until it has found the bow again.
   ticks: u32,
 
   // What `ticks` was at the latest bow mark, if there has been one since the previous reading.

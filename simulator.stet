@@ -91,11 +91,11 @@ pub fn Simulator.bearing(self, bearings: Size) -> Int {
   (@travel % @model.turn_time) * bearings / @model.turn_time
 }
 
-// Makes the tick counter gain or lose ticks. No driver could tell those from real ones, so they
-// count as movement until the bow mark is late.
+// Makes the tick count jump forward or back. No driver could tell extra ticks from real ones, so
+// they count as movement until the bow mark is late.
 pub fn Simulator.miscount(edit self, ticks: i32) {
   @tick_offset = @tick_offset +% u32.wrap(ticks)
-  if ticks != 0 { @ticked_at = @now }
+  if ticks > 0 { @ticked_at = @now }
 }
 
 // Reports a bow mark wherever the antenna happens to be.

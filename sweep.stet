@@ -4,7 +4,8 @@ import ./config { Config }
 import ./scanner { Reading, Uptime }
 
 pub spec data Sweep {
-  // The tick count at each bow mark since the motor was last off, or a mark was last overdue.
+  // The tick count at each bow mark since the bow was last lost: by the motor being off, a mark
+  // being overdue or the count going back.
   marks: List<u32> = [],
   ticks: u32 = 0,
 
@@ -19,10 +20,13 @@ pub spec fn ticks_between(earlier: Int, later: Int) -> Int {
 }
 
 pub spec fn Sweep.after(self, reading: Reading, config: Config) -> Sweep {
+  spec went_back =
+    @marks.last() is some(mark) and ticks_between(mark, reading.ticks) < ticks_between(mark, @ticks)
+  spec kept = if went_back { Sweep {} } else { self }
   spec next = if reading.bow_mark is some(mark) {
-    Sweep { marks: @marks + [mark], ticks: reading.ticks, last_turn: @this_turn }
+    Sweep { marks: kept.marks + [mark], ticks: reading.ticks, last_turn: kept.this_turn }
   } else {
-    Sweep { ..self, ticks: reading.ticks }
+    Sweep { ..kept, ticks: reading.ticks }
   }
 
   spec is_overdue = next.marks.last() is some(mark)

@@ -45,7 +45,7 @@ pub spec fn Antenna.follows(self, readings: [Reading]) -> Bool {
 pub spec fn Antenna.matches(self, sweep: Sweep, config: Config) -> Bool {
   @position(config)?.bearing == sweep.bearing(config) and match @bow {
     :unknown => sweep.marks.size == 0
-    :seen(mark) | :confirmed(mark) => sweep.marks.last() == mark and @latest is not none
+    :seen(mark) | :confirmed(mark) => sweep.marks.last() == mark and @latest?.ticks == sweep.ticks
   }
 }
 
@@ -57,6 +57,11 @@ pub fn Antenna.observe(edit self, reading: Reading, config: Config) {
   if @latest is some(count) {
     if count.ticks != reading.ticks { @moved_after = count.at }
     if reading.bow_mark is not none { @marked_after = count.at }
+
+    // The motor only turns one way, so a count that goes back says nothing of where it points.
+    if @bow is :seen(mark) | :confirmed(mark) and reading.ticks -% mark < count.ticks -% mark {
+      @bow = :unknown
+    }
   }
 
   @latest = Count { ticks: reading.ticks, at: reading.now }

@@ -78,8 +78,8 @@ test "ticks from early in a long gap between readings don't count as turning" {
 
 test "a mark may be a little early or late" {
   var rig = Rig.running()
-  rig.scanner.miscount(each(-4, 4))
-  _ = rig.gaps(2)  // Pulses aren't compared across a count that went back.
+  rig.miscount(each(-4, 4))
+  _ = rig.gaps(2)  // The wait for lost ticks spoils the stagger.
   expect rig.run(turn * 2) == [:filed(0)]
 }
 
@@ -96,7 +96,7 @@ test "echoes go to the last row while a mark is late, until the slack has run ou
 
 test "a turn with too many or too few ticks loses the bow, until it's found again" {
   var rig = Rig.running()
-  rig.scanner.miscount(each(-5, 5))
+  rig.miscount(each(-5, 5))
   _ = rig.gaps(2)
   expect rig.run(turn * 2) == [:filed(0), :finding_bow, :gathering, :filed(0)]
 }

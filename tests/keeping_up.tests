@@ -125,7 +125,7 @@ test "a change of width that changes the gap costs one pulse" {
 test "a mark that's early by a whole bearing leaves the last row stale" {
   var rig = Rig.running()
   _ = rig.run(turn)
-  rig.scanner.miscount(-4)
+  rig.miscount(-4)
   _ = rig.run(turn)
   expect rig.stale_bearings() == [63]
 }

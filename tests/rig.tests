@@ -66,6 +66,17 @@ pub fn Rig.gaps(edit self, count: Size) -> List<Duration> {
   gaps
 }
 
+// Gains or loses ticks. The antenna really turns through those that are lost, so the count that the
+// driver reads doesn't go back.
+pub fn Rig.miscount(edit self, ticks: i32) {
+  model = @scanner.model
+  if ticks < 0 {
+    @scanner.pass(model.turn_time * -ticks / model.ticks_per_turn)
+  }
+
+  @scanner.miscount(ticks)
+}
+
 pub fn Rig.fresh_row(self, bearing: Size) -> [u8] {
   :fresh(echoes) = @driver.row(bearing) else panic("bearing {bearing} is stale")
   echoes

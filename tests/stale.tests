@@ -64,7 +64,8 @@ test "rows filed from a jammed antenna's false ticks are stale once the mark is 
 
 test "rows from a miscounted turn don't come back when the bow is found" {
   var rig = swept_to(10)
-  rig.scanner.miscount(-20)
+  goes_back = each(false, true)
+  if goes_back { rig.scanner.miscount(-20) } else { rig.miscount(-20) }
   while rig.step() is not :finding_bow {}
   while rig.step() is not :filed(_) { expect rig.stale_bearings().size == 64 }
   expect rig.stale_bearings().size == 63
