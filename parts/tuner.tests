@@ -18,6 +18,15 @@ test "it finds a peak anywhere in the band" {
   }
 }
 
+test "it finds the narrowest peak that a scanner may have, at the top of the band" {
+  var tuner = Tuner(), is_tuned = false
+  for _ in 0..256 {
+    is_tuned = tuner.observe(if tuner.tuning() >= 1012 { 255 } else { 0 }, 128)
+  }
+
+  expect is_tuned
+}
+
 test "it follows a drift across the whole band without losing a pulse" {
   (start, direction) = each((0, 1), (max_tuning, -1))
   var tuner = settled(start)
