@@ -1,19 +1,24 @@
-// A hill with its top at `peak`, and flat ground from 64 steps away.
-fn level_at(tuning: Tuning, peak: Int) -> u8 { u8(max(0, 255 - 4 * (tuning - peak).abs())) }
-
-fn pulse(edit tuner: Tuner, peak: Int) -> Bool {
-  tuner.observe(level_at(tuner.tuning(), peak), 128)
+// A hill with its top at `peak`. By default, there's flat ground from 64 steps away.
+fn level_at(tuning: Tuning, peak: Int, slope: Int) -> u8 {
+  u8(max(0, 255 - slope * (tuning - peak).abs()))
 }
 
-fn settled(peak: Int) -> Tuner {
+fn pulse(edit tuner: Tuner, peak: Int, slope: Int = 4) -> Bool {
+  tuner.observe(level_at(tuner.tuning(), peak, slope), 128)
+}
+
+fn settled(peak: Int, slope: Int = 4) -> Tuner {
   var tuner = Tuner()
-  for _ in 0..256 { _ = pulse(edit tuner, peak) }
+  for _ in 0..256 { _ = pulse(edit tuner, peak, slope) }
   tuner
 }
 
-test "it finds a peak anywhere in the band" {
+// The steepest hill is good for just 8 steps on each side, which is the least that a scanner may
+// have.
+test "it finds a peak of any width, anywhere in the band" {
+  slope = each(1..=15)
   for peak in 0..=max_tuning {
-    :climbing(climb) = settled(peak).state else panic("it's still searching for {peak}")
+    :climbing(climb) = settled(peak, slope).state else panic("it's still searching for {peak}")
     expect climb.center == peak.clamp(3, 1020)
   }
 }
