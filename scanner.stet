@@ -10,7 +10,7 @@ pub type Width = Int where 1 <= it <= max_width
 pub const max_width = 1000
 
 // A setting of the receiver's frequency. The driver searches in steps of 16, so the tune level has
-// to be good over at least that many.
+// to be good for at least 8 on each side of its peak, and have no other peak that's good.
 pub type Tuning = Int where 0 <= it <= max_tuning
 pub const max_tuning = 1023
 

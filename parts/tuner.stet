@@ -11,7 +11,8 @@ const pulses_per_move = 16  // Noise averages out over these. It's even, to be f
 
 type Center = Int where probe_offset <= it <= max_tuning - probe_offset
 
-data Search { next: Center = probe_offset, best: Center = probe_offset, best_level: u8 = 0 }
+// It starts half a stride in, so that neither end of the band is further than that from a try.
+data Search { next: Center = search_stride / 2, best: Center = probe_offset, best_level: u8 = 0 }
 
 data Climb {
   center: Center,
