@@ -51,6 +51,12 @@ test "settings that can't work are refused" {
   expect tasks.isolated(() => Config { ..small, bearings, pulse_time_limit: limit }) fails _
 }
 
+test "tick_slack has to be less than half a turn" {
+  sim.allow_panics(1)
+  expect tasks.isolated(() => Config { bearings: 8, ticks_per_turn: 9, tick_slack: 4 }) succeeds
+  expect tasks.isolated(() => Config { bearings: 8, ticks_per_turn: 8, tick_slack: 4 }) fails _
+}
+
 test "stall_after has to be longer than two gaps, with their lead time and stagger" {
   sim.allow_panics(1)
   (spacing, two_gaps) = each((250us, 2182us), (2ms, 4160us))
