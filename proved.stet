@@ -28,6 +28,15 @@ pub proof fn steady_radar_never_lines_up(
     and is_heard(radar, theirs[2], ours[2], delay))
 }
 
+// Whatever the settings, a false mark in a true turn loses the bow, at once or at the next mark.
+pub proof fn false_mark_is_noticed(first: u32, false_mark: u32, next: u32, config: Config) {
+  require ticks_between(first, false_mark) + ticks_between(false_mark, next)
+    == config.ticks_per_turn
+
+  claim Sweep { marks: [first, false_mark] }.bearing(config) is none
+    or Sweep { marks: [false_mark, next] }.bearing(config) is none
+}
+
 // Between bow marks, no reading can turn the bearing back, or make a stale row fresh.
 pub proof fn no_reading_undoes_a_pass(sweep: Sweep, now: Uptime, reading: Reading, config: Config) {
   require reading.bow_mark is none, now <= reading.now
