@@ -81,7 +81,7 @@ These hold for any readings, any settings and any order of calls, for one driver
 - **On time.** A pulse has the width that was set. It's timed for a gap after the pulse before or `lead_time` after the step's reading, whichever is later, plus 0 to 60 µs.
 - **Only agreed echoes, and all of them.** When a step files a row, each cell that `row` returns has the weakest of the last three pulses' echoes there, or 0 if that's below `min_echo`. It keeps a stronger echo only if that was filed there since the latest bow mark. No other row's echoes change.
 - **No streaks.** A row is filed only if those three pulses were all heard at `min_tune_level` or more, were within `beam_ticks` by their readings, and were staggered. Those are checked on every pulse. No steady radar can line up with three staggered pulses, if it fires at most 15,625 times a second, for at most 2 µs.
-- **The right row.** Nothing is fired without two bow marks a turn apart. A row is filed at the bearing that the step's reading gives, by its ticks since the latest mark, or at the last bearing while a mark is late.
+- **The right row.** Nothing is fired without two bow marks a turn apart. A row is filed at the bearing that the step's reading gives, by its ticks since the latest mark, or at the last bearing while a mark is late. A false mark in a true turn loses the bow, at once or at the next mark.
 - **Stale unless swept.** A row is fresh exactly when the bow is known, the readings show a mark within `slowest_turn`, the row was filed on the antenna's latest pass over it, and that pass first filed it at most `slowest_turn` ago. A row is fresh when `step` reports it. Between bow marks, the bearing never goes back, and only filing makes a stale row fresh.
 - **A stopped motor leaves no live picture.** The heater is switched on unless the mode is `:off`, and the motor just when the mode is `:transmit` and the warm-up is over. Any step that leaves the motor off makes every row stale and forgets the bow.
 - **Keeping up, in two parts.** If three steps running fire at one width, and no delay between them is over gap - `lead_time`, their pulses are staggered. The third then files a row if all were heard and within `beam_ticks`. And two readings that are at most a bearing's ticks apart skip no bearing, if the bow mark is on time.

@@ -50,6 +50,8 @@ pub data Config {
   min_tune_level: u8 = 128,
 }
   where bearings <= ticks_per_turn, "there are more bearings than ticks",
+    // Otherwise a false mark astern would pass for the bow.
+    2 * Int(tick_slack) < ticks_per_turn, "tick_slack has to be less than half a turn",
     pulse_time_limit > 1us, "pulse_time_limit has no room for the widest pulse",
     // A pulse relies on a tick that's up to two gaps old, so a turning antenna would seem stalled.
     2 * (max(spacing, rest_ratio(window, pulse_time_limit) * 1us) + lead_time + stagger.max_delay)

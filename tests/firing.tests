@@ -53,8 +53,15 @@ test "settings that can't work are refused" {
 
 test "tick_slack has to be less than half a turn" {
   sim.allow_panics(1)
-  expect tasks.isolated(() => Config { bearings: 8, ticks_per_turn: 9, tick_slack: 4 }) succeeds
-  expect tasks.isolated(() => Config { bearings: 8, ticks_per_turn: 8, tick_slack: 4 }) fails _
+  tick_slack: u16 = each(4, 2048, 65_535)
+  ticks = 2 * Int(tick_slack)
+  expect tasks.isolated(() => Config {
+    bearings: 8,
+    ticks_per_turn: ticks + 1,
+    tick_slack,
+  }) succeeds
+
+  expect tasks.isolated(() => Config { bearings: 8, ticks_per_turn: ticks, tick_slack }) fails _
 }
 
 test "stall_after has to be longer than two gaps, with their lead time and stagger" {
