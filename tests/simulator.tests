@@ -1,14 +1,24 @@
+import ../river_radar { Divisions }
 import ../scanner { Power, Scanner }
 import ../simulator { Model, Simulator }
 
-test "the simulated motor still ticks after a very long run" {
-  (ticks_per_turn, days) = each((u32(1 << 20), 14), (4096, 3650), (4096, 6_000_000))
-  var scanner = Simulator(Model { ticks_per_turn })
-  with Scanner = edit scanner {
+fn ticks_in_a_turn(after: Duration, ticks_per_turn: u32) -> u32 {
+  model = Model { ticks_per_turn }
+  with Scanner = Simulator(model) {
     Scanner.switch(Power { heater: true, motor: true })
-    Scanner.pause(24h * days)
+    Scanner.pause(after)
     before = Scanner.read().ticks
-    Scanner.pause(2.5s)
-    expect Scanner.read().ticks -% before == ticks_per_turn
+    Scanner.pause(model.turn_time)
+    Scanner.read().ticks -% before
   }
+}
+
+test ticks_in_a_turn {
+  24h * 14, 1_048_576   => 1_048_576
+  24h * 3650, 4096      => 4096
+  24h * 6_000_000, 4096 => 4096
+}
+
+test "any turn has all of its ticks" (hours: u16, ticks_per_turn: Divisions) {
+  expect ticks_in_a_turn(1h * hours, u32(ticks_per_turn)) == ticks_per_turn
 }
