@@ -125,7 +125,9 @@ fn Simulator.turn(edit self, time: Duration) {
 }
 
 fn Simulator.ticks_at(self, travel: Duration) -> u32 {
-  u32.wrap(travel * @model.ticks_per_turn / @model.turn_time) +% @tick_offset
+  // As a Duration, the product would be clamped on a long run.
+  u32.wrap(i128(travel.micros()) * @model.ticks_per_turn / @model.turn_time.micros())
+    +% @tick_offset
 }
 
 fn Simulator.is_heating(self) -> Bool { @power.heater and not @is_heater_broken }
