@@ -96,6 +96,9 @@ pub unique type Driver {
   }
   claim every pub method { @config == old @config }
 
+  // The rules on pulses are claimed of a step, so no other method that edits may fire one.
+  claim every pub method except [step] { Scanner.fire never called }
+
 // If the latest step fired promptly, its pulse was held back by the stagger's delay and no more.
 spec fn Driver.knows_latest_delay(self) -> Bool {
   spec last = @answers.size - 1
@@ -110,6 +113,8 @@ spec fn Driver.knows_latest_delay(self) -> Bool {
 // Returns a driver that's off. The serial number picks its pattern of gaps between pulses, so it
 // should differ from one boat to the next.
 pub fn Driver.new(serial_number: Int, config: Config = Config {}) -> Driver {
+  claim result.config == config and result.mode is :off
+
   Driver {
     config,
     stagger: Stagger(serial_number),
@@ -119,10 +124,18 @@ pub fn Driver.new(serial_number: Int, config: Config = Config {}) -> Driver {
 }
 
 // Takes effect on the next step.
-pub fn Driver.set_mode(edit self, mode: Mode) { @mode = mode }
+pub fn Driver.set_mode(edit self, mode: Mode) {
+  claim @mode == mode and @width == old @width
+
+  @mode = mode
+}
 
 // Takes effect on the next pulse. Wider pulses see further, but may have to be further apart.
-pub fn Driver.set_width(edit self, width: Width) { @width = width }
+pub fn Driver.set_width(edit self, width: Width) {
+  claim @width == width and @mode == old @mode
+
+  @width = width
+}
 
 // Reads the scanner, and then either fires one pulse or pauses. Once a step has failed, all later
 // ones do, so carry on with a new driver.
