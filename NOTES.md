@@ -6,6 +6,7 @@
 - **How soon is a stall known?** The driver stops firing within `stall_after` of the last tick. If ticks keep coming while the antenna stands still, as with a snapped belt or a chattering sensor, only the missing bow mark shows it, and that takes up to `slowest_turn`. Until then, rows are filed where the ticks say. They all go stale when the mark is overdue or fails to fit.
 - **What if several pulses fall on one bearing?** Each leaves a finished row, with the strongest agreed echo at each distance so far in that pass. So a bearing may be reported several times running.
 - **Is it enough for skipped bearings to go stale?** If pulses are too far apart for the antenna's speed, `step` still reports `:filed`, and only `row` shows the loss. The driver isn't told that speed, so it doesn't refuse such settings. README.md gives the limits.
+- **Should `beam_ticks` be judged at the pulses themselves?** It's judged at the readings before them, so past README.md's limit, pulses 7 ticks apart can be compared under a setting of 4. Estimating the angles from the antenna's speed would close that, but would tighten the limit for every caller.
 
 ## Rules that must always hold
 1. The transmitter never fires while it's cold.

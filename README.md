@@ -55,7 +55,7 @@ Once the radar is scanning, and while nothing fails, every step files a row and 
 |-|-|
 | delay ≤ gap - `lead_time` | An uneven delay spoils the stagger, so steps report `:gathering`. A random delay of up to 1 ms leaves most rows stale. Raise `spacing`, and check the next limit. |
 | gap + 60 µs + delay ≤ the time to cross a bearing | **Bearings are skipped and go stale, though every step reports `:filed`.** Use fewer bearings, a shorter gap or a slower antenna. |
-| 2 × (gap + 60 µs) + delay ≤ the time of `beam_ticks` ticks | Pulses point too far apart to be compared, so steps report `:gathering`. |
+| 2 × (gap + 60 µs) + delay ≤ the time of `beam_ticks` ticks | Pulses point too far apart to be compared, so steps report `:gathering`. An uneven caller may still get rows, from pulses up to about twice `beam_ticks` apart, and those can miss a narrow echo. |
 | That sum plus a tick's time ≤ `stall_after`, and plus a turn's time ≤ `slowest_turn` | Steps report `:stalled` or `:finding_bow`. |
 
 A bearing is `ticks_per_turn / bearings` ticks wide, rounded down. If the antenna's speed varies, the limits have to hold at each speed. With the other settings at their defaults, they come to this:

@@ -28,8 +28,8 @@ pub data Config {
   // The number of distances in a row, from the nearest to the furthest.
   cells: Divisions = 1024,
 
-  // Pulses are only compared if the antenna moved by no more than this between them. Keep it below
-  // the beam's width.
+  // Pulses are only compared if the antenna moved by no more than this between their readings. The
+  // pulses themselves can be about twice as far apart, so keep it below half of the beam's width.
   beam_ticks: u16 = 8,
 
   // An echo that's weaker than this is taken for noise.

@@ -114,6 +114,23 @@ test "any caller within the limits gets every row" (
   for _ in 0..3 { expect caller.run_turn() == Losses {} }
 }
 
+// Two gaps take about 7 ticks here. The readings span fewer if the first is late and the last
+// prompt.
+test "past the limit on beam_ticks, an uneven caller has some wider spreads compared" {
+  config = Config { bearings: 512, beam_ticks: 4, warm_up: 50ms, cells: 1 }
+  var caller = Caller(config, Model { turn_time: 1.25s, warm_up: 50ms }, 1000, 990us)
+  var angles = List<Int>(), widest = 0
+  for _ in 0..1000 {
+    status = caller.step()
+    angles.push(caller.rig.scanner.bearing(4096))
+    if status is :filed(_) and angles is [.., first, _, third] {
+      widest = max(widest, (third - first).floor_mod(4096))
+    }
+  }
+
+  expect widest == 7
+}
+
 test "a change of width that changes the gap costs one pulse" {
   var rig = Rig.running()
   for width in [1000, 100] {
