@@ -1,6 +1,6 @@
 import sim
 import tasks
-import ../river_radar { Config, Mode }
+import ../river_radar { Config, Driver, Mode }
 import ../scanner { Width }
 import ../simulator { Model, Simulator }
 import ./rig { Rig, small, small_model, turn }
@@ -109,6 +109,7 @@ type Event =
   | give_false_mark
   | delay_firing(Micros)
   | shift_frequency(i8)
+  | replace_driver(Width)
 
 // The simulator panics at a pulse that's cold, stalled or over the limit.
 test "no run of faults draws an unsafe pulse, and the radar recovers afterward" (events: Events) {
@@ -126,6 +127,11 @@ test "no run of faults draws an unsafe pulse, and the radar recovers afterward" 
       :give_false_mark => rig.scanner.give_false_mark()
       :delay_firing(micros) => rig.scanner.fire_delay = micros * 1us
       :shift_frequency(steps) => rig.scanner.frequency_shift = steps
+      :replace_driver(width) => {
+        rig.driver = Driver(2, small)
+        rig.driver.set_mode(:transmit)
+        rig.driver.set_width(width)
+      }
     }
 
     _ = rig.run(5ms)
