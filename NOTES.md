@@ -1,9 +1,11 @@
 # Notes
 
 ## Open questions
-- **How many pulses have to agree?** SPEC.md says "consecutive pulses". The driver asks for three. With two, a radar whose period equals one of our gaps still gets through, however the gaps vary.
+- **How many pulses have to agree?** SPEC.md says "consecutive pulses". The driver asks for three. With two, a radar whose period equals one of our gaps still gets through, however the gaps vary. With three, another boat with this driver still leaves about three specks a turn. A fourth pulse would cut that, but needs a target to stay in the beam longer.
 - **What are the scanner's ratings?** SPEC.md gives no numbers, so each is a setting, with a default that suits a small river radar. Check them against the real scanner's data sheet.
-- **How soon is a stall known?** The driver stops firing within `stall_after` of the last tick. If ticks keep coming while the antenna stands still, as with a snapped belt or a chattering sensor, only the missing bow mark shows it, and that takes up to `slowest_turn`. Until then, rows are filed where the ticks say. They all go stale when the mark is overdue or fails to fit.
+- **How soon is a stall known?** The driver stops firing within `stall_after` of the last tick. If ticks keep coming while the antenna stands still, as with a snapped belt or a chattering sensor, only the missing bow mark shows it, and that takes up to `slowest_turn`. By default, that's about 70 pulses after a plain jam, and 14,000 with false ticks. Fewer would take lower settings, or a sensor on the antenna itself. Until then, rows are filed where the ticks say. They all go stale when the mark is overdue or fails to fit.
+- **Can the real tick count go back while the antenna turns well?** The driver assumes not, so one tick back costs up to two turns of picture. Allowing a little would have to keep a jammed antenna's rocking from counting as movement.
+- **Does the transmitter stay warm for one gap after its heater fails?** The driver assumes so, since it reads the heater up to a gap and 60 µs before a pulse, which is at most 1.1 ms by default. If not, `fire` needs an interlock.
 - **What if several pulses fall on one bearing?** Each leaves a finished row, with the strongest agreed echo at each distance so far in that pass. So a bearing may be reported several times running.
 - **Is it enough for skipped bearings to go stale?** If pulses are too far apart for the antenna's speed, `step` still reports `:filed`, and only `row` shows the loss. The driver isn't told that speed, so it doesn't refuse such settings. README.md gives the limits.
 - **Should `beam_ticks` be judged at the pulses themselves?** It's judged at the readings before them, so past README.md's limit, pulses 7 ticks apart can be compared under a setting of 4. Estimating the angles from the antenna's speed would close that, but would tighten the limit for every caller.

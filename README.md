@@ -30,7 +30,7 @@ fn main() {
 | Call | What it does |
 |-|-|
 | `Driver(serial_number, config)` | Makes a driver that's off. Give each boat its own number. config.stet has the settings, whose defaults give 2048 bearings of 1024 cells, at a byte each. **Set the ratings from your scanner's data sheet.** |
-| `set_mode(mode)` | Chooses `:off`, `:standby` (warm, with the antenna stopped) or `:transmit`. |
+| `set_mode(mode)` | Chooses `:off`, `:standby` (warm, with the antenna stopped) or `:transmit`. It takes effect on the next step, so to shut down, set `:off` and step once more. |
 | `set_width(ns)` | Sets the pulse width, from 1 to 1000 ns. It starts at 100. |
 | `step()` | Reads the scanner, and fires one pulse or pauses. Returns `:filed(bearing)` when that row is finished, or else why there's no row. It fails if the scanner's clock goes back. |
 | `row(bearing)` | Returns `:fresh(echoes)` or `:stale(echoes)`, as of the latest step. |
@@ -85,15 +85,15 @@ These hold for any readings, any settings and any order of calls, for one driver
 - **Stale unless swept.** A row is fresh exactly when the bow is known, the readings show a mark within `slowest_turn`, the row was filed on the antenna's latest pass over it, and that pass first filed it at most `slowest_turn` ago. A row is fresh when `step` reports it. Between bow marks, the bearing never goes back, and only filing makes a stale row fresh.
 - **A stopped motor leaves no live picture.** The heater is switched on unless the mode is `:off`, and the motor just when the mode is `:transmit` and the warm-up is over. Any step that leaves the motor off makes every row stale and forgets the bow.
 - **Keeping up, in two parts.** If three steps running fire at one width, and no delay between them is over gap - `lead_time`, their pulses are staggered. The third then files a row if all were heard and within `beam_ticks`. And two readings that are at most a bearing's ticks apart skip no bearing, if the bow mark is on time.
-- Once the clock has gone back, the heater and motor are switched off, nothing more is fired and every row is stale.
-- The driver's own code doesn't panic, given valid settings, a bearing that's in range, and fewer than 2^63 bow marks. A step doesn't allocate, which is checked with the benchmark's scanner.
+- Once a reading's time is earlier than the one before, the heater and motor are switched off, nothing more is fired and every row is stale.
+- The driver's own code doesn't panic, given valid settings, memory for the picture, a bearing that's in range, and fewer than 2^63 bow marks. A step doesn't allocate, which is checked with the benchmark's scanner.
 
-The proofs stop at the `Scanner` port. They take its readings as true, and say nothing of how long the code takes to run. A Config's settings are checked at run time, when it's made.
+The proofs stop at the `Scanner` port. They take its readings as true, and say nothing of how long the code takes to run. A heater that fails after a step's reading doesn't stop that step's pulse, and false ticks can hide a stall for up to `slowest_turn`. A Config's settings are checked at run time, when it's made.
 
 ## What's only tested
 - That the radar does start firing, and recovers after faults.
 - That the limits in "Getting every row" together give a whole picture. Uneven callers are tried on each row of its table of delays, and on generated settings that only just meet the limits.
 - That the bearing which the ticks give is where the simulated antenna really points, and that the stale rows are those it really passed.
-- That the tuner finds the transmitter, follows its drift, and accepts a pulse that's in tune.
+- That the tuner finds the transmitter, follows its drift, and accepts a pulse that's in tune. It moves one step in 16 pulses, or about 220 a second by default, and a faster drift costs rows while it searches again.
 
 The simulator also checks the first three rules at run time, and panics if a pulse breaks one. Nothing has been tried on real hardware. Two or more foreign radars, or one that staggers its own pulses, can agree by chance and leave a speck. Even one steady radar can widen a real barge by a pulse or two, if its pulses come at the barge's distance.
