@@ -28,5 +28,5 @@
 - A gap of more than `stall_after` between two readings counts as a stall, even if there were ticks in it.
 - Wide pulses are spaced further apart to keep within the limit. They're never narrowed or sent in bursts. A missed pulse counts towards the limit.
 - An echo's strength is the weakest of the three pulses', and it's dropped if that's below `min_echo`.
-- The tuner searches the whole band at the start, and again after a round of 16 pulses that are all below `min_tune_level`. No row is filed during a search.
+- The tuner searches the whole band at the start, and again after a round of 16 pulses that are all below `min_tune_level`. No row is filed during a search. A jump that leaves the transmitter barely heard is climbed instead, which can cost rows for about 190 pulses.
 - Settings that break a rule in config.stet panic where the Config is made, with the reason. Others that can't work, such as a `slowest_turn` that's shorter than a real turn, are accepted and give stale rows.

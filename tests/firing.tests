@@ -112,7 +112,7 @@ type Event =
   | replace_driver(Width)
 
 // The simulator panics at a pulse that's cold, stalled or over the limit.
-test "no run of faults draws an unsafe pulse, and the radar recovers afterward" (events: Events) {
+fn recover_from(events: [Event]) {
   var rig = Rig.running()
   for event in events {
     match event {
@@ -143,5 +143,25 @@ test "no run of faults draws an unsafe pulse, and the radar recovers afterward" 
   rig.scanner.is_bow_sensor_broken = false
   rig.scanner.fire_delay = 0s
   _ = rig.run(small.warm_up + turn * 3)
+
+  // After a jump to the edge of its hearing, the tuner climbs back in up to about 190 pulses.
+  if events.any(event => event is :shift_frequency(_)) { _ = rig.run(turn) }
   expect rig.run(10ms) == [:filed(0)]
+}
+
+test "no run of faults draws an unsafe pulse, and the radar recovers afterward" (events: Events) {
+  recover_from(events)
+}
+
+test "the radar recovers from a lost bow and a small jump in frequency together" {
+  var events: List<Event> = [
+    :run(18),
+    :break_bow_sensor(false),
+    :shift_frequency(0),
+    :set_width(909),
+    :run(6),
+  ]
+  events.grow_by(8, :give_false_mark)
+  events.append([:shift_frequency(22), :set_mode(:off)])
+  recover_from(events)
 }
