@@ -323,7 +323,8 @@ fn Driver.wait(self, reason: Status) -> Status {
 
 fn Driver.transmit(edit self, pulse: Pulse, position: Position, reading: Reading) -> Status {
   require position.bearing < @config.bearings
-  proved require position.turn == @antenna.turn and @antenna.marked_after is not none
+  proved require position.turn == @antenna.turn
+  proved require @antenna.has_passed_bow(@now, @config.slowest_turn)
   proved require @duty.rested_at <= pulse.at and pulse.at.micros() <= 3 << 58
   spec due = rules.next_due(old @duty.pulses, old @config)
   proved require if reading.now.micros() + @config.lead_time.micros() <= due {
@@ -332,6 +333,10 @@ fn Driver.transmit(edit self, pulse: Pulse, position: Position, reading: Reading
 
   proved require @sweep.bearing(@config) == position.bearing
   claim if result is :filed(bearing) { @sweep.bearing(@config) == bearing }
+  claim if result is :filed(_) {
+    @picture.is_fresh(position.bearing, position, @now, @config.slowest_turn)
+  }
+
   claim every bearing in 0..@config.bearings {
     result == :filed(bearing) or @picture.row(bearing) == (old @picture).row(bearing)
   }
@@ -358,7 +363,10 @@ fn Driver.transmit(edit self, pulse: Pulse, position: Position, reading: Reading
 
 fn Driver.file_row(edit self, position: Position) {
   require position.bearing < @config.bearings
-  proved require position.turn == @antenna.turn and @antenna.marked_after is not none
+  proved require position.turn == @antenna.turn
+  proved require @antenna.has_passed_bow(@now, @config.slowest_turn)
+  proved require @sweep.marks.size > 0
+  claim @picture.is_fresh(position.bearing, position, @now, @config.slowest_turn)
   claim every other in 0..@config.bearings {
     other == position.bearing or @picture.row(other) == (old @picture).row(other)
   }
