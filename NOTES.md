@@ -1,14 +1,8 @@
 # Notes
 
 ## Open questions
-- **How many pulses have to agree?** SPEC.md says "consecutive pulses". The driver asks for three. With two, a radar whose period equals one of our gaps still gets through, however the gaps vary. With three, another boat with this driver still leaves about three specks a turn. A fourth pulse would cut that, but needs a target to stay in the beam longer.
-- **What are the scanner's ratings?** SPEC.md gives no numbers, so each is a setting, with a default that suits a small river radar. Check them against the real scanner's data sheet.
-- **How soon is a stall known?** The driver stops firing within `stall_after` of the last tick. If ticks keep coming while the antenna stands still, as with a snapped belt or a chattering sensor, only the missing bow mark shows it, and that takes up to `slowest_turn`. By default, that's about 70 pulses after a plain jam, and 14,000 with false ticks. Fewer would take lower settings, or a sensor on the antenna itself. Until then, rows are filed where the ticks say. They all go stale when the mark is overdue or fails to fit.
-- **Can the real tick count go back while the antenna turns well?** The driver assumes not, so one tick back costs up to two turns of picture. Allowing a little would have to keep a jammed antenna's rocking from counting as movement.
-- **Does the transmitter stay warm for one gap after its heater fails?** The driver assumes so, since it reads the heater up to a gap and 60 µs before a pulse, which is at most 1.1 ms by default. If not, `fire` needs an interlock.
-- **What if several pulses fall on one bearing?** Each leaves a finished row, with the strongest agreed echo at each distance so far in that pass. So a bearing may be reported several times running.
-- **Is it enough for skipped bearings to go stale?** If pulses are too far apart for the antenna's speed, `step` still reports `:filed`, and only `row` shows the loss. The driver isn't told that speed, so it doesn't refuse such settings. README.md gives the limits.
-- **Should `beam_ticks` be judged at the pulses themselves?** It's judged at the readings before them, so past README.md's limit, pulses 7 ticks apart can be compared under a setting of 4. Estimating the angles from the antenna's speed would close that, but would tighten the limit for every caller.
+- **Which bearing is a tick on, if it straddles two?** That happens when `bearings` doesn't divide `ticks_per_turn`, so never by default. A pulse is held if either is quiet. Counting only the bearing where the tick starts would let a pulse into the first part of a sector, against rule 8. The cost is at most one more tick before a sector.
+- **May the tuner change, to keep within 200 pulses?** The ticket on quiet sectors asks for that limit, and also that nothing changes without sectors. The tuner took up to 209, with the widest pulses and the fastest drift away from it. The limit was put first: a climb that has lost pulses for ten rounds running now takes one double step. Shorter climbs are as they were.
 
 ## Rules that must always hold
 1. The transmitter never fires while it's cold.
@@ -17,7 +11,8 @@
 4. An echo is shown only if consecutive pulses agree on its distance, so another boat's radar leaves no streak.
 5. A bearing that wasn't swept is marked stale. Old echoes, or a deaf receiver's silence, are never passed off as the river.
 6. A barge is shown at its true bearing and distance, and its row is finished before the next pulse.
-7. While nothing fails, a caller that keeps within the limits in README.md gets every row.
+7. While nothing fails, a caller that keeps within the limits in README.md gets every row, apart from the quiet sectors and their margins.
+8. No pulse is fired while the antenna points into a quiet sector, at any width and however late the caller is, so long as it never turns faster than `fastest_turn` and its count is right to within `tick_slack`.
 
 ## Other rules
 - A new driver always waits a whole warm-up, and so does any break in the heater, however short. Switching off counts as a break, whatever the heater's sensor says. A new driver knows nothing of an earlier one's pulses.
@@ -27,6 +22,24 @@
 - A row is stale once the antenna has passed its bearing without filing it, or once it's older than `slowest_turn`.
 - A gap of more than `stall_after` between two readings counts as a stall, even if there were ticks in it.
 - Wide pulses are spaced further apart to keep within the limit. They're never narrowed or sent in bursts. A missed pulse counts towards the limit.
+- Three pulses have to agree, since with two, a radar whose period equals one of our gaps would get through. Another boat with this driver still leaves about three specks a turn.
+- If several pulses fall on one bearing, each leaves a finished row, with the strongest agreed echo at each distance so far in that pass. So a bearing may be reported several times running.
 - An echo's strength is the weakest of the three pulses', and it's dropped if that's below `min_echo`.
-- The tuner searches the whole band at the start, and again after a round of 16 pulses that are all below `min_tune_level`. No row is filed during a search. A jump that leaves the transmitter barely heard is climbed instead, which can cost rows for about 190 pulses.
+- The tuner searches the whole band at the start, and again after a round of 16 pulses that are all below `min_tune_level`. No row is filed during a search. A jump that leaves the transmitter barely heard is climbed instead. On the simulated scanner, rows are filed again within 200 pulses of any jump inside the band.
 - Settings that break a rule in config.stet panic where the Config is made, with the reason. Others that can't work, such as a `slowest_turn` that's shorter than a real turn, are accepted and give stale rows.
+
+### Quiet sectors
+- A sector runs clockwise from its first bearing to its last, both included. Up to eight replace the earlier ones from the next step on, and nothing else changes them. More than eight, or a bearing outside the picture (a negative one too), is refused, and the old ones stay.
+- A pulse is held just when the step's own bearing is quiet, or a quiet bearing has any of the ticks from `tick_slack` behind the count to `tick_slack` plus the travel ahead of it, round the bow. The travel is the ticks from the reading to the pulse at `fastest_turn`, rounded up.
+- A turn is timed from the reading before one mark to the reading that shows the next, with or without sectors. While the latest is shorter than `fastest_turn` and any sector is set, nothing is fired.
+- The reasons for not firing come in this order: off, warming up, standby, stalled, finding the bow, too fast, quiet. The last two pause like the others, use no pulse time, and keep the motor, warm-up, bow and tuning.
+- No row is filed on a quiet bearing. Setting or clearing a sector makes no row fresh or stale by itself.
+- With no sectors, `fastest_turn` has no effect. It isn't checked against any other setting.
+
+### Limits that the owner has accepted
+- The scanner's ratings are settings, whose defaults suit a small river radar. The user has to set them from the data sheet.
+- Firing stops within `stall_after` of the last tick. If ticks keep coming while the antenna stands still, only the missing bow mark shows it, within `slowest_turn`. By default, that's about 70 pulses after a plain jam, and 14,000 with false ticks. Until then, rows are filed where the ticks say.
+- The tick count is taken never to go back while the antenna turns well, so one tick back costs up to two turns of picture.
+- The transmitter is taken to stay warm for a gap and 60 µs after its heater fails, which is at most 1.1 ms by default. One that doesn't needs an interlock in `fire`.
+- If pulses are too far apart for the antenna's speed, skipped bearings go stale while `step` still reports `:filed`. Such settings aren't refused.
+- `beam_ticks` is judged at the readings before the pulses. Past README.md's limit, pulses 7 ticks apart can be compared under a setting of 4.
