@@ -9,6 +9,10 @@ const search_stride = 16
 const probe_offset = 3
 const pulses_per_move = 16  // Noise averages out over these. It's even, to be fair to both sides.
 
+// From the edge of its hearing, against the drift, single steps could lose over 200 pulses. So a
+// climb that has lost pulses for this many rounds running takes one double step.
+const rounds_per_double_step = 10
+
 type Center = Int where probe_offset <= it <= max_tuning - probe_offset
 
 // It starts half a stride in, so that neither end of the band is further than that from a try.
@@ -19,7 +23,12 @@ data Climb {
   pulses: Size = 0,
   lean: Int = 0,  // The total of the levels above the center, less those below it.
   has_heard: Bool = false,
-} where pulses < pulses_per_move, -255 * pulses <= lean <= 255 * pulses
+  has_lost: Bool = false,
+  lossy_rounds: Size = 0,  // How many came just before this round, since any double step.
+}
+  where pulses < pulses_per_move,
+    -255 * pulses <= lean <= 255 * pulses,
+    lossy_rounds < rounds_per_double_step
 
 pub type Tuner { state: State }
 type State = searching(Search) | climbing(Climb)
@@ -66,11 +75,16 @@ fn Climb.side(self) -> Int {
 fn Climb.after(self, level: u8, min_level: u8) -> State {
   lean = @lean + @side() * level
   has_heard = @has_heard or level >= min_level
+  has_lost = @has_lost or level < min_level
   if @pulses + 1 < pulses_per_move {
-    :climbing(Climb { center: @center, pulses: @pulses + 1, lean, has_heard })
+    :climbing(Climb { ..self, pulses: @pulses + 1, lean, has_heard, has_lost })
   } else if has_heard {
+    rounds = if has_lost { @lossy_rounds + 1 } else { 0 }
+    steps = if rounds == rounds_per_double_step { 2 } else { 1 }
+
     // At the end of the band, it stays where it is.
-    :climbing(Climb { center: Center.of(@center + lean.sign()) else @center })
+    center = Center.of(@center + lean.sign() * steps) else @center
+    :climbing(Climb { center, lossy_rounds: rounds % rounds_per_double_step })
   } else {
     :searching(Search {})
   }

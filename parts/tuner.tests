@@ -75,3 +75,16 @@ test "it searches again only after a whole round of 16 weak pulses" {
 
   expect tuner.state is :searching(_)
 }
+
+test "only the tenth round running that loses pulses takes a double step" {
+  (clean_round, moved) = each((-1, 22), (9, 21), (10, 21), (19, 21))
+  var tuner = Tuner { state: :climbing(Climb { center: 500 }) }
+  for round in 0..20 {
+    for _ in 0..8 {
+      _ = tuner.observe(if round == clean_round { 128 } else { 127 }, 128)
+      _ = tuner.observe(200, 128)
+    }
+  }
+
+  expect tuner.state is :climbing(climb) and climb.center == 500 + moved
+}

@@ -144,7 +144,8 @@ fn recover_from(events: [Event]) {
   rig.scanner.fire_delay = 0s
   _ = rig.run(small.warm_up + turn * 3)
 
-  // After a jump to the edge of its hearing, the tuner climbs back in up to about 190 pulses.
+  // After a jump to the edge of its hearing, the tuner climbs back within 200 pulses, which
+  // tuning.tests holds it to.
   if events.any(event => event is :shift_frequency(_)) { _ = rig.run(turn) }
   expect rig.run(10ms) == [:filed(0)]
 }
