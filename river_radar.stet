@@ -11,6 +11,7 @@ import ./parts/agreement { Origin, Traces }
 import ./parts/antenna { Antenna, Position }
 import ./parts/duty { Duty }
 import ./parts/picture { Picture }
+import ./parts/quiet
 import ./parts/stagger { Stagger }
 import ./parts/tuner { Tuner }
 import ./parts/warm_up { WarmUp }
@@ -22,6 +23,10 @@ import ./sweep { Sweep }
 pub type Config = config.Config
 pub type Divisions = config.Divisions
 pub type Span = config.Span
+
+// A quiet sector, and why a list of them was refused. parts/quiet.stet describes both.
+pub type Sector = quiet.Sector
+pub type BadSectors = quiet.BadSectors
 
 pub type Mode =
   | off
@@ -58,6 +63,7 @@ pub unique type Driver {
   pub readonly config: Config,
   pub readonly mode: Mode = :off,
   pub readonly width: Width = 100,
+  pub readonly quiet_sectors: List<Sector> = [],
   now: Uptime = 0s,
   spaced_until: Duration = 0s,
   has_clock_failed: Bool = false,
@@ -78,6 +84,7 @@ pub unique type Driver {
   where picture.bearings == config.bearings,
     picture.cells == config.cells,
     traces.cells() == config.cells
+  claim rules.are_in_picture(@quiet_sectors, @config)
   claim @warm_up.follows(@heating) and @antenna.follows(@readings)
   claim @antenna.matches(@sweep, @config) and @picture.matches(@sweep, @antenna.turn)
   claim if @antenna.marked_after is some(marked) { marked <= @now }
@@ -92,9 +99,15 @@ pub unique type Driver {
 
   // Only a step changes the picture or the record, and nothing changes the ratings.
   claim every pub method except [step] {
-    identical(self, Driver { ..old self, mode: @mode, width: @width })
+    identical(self, Driver {
+      ..old self,
+      mode: @mode,
+      width: @width,
+      quiet_sectors: @quiet_sectors,
+    })
   }
   claim every pub method { @config == old @config }
+  claim every pub method except [set_quiet_sectors] { @quiet_sectors == old @quiet_sectors }
 
   // The rules on pulses are claimed of a step, so no other method that edits may fire one.
   claim every pub method except [step] { Scanner.fire never called }
@@ -113,7 +126,7 @@ spec fn Driver.knows_latest_delay(self) -> Bool {
 // Returns a driver that's off. The serial number picks its pattern of gaps between pulses, so it
 // should differ from one boat to the next.
 pub fn Driver.new(serial_number: Int, config: Config = Config {}) -> Driver {
-  claim result.config == config and result.mode is :off
+  claim result.config == config and result.mode is :off and result.quiet_sectors.is_empty()
 
   Driver {
     config,
@@ -135,6 +148,25 @@ pub fn Driver.set_width(edit self, width: Width) {
   claim @width == width and @mode == old @mode
 
   @width = width
+}
+
+// Replaces the quiet sectors, from the next step on. There may be up to eight, and they may
+// overlap. If they're refused, the old ones stay.
+pub fn Driver.set_quiet_sectors(edit self, sectors: [Sector]) fails BadSectors {
+  claim succeeds == (sectors.size <= 8 and rules.are_in_picture(sectors, @config))
+  claim @quiet_sectors == if succeeds { sectors } else { old @quiet_sectors }
+  claim @mode == old @mode and @width == old @width
+
+  quiet.check(sectors, @config.bearings)
+  @quiet_sectors = copy sectors
+}
+
+// Whether a bearing is in a quiet sector. The margins beside one don't count.
+pub fn Driver.is_quiet(self, bearing: Size) -> Bool {
+  require bearing < @config.bearings
+  claim result == rules.is_quiet(@quiet_sectors, bearing, @config)
+
+  @quiet_sectors.any(sector => sector.has(bearing))
 }
 
 // Reads the scanner, and then either fires one pulse or pauses. Once a step has failed, all later

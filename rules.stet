@@ -1,6 +1,7 @@
 // The safety rules, in terms of all that has passed between the driver and the scanner. The claims
 // use these definitions, which are never compiled, and which share nothing with the driver's code.
 import ./config { Config }
+import ./parts/quiet { Sector }
 import ./scanner { Pulse, Reading }
 import ./sweep { ticks_between }
 
@@ -112,4 +113,21 @@ pub spec fn was_prompt(
   previous = pulses.get(i - 1) else return false
   answer.step == step
     and answer.reading.now.micros() + config.lead_time.micros() <= due_after(previous, config)
+}
+
+pub spec fn are_in_picture(sectors: [Sector], config: Config) -> Bool {
+  every sector in sectors {
+    0 <= sector.first < config.bearings and 0 <= sector.last < config.bearings
+  }
+}
+
+// Going clockwise from some sector's first bearing, this one comes no later than its last.
+pub spec fn is_quiet(sectors: [Sector], bearing: Int, config: Config) -> Bool {
+  any sector in sectors {
+    clockwise(sector.first, bearing, config) <= clockwise(sector.first, sector.last, config)
+  }
+}
+
+spec fn clockwise(from: Int, to: Int, config: Config) -> Int {
+  if from <= to { to - from } else { to - from + config.bearings }
 }
