@@ -17,6 +17,10 @@ pub data Config {
   // Nor does the driver fire if there's been no bow mark for this long, whatever the ticks say. A
   // row that's older than this is stale.
   slowest_turn: Span = 4s,
+
+  // Pulses are kept out of quiet sectors so long as the antenna is never faster than one turn in
+  // this time. It has no effect without sectors.
+  fastest_turn: Span = 1s,
   ticks_per_turn: Divisions = 4096,
 
   // How many ticks early or late a bow mark may come.

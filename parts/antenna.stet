@@ -10,8 +10,8 @@ type Bow = unknown | seen(u32) | confirmed(u32)
 
 data Count { ticks: u32, at: Uptime }
 
-// `turn` counts the bow marks.
-pub data Position { turn: Int, bearing: Size }
+// `turn` counts the bow marks, and `ticks` is the count since the latest.
+pub data Position { turn: Int, ticks: u32, bearing: Size }
 
 pub type Antenna {
   latest: Count?,
@@ -106,8 +106,9 @@ pub fn Antenna.position(self, config: Config) -> Position? {
 
   :confirmed(mark) = @bow else return none
   count = try @latest
+  ticks = count.ticks -% mark
 
   // A mark may be a few ticks late. Until it comes, the antenna is still on the last bearing.
-  ticks = min(Int(count.ticks -% mark), config.ticks_per_turn - 1)
-  Position { turn: @turn, bearing: ticks * config.bearings / config.ticks_per_turn }
+  bearing = min(Int(ticks), config.ticks_per_turn - 1) * config.bearings / config.ticks_per_turn
+  Position { turn: @turn, ticks, bearing }
 }

@@ -1,0 +1,84 @@
+// The plain version tries each tick in the range, at each point where a bearing could start.
+fn plainly_held(sectors: [Sector], position: Position, time: Duration, config: Config) -> Bool {
+  var is_quiet = List.filled(config.bearings, false)
+  for sector in sectors {
+    var bearing = sector.first
+    is_quiet[bearing] = true
+    while bearing != sector.last {
+      bearing = (bearing + 1) % config.bearings
+      is_quiet[bearing] = true
+    }
+  }
+
+  var travel = 0
+  while config.fastest_turn * travel < time * config.ticks_per_turn { travel += 1 }
+
+  count = Int(position.ticks)
+  for tick in count - config.tick_slack..=count + config.tick_slack + travel {
+    for part in 0..config.bearings {
+      angle = tick.floor_mod(config.ticks_per_turn) * config.bearings + part
+      if is_quiet[angle / config.ticks_per_turn] { return true }
+    }
+  }
+
+  is_quiet[position.bearing]
+}
+
+// The count runs past a turn, as it does while a mark is late.
+fn matches_at_every_count(sectors: [Sector], time: Duration, config: Config) -> Bool {
+  (turn, bearings) = (config.ticks_per_turn, config.bearings)
+  every ticks in 0..=turn + config.tick_slack {
+    position = Position {
+      turn: 0,
+      ticks: u32(ticks),
+      bearing: min(ticks, turn - 1) * bearings / turn,
+    }
+
+    must_hold(sectors, position, time, config) == plainly_held(sectors, position, time, config)
+  }
+}
+
+test "any one sector of a small radar holds just the pulses that the plain version does" {
+  config = Config {
+    ticks_per_turn: 12,
+    bearings: each(1, 5, 6, 12),
+    tick_slack: each(0, 1, 5),
+    fastest_turn: 12ms,
+  }
+
+  for time in [1us, 1ms, 1001us, 9ms, 11_999us, 12ms, 30ms] {
+    for first in 0..config.bearings {
+      for last in 0..config.bearings {
+        expect matches_at_every_count([Sector { first, last }], time, config)
+      }
+    }
+  }
+}
+
+type Bearings = Int where 1 <= it <= 64
+type Slack = u16 where it < 8
+type Ends = List<(u8, u8)> where it.size <= max_sectors
+
+test "several sectors hold just the pulses that the plain version does" (
+  ends: Ends,
+  bearings: Bearings,
+  tick_slack: Slack,
+  micros: u16,
+) {
+  config = Config { ticks_per_turn: 64, bearings, tick_slack }
+  sectors = ends.map(((first, size)) => Sector {
+    first: first % bearings,
+    last: (Int(first) + size % 4) % bearings,
+  })
+
+  expect matches_at_every_count(sectors, 1us * micros, config)
+}
+
+test "the largest settings don't overflow" {
+  most = 1 << 20
+  config = Config { ticks_per_turn: most, bearings: most, tick_slack: 65_535, fastest_turn: 24h }
+  position = Position { turn: 0, ticks: u32(most + 65_535), bearing: most - 1 }
+  sectors = [Sector { first: most / 2, last: most / 2 }]
+  expect [1us, 24h - 1us, 24h].map(time => must_hold(sectors, position, time, config))
+    == [false, true, true]
+}

@@ -1,0 +1,161 @@
+// What a radar does in and beside its quiet sectors.
+import random
+import ../river_radar { Config, Sector, Status }
+import ../simulator { Model }
+import ./rig { Rig }
+
+// The default timing. The short warm-up and short rows only make the tests quicker.
+const full = Config { warm_up: 50ms, cells: 1 }
+const full_model = Model { warm_up: 50ms, drift: 0 }
+const turn = 2.5s
+const deck = Sector { first: 1000, last: 1100 }
+
+fn scanning(sectors: [Sector], config: Config = full, turn_time: Duration = turn) -> Rig {
+  var rig = Rig.running(config, Model { ..full_model, turn_time })
+  rig.driver.set_quiet_sectors(sectors)
+  rig
+}
+
+fn bearings(first: Int, last: Int) -> List<Int> {
+  List.filled_by(last + 1 - first, at => first + at)
+}
+
+// Takes a step, and checks any pulse against where the antenna really points.
+fn Rig.safe_step(edit self) -> Status {
+  before = @scanner.pulse_count
+  status = @step()
+  if @scanner.pulse_count > before {
+    expect not @driver.is_quiet(@scanner.bearing(@driver.config.bearings))
+  }
+
+  if status is :filed(bearing) { expect not @driver.is_quiet(bearing) }
+  status
+}
+
+fn Rig.run_to(edit self, bearing: Size) {
+  while @scanner.bearing(2048) != bearing { _ = @safe_step() }
+}
+
+test "a sector costs its own rows and its margins, and so do two that overlap" {
+  halves: List<Sector> = [Sector { first: 1000, last: 1060 }, Sector { first: 1040, last: 1100 }]
+  var rig = scanning(each([deck], halves))
+  _ = rig.run(turn * 2)
+  expect rig.stale_bearings().filter(bearing => bearing != 997) == bearings(998, 1102)
+  expect [999, 1000, 1100, 1101].map(bearing => rig.driver.is_quiet(bearing))
+    == [false, true, true, false]
+}
+
+test "a sector may cross the bow, or be the bow alone" {
+  (first, last, either) = each((2040, 10, 2037), (0, 0, 2045))
+  var rig = scanning([Sector { first, last }])
+  expect rig.run(turn * 2).all(status => status is :quiet | :gathering | :filed(_))
+  expect rig.stale_bearings().filter(bearing => bearing != either)
+    == bearings(0, last + 2) + bearings(either + 1, 2047)
+}
+
+test "setting or clearing a sector changes no row by itself" {
+  var rig = scanning([])
+  rig.scanner.scene = [[200]]
+  while rig.step() != :filed(1050) {}
+  echoes = copy rig.fresh_row(1020)
+  expect echoes[0] > 150
+  rig.scanner.scene = [[]]
+
+  rig.driver.set_quiet_sectors([deck])
+  before = rig.scanner.pulse_count
+  expect rig.step() == :quiet and rig.scanner.pulse_count == before
+  while rig.scanner.bearing(2048) != 1021 {
+    _ = rig.safe_step()
+    expect rig.fresh_row(1020) == echoes
+  }
+
+  _ = rig.step()
+  expect rig.driver.row(1020) is :stale(kept) and kept == echoes
+
+  rig.run_to(1080)
+  rig.driver.set_quiet_sectors([])
+  cleared_at = rig.scanner.pulse_count
+  expect List.filled_by(3, _ => rig.step()) == [:gathering, :gathering, :filed(1080)]
+  expect rig.scanner.pulse_count == cleared_at + 3
+  while rig.step() != :filed(1020) { expect rig.driver.row(1020) is :stale(_) }
+  expect rig.fresh_row(1020) == [0]
+}
+
+test "no pulse enters a sector from the fastest antenna, with wide pulses and a late caller" {
+  miscounts = each(false, true)
+  var rig = scanning([deck], turn_time: 1s), rng = random.new(1)
+  rig.driver.set_width(1000)
+  while rig.scanner.bearing(2048) >= 100 { _ = rig.step() }
+  for _ in 0..20 {
+    // The count jumps ahead just after the mark. From bearing 1500 it loses a tick whenever the
+    // antenna has moved on since the last reading, so that it never goes back.
+    var ahead: i32 = if miscounts { 4 } else { 0 }, bearing = 0, read_tick = 0
+    rig.scanner.miscount(ahead)
+    before = rig.scanner.pulse_count
+    while rig.scanner.bearing(2048) >= bearing {
+      bearing = rig.scanner.bearing(2048)
+      rig.scanner.pass(rng.below(1001) * 1us)
+      tick = rig.scanner.bearing(4096)
+      if bearing >= 1500 and ahead > 0 and tick > read_tick {
+        rig.scanner.miscount(-1)
+        ahead -= 1
+      }
+
+      read_tick = tick
+      expect rig.safe_step() is :quiet | :gathering | :filed(_)
+    }
+
+    expect rig.scanner.pulse_count > before + 500
+  }
+}
+
+test "a sector all round keeps the motor, the warm-up, the bow and the tuning" {
+  var rig = scanning([Sector { first: 0, last: 2047 }])
+  before = rig.scanner.pulse_count
+  expect rig.gaps(10).all(gap => gap == full.spacing)
+  expect rig.run(turn * 2) == [:quiet]
+  expect rig.scanner.power.motor and rig.scanner.pulse_count == before
+  expect rig.stale_bearings().size == 2048
+  rig.driver.set_quiet_sectors([])
+  expect List.filled_by(3, _ => rig.step()) is [:gathering, :gathering, :filed(_)]
+}
+
+test "a held pulse earns no rest" {
+  var rig = scanning([Sector { first: 0, last: 2047 }])
+  rig.driver.set_width(1000)
+  expect rig.run(1ms) == [:quiet]
+  rig.driver.set_quiet_sectors([])
+  expect rig.gaps(1)[0] <= full.lead_time + 60us
+}
+
+// The tuner's first search starts at the bow, so the second sector is in the middle of it.
+test "sectors hold from a cold start, and outlast a stall and switching off" {
+  var rig = Rig(:off, full, full_model)
+  sectors = [deck, Sector { first: 8, last: 20 }]
+  rig.driver.set_quiet_sectors(sectors[..each(1, 2)])
+  expect rig.step() == :off
+  for _ in 0..2 {
+    rig.driver.set_mode(:transmit)
+    expect rig.step() == :warming_up
+    while rig.safe_step() is not :filed(_) {}
+    rig.run_to(1050)
+    expect rig.step() == :quiet
+
+    rig.scanner.is_jammed = true
+    _ = rig.run(20ms)
+    expect rig.run(100ms) == [:stalled]
+    rig.scanner.is_jammed = false
+    rig.driver.set_mode(:off)
+    expect rig.step() == :off
+  }
+}
+
+test "standby and a lost bow come before quiet, and the sectors outlast them" {
+  var rig = scanning([Sector { first: 0, last: 2047 }])
+  rig.scanner.give_false_mark()
+  expect rig.run(turn * 2) == [:finding_bow, :quiet]
+  rig.driver.set_mode(:standby)
+  expect rig.run(30ms) == [:standby]
+  rig.driver.set_mode(:transmit)
+  expect rig.run(turn * 2) == [:stalled, :finding_bow, :quiet]
+}
