@@ -40,6 +40,7 @@ pub type Status =
   | standby
   | stalled               // The motor hasn't started yet, or has stopped ticking.
   | finding_bow           // The driver is waiting for bow marks, which takes up to two turns.
+  | too_fast              // A sector is set, and the latest turn was quicker than fastest_turn.
   | quiet                 // The pulse could have gone into a quiet sector, so it was held.
   | missed                // The pulse was asked for too late. If that's common, raise lead_time.
   | tuning                // It fired, but the receiver wasn't in tune.
@@ -313,6 +314,10 @@ pub fn Driver.step(edit self) -> Status fails ClockWentBack uses Scanner {
   if not @antenna.is_turning(at, @config.stall_after) { return @wait(:stalled) }
   if not @antenna.has_passed_bow(at, @config.slowest_turn) { return @wait(:finding_bow) }
   position = @antenna.position(@config) else return @wait(:finding_bow)
+  if not @quiet_sectors.is_empty() and @antenna.is_too_fast(@config.fastest_turn) {
+    return @wait(:too_fast)
+  }
+
   if quiet.must_hold(@quiet_sectors, position, at - @now, @config) { return @wait(:quiet) }
   @transmit(Pulse { at, width: @width, tuning: @tuner.tuning() }, position, reading)
 }

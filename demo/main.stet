@@ -45,6 +45,7 @@ table describe(status: Status) -> Str {
   :standby                => "standing by"
   :stalled                => "holding fire, as the antenna isn't turning"
   :finding_bow            => "waiting for the bow mark"
+  :too_fast               => "holding fire, as the antenna is too fast"
   :quiet                  => "holding fire in the quiet sector"
   :missed                 => "missed a pulse"
   :tuning                 => "tuning"

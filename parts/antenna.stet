@@ -20,12 +20,23 @@ pub type Antenna {
   // the tick, since the motor may have stopped just after that.
   moved_after: Uptime?,
   pub readonly marked_after: Uptime?,  // The same, for a bow mark.
+
+  // From the reading before the last mark but one, to the reading that showed the last. The turn
+  // took no longer than this, so a late caller can't make it seem too fast.
+  turn_time: Duration?,
   bow: Bow,
   pub readonly turn: Int,
 }
 
 pub fn Antenna.new() -> Antenna {
-  Antenna { latest: none, moved_after: none, marked_after: none, bow: :unknown, turn: 0 }
+  Antenna {
+    latest: none,
+    moved_after: none,
+    marked_after: none,
+    turn_time: none,
+    bow: :unknown,
+    turn: 0,
+  }
 }
 
 // Whether what this says about movement is borne out by these readings.
@@ -56,7 +67,10 @@ pub fn Antenna.observe(edit self, reading: Reading, config: Config) {
 
   if @latest is some(count) {
     if count.ticks != reading.ticks { @moved_after = count.at }
-    if reading.bow_mark is not none { @marked_after = count.at }
+    if reading.bow_mark is not none {
+      if @marked_after is some(start) { @turn_time = reading.now - start }
+      @marked_after = count.at
+    }
 
     // The motor only turns one way, so a count that goes back says nothing of where it points.
     if @bow is :seen(mark) | :confirmed(mark) and reading.ticks -% mark < count.ticks -% mark {
@@ -98,6 +112,10 @@ pub fn Antenna.is_turning(self, at: Duration, stall_after: Span) -> Bool {
 // Ticks alone don't show that the antenna turns, since a belt can snap and a sensor can chatter.
 pub fn Antenna.has_passed_bow(self, at: Duration, slowest_turn: Span) -> Bool {
   @marked_after is some(time) and at - time <= slowest_turn
+}
+
+pub fn Antenna.is_too_fast(self, fastest_turn: Span) -> Bool {
+  @turn_time is some(time) and time < fastest_turn
 }
 
 // Returns none until two bow marks have come a turn apart.

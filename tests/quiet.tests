@@ -159,3 +159,56 @@ test "standby and a lost bow come before quiet, and the sectors outlast them" {
   rig.driver.set_mode(:transmit)
   expect rig.run(turn * 2) == [:stalled, :finding_bow, :quiet]
 }
+
+test "an antenna that's too fast stops the firing only while a sector is set" {
+  var rig = scanning([], turn_time: 0.9s)
+  expect rig.run(0.9s) == [:filed(0)] and rig.stale_bearings().is_empty()
+
+  rig.driver.set_quiet_sectors([deck])
+  before = rig.scanner.pulse_count
+  expect rig.gaps(10).all(gap => gap == full.spacing)
+  expect rig.run(1.8s) == [:too_fast]
+  expect rig.scanner.power.motor and rig.scanner.pulse_count == before
+  expect rig.stale_bearings().size == 2048
+
+  rig.driver.set_quiet_sectors([])
+  expect rig.step() == :gathering and rig.scanner.pulse_count == before + 1
+}
+
+test "that antenna isn't too fast once the setting allows for it" {
+  var rig = scanning([deck], Config { ..full, fastest_turn: 0.8s }, 0.9s)
+  statuses = rig.run(1.8s)
+  expect statuses.has(:quiet) and statuses.has(:filed(0)) and not statuses.has(:too_fast)
+}
+
+// With every step a pause, readings are 250us apart, and a turn is timed as that much longer.
+test "a turn is timed from the reading before one mark to the reading that shows the next" {
+  (fastest_turn, status) = each((900_250us, Status.quiet), (900_251us, Status.too_fast))
+  var rig = Rig(:transmit, Config { ..full, fastest_turn }, Model { ..full_model, turn_time: 0.9s })
+  rig.driver.set_quiet_sectors([Sector { first: 0, last: 2047 }])
+  expect rig.run(4s) == [:warming_up, :stalled, :finding_bow, status]
+}
+
+test "only the latest turn counts, and every other reason comes before too fast" {
+  var rig = scanning([Sector { first: 0, last: 2047 }], turn_time: 0.9s)
+  rig.scanner.is_jammed = true
+  expect rig.run(150ms) == [:too_fast, :stalled]
+  rig.scanner.is_jammed = false
+  expect rig.run(1.8s) == [:stalled, :too_fast, :quiet, :too_fast]
+
+  rig.scanner.give_false_mark()
+  expect rig.run(1.8s) == [:finding_bow, :too_fast]
+  rig.driver.set_mode(:standby)
+  expect rig.step() == :standby
+  rig.driver.set_mode(:off)
+  expect rig.step() == :off
+  rig.driver.set_mode(:transmit)
+  expect rig.step() == :warming_up
+}
+
+test "without sectors, the fastest turn changes nothing" {
+  var usual = scanning([]), rig = scanning([], Config { ..full, fastest_turn: each(1us, 24h) })
+  for _ in 0..10_000 {
+    expect rig.step() == usual.step() and rig.scanner.now == usual.scanner.now
+  }
+}
