@@ -1,6 +1,6 @@
 // Checks the limits that README.md gives under "Getting every row", from both sides.
 import random
-import ../river_radar { Config, Status }
+import ../river_radar { Config, Sector, Status }
 import ../scanner { Width }
 import ../simulator { Model }
 import ./rig { Rig, small, small_model, turn }
@@ -89,7 +89,45 @@ test full_size_turn {
 type Micros = Int where 1 <= it <= 1000
 type Bearings = Int where 1 <= it <= 256
 
+fn gap_for(spacing: Duration, width: Width) -> Duration {
+  max(spacing, (width * 1011).ceil_div(1000) * 1us)
+}
+
 // The delay and the other settings are worked out so that every limit is only just met.
+fn Caller.at_the_limits(
+  lead: Micros,
+  spare: Micros,
+  width: Width,
+  bearings: Bearings,
+  seed: Int,
+) -> Caller {
+  lead_time = lead * 1us
+  spacing = lead_time + (spare - 1) * 1us
+  gap = gap_for(spacing, width)
+  delay = gap - lead_time
+  tick = (gap + 60us + delay).micros().ceil_div(256 / bearings) * 1us
+  span = 2 * (gap + 60us) + delay
+  beam_ticks = u16(span.micros().ceil_div(tick.micros()))
+  fastest_turn = tick * 256
+  slowest_turn = tick * 256 + span
+
+  // A Config also asks for room for the widest pulse.
+  stall_after = max(tick + span, 2 * (max(spacing, 1011us) + lead_time + 60us) + 1us)
+  config = Config {
+    ..small,
+    lead_time,
+    spacing,
+    bearings,
+    beam_ticks,
+    stall_after,
+    slowest_turn,
+    fastest_turn,
+  }
+
+  model = Model { ..small_model, turn_time: tick * 256, stall_after, slowest_turn }
+  Caller(config, model, width, delay, seed)
+}
+
 test "any caller within the limits gets every row" (
   lead: Micros,
   spare: Micros,
@@ -97,21 +135,74 @@ test "any caller within the limits gets every row" (
   bearings: Bearings,
   seed: Int,
 ) {
-  lead_time = lead * 1us
-  spacing = lead_time + (spare - 1) * 1us
-  gap = max(spacing, (width * 1011).ceil_div(1000) * 1us)
-  delay = gap - lead_time
-  tick = (gap + 60us + delay).micros().ceil_div(256 / bearings) * 1us
-  span = 2 * (gap + 60us) + delay
-  beam_ticks = u16(span.micros().ceil_div(tick.micros()))
-  slowest_turn = tick * 256 + span
-
-  // A Config also asks for room for the widest pulse.
-  stall_after = max(tick + span, 2 * (max(spacing, 1011us) + lead_time + 60us) + 1us)
-  config = Config { ..small, lead_time, spacing, bearings, beam_ticks, stall_after, slowest_turn }
-  model = Model { ..small_model, turn_time: tick * 256, stall_after, slowest_turn }
-  var caller = Caller(config, model, width, delay, seed)
+  var caller = Caller.at_the_limits(lead, spare, width, bearings, seed)
   for _ in 0..3 { expect caller.run_turn() == Losses {} }
+}
+
+// Each is a first bearing and a length, in 256ths of a turn.
+type Arcs = List<(u8, u8)> where it.size <= 3
+
+// The margins are those that README.md gives under "Quiet sectors".
+test "any caller within the limits gets every row beyond a sector's margins" (
+  lead: Micros,
+  spare: Micros,
+  width: Width,
+  bearings: Bearings,
+  seed: Int,
+  arcs: Arcs,
+) {
+  var caller = Caller.at_the_limits(lead, spare, width, bearings, seed)
+  config = caller.rig.driver.config
+  tick = config.fastest_turn / 256
+  gap = gap_for(config.spacing, width)
+  travel = (gap + 60us).micros().ceil_div(tick.micros())
+  restart = (config.spacing + config.lead_time + gap + 120us + 2 * caller.delay) / tick
+
+  var sectors = List<Sector>(), may_be_lost = Set<Int>()
+  for (start, length) in arcs {
+    first = Int(start) * bearings / 256
+    last = first + Int(length / 4) * bearings / 256
+    sectors.push(Sector { first, last: last % bearings })
+    from = first * 256 / bearings - config.tick_slack - travel
+    to = ((last + 1) * 256).ceil_div(bearings) + config.tick_slack + restart
+    for at in from..to { may_be_lost.add(at.floor_mod(256) * bearings / 256) }
+  }
+
+  caller.rig.driver.set_quiet_sectors(sectors)
+  _ = caller.run_turn()
+  for _ in 0..2 {
+    _ = caller.run_turn()
+    expect caller.rig.stale_bearings().all(bearing => may_be_lost.has(bearing))
+  }
+}
+
+// Returns the most rows that are lost before a sector and after one, over eight sectors and four
+// turns.
+fn rows_lost(width: Width, turn_time: Duration, delay: Duration) -> (Int, Int) {
+  var caller =
+    Caller(Config { warm_up: 50ms, cells: 1 }, Model { turn_time, warm_up: 50ms }, width, delay)
+  caller.rig.driver.set_quiet_sectors(List.filled_by(8, at => Sector {
+    first: at * 256 + 100,
+    last: at * 256 + 150,
+  }))
+
+  var before = 0, after = 0
+  for _ in 0..4 {
+    _ = caller.run_turn()
+    for bearing in caller.rig.stale_bearings() {
+      before = max(before, 100 - bearing % 256)
+      after = max(after, bearing % 256 - 150)
+    }
+  }
+
+  (before, after)
+}
+
+// These are the rows of README.md's table of margins.
+test rows_lost {
+  100, 2.5s, 230us  => (3, 2)
+  100, 1.25s, 230us => (3, 3)
+  1000, 2.5s, 149us => (5, 3)
 }
 
 // Two gaps take about 7 ticks here. The readings span fewer if the first is late and the last

@@ -1,8 +1,9 @@
 // What a radar does in and beside its quiet sectors.
 import random
 import ../river_radar { Config, Sector, Status }
+import ../scanner { Width }
 import ../simulator { Model }
-import ./rig { Rig }
+import ./rig { Rig, small, small_model }
 
 // The default timing. The short warm-up and short rows only make the tests quicker.
 const full = Config { warm_up: 50ms, cells: 1 }
@@ -107,6 +108,58 @@ test "no pulse enters a sector from the fastest antenna, with wide pulses and a 
 
     expect rig.scanner.pulse_count > before + 500
   }
+}
+
+type Bearings = Int where 16 <= it <= 256
+type Slack = u16 where it <= 4
+
+// The antenna is as fast as it may be, and in each turn the count is right or out by all of the
+// slack. The rows are mostly uneven.
+fn scan_safely(
+  rows: Bearings,
+  tick_slack: Slack,
+  width: Width,
+  start: u8,
+  delay: Duration,
+  seed: Int,
+) {
+  var rig = Rig.running(Config {
+    ..small,
+    bearings: rows,
+    tick_slack,
+    cells: 1,
+    fastest_turn: small_model.turn_time,
+  })
+
+  var rng = random.new(seed), tick = 0
+  first = Int(start) * rows / 256
+  rig.driver.set_quiet_sectors([Sector { first, last: (first + rows / 8) % rows }])
+  rig.driver.set_width(width)
+  before = rig.scanner.pulse_count
+  for _ in 0..2000 {
+    if rig.scanner.bearing(256) < tick { rig.miscount(i32((rng.below(3) - 1) * tick_slack)) }
+    tick = rig.scanner.bearing(256)
+    rig.scanner.pass(rng.below(delay.micros() + 1) * 1us)
+    expect rig.safe_step() is :quiet | :gathering | :filed(_)
+  }
+
+  expect rig.scanner.pulse_count > before + 500
+}
+
+test "no pulse enters a sector, whatever the rows, slack, width and delay" (
+  rows: Bearings,
+  tick_slack: Slack,
+  width: Width,
+  start: u8,
+  delay: u8,
+  seed: Int,
+) {
+  scan_safely(rows, tick_slack, width, start, 20us * delay, seed)
+}
+
+// Bearing 25 of 101 starts a third of the way through tick 63.
+test "no pulse enters a sector that starts partway through a tick" {
+  scan_safely(101, 0, 400, 64, 100us, each(0..8))
 }
 
 test "a sector all round keeps the motor, the warm-up, the bow and the tuning" {
