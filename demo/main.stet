@@ -1,11 +1,12 @@
 // Starts a simulated radar on a river with four other radars about, and draws one turn of it.
-import river_radar { Config, Driver, Status }
+import river_radar { Config, Driver, Sector, Status }
 import ../scanner { Pulse, Scanner }
 import ../simulator { ForeignRadar, Simulator }
 import ./river
 import ./screen { Screen }
 
 const config = Config { bearings: 1024, cells: 160 }
+const wheelhouse = Sector { first: 555, last: 725 }  // 60 degrees, on the port quarter
 
 // Passes each call on to the scanner, and keeps the latest pulse's echoes as they came in.
 type Tap { echoes: List<u8> = [] }
@@ -40,16 +41,15 @@ fn Boat.say(self, news: Str) {
 }
 
 table describe(status: Status) -> Str {
-  :off                    => "off"
-  :warming_up             => "warming up"
-  :standby                => "standing by"
-  :stalled                => "holding fire, as the antenna isn't turning"
-  :finding_bow            => "waiting for the bow mark"
-  :too_fast               => "holding fire, as the antenna is too fast"
-  :quiet                  => "holding fire in the quiet sector"
-  :missed                 => "missed a pulse"
-  :tuning                 => "tuning"
-  :gathering or :filed(_) => "scanning"
+  :off                              => "off"
+  :warming_up                       => "warming up"
+  :standby                          => "standing by"
+  :stalled                          => "holding fire, as the antenna isn't turning"
+  :finding_bow                      => "waiting for the bow mark"
+  :too_fast                         => "holding fire, as the antenna is too fast"
+  :missed                           => "missed a pulse"
+  :tuning                           => "tuning"
+  :quiet or :gathering or :filed(_) => "scanning"
 }
 
 fn Boat.picture(self) -> Screen {
@@ -57,7 +57,7 @@ fn Boat.picture(self) -> Screen {
   for bearing in 0..config.bearings {
     match @driver.row(bearing) {
       :fresh(echoes) => picture.draw(bearing, echoes, 1)
-      :stale(_) => picture.shade(bearing)
+      :stale(_) => picture.shade(bearing, if @driver.is_quiet(bearing) { '▓' } else { '░' })
     }
   }
 
@@ -74,6 +74,7 @@ fn main() {
   boat.scanner.scene = river.scene(config.bearings, config.cells)
   boat.scanner.foreign_radars =
     [333_333, 280_000, 416_667, 500_010].map(period => ForeignRadar { period })
+  boat.driver.set_quiet_sectors([wheelhouse])
   boat.driver.set_mode(:transmit)
   boat.run_until(95s)
 
@@ -90,7 +91,7 @@ fn main() {
   boat.run_until(101.75s)
 
   Console.print(
-    "\n{"Every pulse, as it came in".pad_end(screen.columns)}  The driver's picture (░ is stale)\n"
+    "\n{"Every pulse, as it came in".pad_end(screen.columns)}  The driver's picture (░ is stale, ▓ is quiet)\n"
   )
   cleaned = boat.picture().lines()
   for at, line in boat.raw.lines() { Console.print("{line}  {cleaned[at]}".trim_end()) }

@@ -21,4 +21,16 @@ test "the demo goes through the start-up and its two faults, and draws both scre
   ]
 
   expect screens is some(drawn) and drawn.count("^") == 2 and drawn.count("░") > 10
+
+  // The quiet sector is shaded on the driver's screen, from 195 to 255 degrees.
+  var shaded = 0
+  for y, line in (screens else "").lines()[2..] {
+    for x, char in line.char_list() {
+      if char != '▓' { continue }
+      expect 50 <= x < 74 and y >= 12
+      shaded += 1
+    }
+  }
+
+  expect shaded > 100
 }

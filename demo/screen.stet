@@ -6,13 +6,13 @@ const lines = columns / 2
 const radius = 48.0
 const dot_bits: [[u8; 2]; 4] = [[0x01, 0x08], [0x02, 0x10], [0x04, 0x20], [0x40, 0x80]]
 
-pub type Screen { bearings: Size, dots: List<u8>, is_shaded: List<Bool> }
+pub type Screen { bearings: Size, dots: List<u8>, shades: List<Char?> }
 
 pub fn Screen.new(bearings: Size) -> Screen {
   Screen {
     bearings,
     dots: List.filled(lines * columns, u8(0)),
-    is_shaded: List.filled(lines * columns, false),
+    shades: List<Char?>.filled(lines * columns, none),
   }
 }
 
@@ -32,10 +32,10 @@ pub fn Screen.draw(edit self, bearing: Size, echoes: [u8], min_echo: u8) {
   }
 }
 
-pub fn Screen.shade(edit self, bearing: Size) {
+pub fn Screen.shade(edit self, bearing: Size, shade: Char) {
   for step in 0..columns {
     (x, y) = @dot_at(bearing, F64(step) / F64(columns))
-    @is_shaded[y / 4 * columns + x / 2] = true
+    @shades[y / 4 * columns + x / 2] = shade
   }
 }
 
@@ -50,7 +50,7 @@ pub fn Screen.lines(self) -> List<Text> {
 fn Screen.char_at(self, line: Size, column: Size) -> Char {
   at = line * columns + column
   if line == lines / 2 and column == columns / 2 { return '^' }
-  if @is_shaded[at] { return '░' }
+  if @shades[at] is some(shade) { return shade }
   if @dots[at] == 0 { return ' ' }
   Char.of(0x2800 + u32(@dots[at])) else panic("every Braille pattern is a character")
 }
