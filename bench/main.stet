@@ -1,6 +1,6 @@
 // Times the driver's own work for each pulse, against a scanner that only replays echoes.
 import random
-import river_radar { Config, Driver }
+import river_radar { Config, Driver, Sector }
 import ../scanner { Power, Pulse, Reading, Scanner, Uptime }
 
 const pulses = 2_000_000  // About ten minutes on the river
@@ -39,8 +39,13 @@ fn run_pulses(edit driver: Driver) -> Int {
   rows
 }
 
-fn measure(bearings: Size, cells: Size) {
+fn measure(bearings: Size, cells: Size, sectors: Size) {
   var driver = Driver(1, Config { bearings, cells }), rng = random.new(1)
+  driver.set_quiet_sectors(List.filled_by(sectors, at => Sector {
+    first: at * 200,
+    last: at * 200,
+  }))
+
   driver.set_mode(:transmit)
   with Scanner = Replay { recording: rng.bytes(recorded_pulses * cells) } {
     while driver.step() is not :filed(_) {}
@@ -59,12 +64,15 @@ fn measure(bearings: Size, cells: Size) {
       overruns += Int(time >= driver.config.spacing)
     }
 
-    Console.print("{bearings} bearings of {cells} cells: {rows} rows from {pulses} pulses")
-    Console.print("  {mean_ns} ns a pulse, the slowest {slowest}, and {overruns} over the spacing")
+    Console.print(
+      "{bearings} bearings of {cells} cells, with {sectors} quiet sectors: {rows} rows from {pulses} steps"
+    )
+    Console.print("  {mean_ns} ns a step, the slowest {slowest}, and {overruns} over the spacing")
   }
 }
 
 fn main() {
-  measure(2048, 1024)
-  measure(4096, 8192)
+  measure(2048, 1024, 0)
+  measure(2048, 1024, 8)
+  measure(4096, 8192, 0)
 }
