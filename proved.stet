@@ -1,5 +1,6 @@
 // Laws that are only here for their proofs.
 import ./config { Config }
+import ./parts/quiet { Sector, wrapping_keeps_a_tick_on }
 import ./rules
 import ./scanner { Reading, Uptime }
 import ./sweep { Sweep, ticks_between }
@@ -97,4 +98,56 @@ proof fn crosses_the_bow(from: Int, to: Int, bearings: Int, turn: Int) {
   require 0 <= from < turn, to >= 0, bearings > 0, (turn - from + to) * bearings <= turn
 
   claim from * bearings / turn == bearings - 1 and to * bearings / turn == 0
+}
+
+// A pulse that isn't held doesn't go into a quiet sector. The antenna's true angles, at the reading
+// and at the pulse, are measured from the bow in as many `parts` of a tick as you like.
+pub proof fn no_pulse_enters_a_sector(
+  sectors: [Sector],
+  bearing: Int,
+  count: Int,
+  micros: Int,
+  parts: Int,
+  at_reading: Int,
+  at_pulse: Int,
+  config: Config,
+) {
+  require parts > 0, not rules.is_held(sectors, bearing, count, micros, config)
+
+  // The count is right to within the slack, and the antenna goes forward, no faster than it may.
+  require (at_reading.floor_div(parts) - count).abs() <= config.tick_slack
+  require 0
+    <= (at_pulse - at_reading) * config.fastest_turn.micros()
+    <= micros * config.ticks_per_turn * parts
+
+  spec points_at = (at_pulse * config.bearings).floor_div(config.ticks_per_turn * parts)
+  claim not rules.is_quiet(sectors, points_at.floor_mod(config.bearings), config)
+
+  spec tick = at_pulse.floor_div(parts)
+  prove 0 <= at_pulse - at_reading <= rules.travel(micros, config) * parts
+  prove count - config.tick_slack
+    <= tick
+    <= count + config.tick_slack + rules.travel(micros, config)
+  angle_is_on_its_bearing(at_pulse, parts, tick, points_at, config)
+  wrapping_keeps_a_tick_on(tick, points_at, config)
+  prove rules.could_reach(count, micros, points_at.floor_mod(config.bearings), config)
+}
+
+proof fn angle_is_on_its_bearing(angle: Int, parts: Int, tick: Int, bearing: Int, config: Config) {
+  spec turn = config.ticks_per_turn
+  spec scaled = angle * config.bearings
+
+  require parts > 0, tick * parts <= angle < (tick + 1) * parts
+  require bearing * turn * parts <= scaled < (bearing + 1) * turn * parts
+
+  claim rules.is_on(tick, bearing, config)
+
+  prove tick * config.bearings * parts <= scaled < (tick + 1) * config.bearings * parts
+  cancels(tick * config.bearings, (bearing + 1) * turn, parts)
+  cancels(bearing * turn, (tick + 1) * config.bearings, parts)
+}
+
+proof fn cancels(less: Int, more: Int, factor: Int) {
+  require factor > 0, less * factor < more * factor
+  claim less < more
 }

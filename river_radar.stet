@@ -88,6 +88,7 @@ pub unique type Driver {
     traces.cells() == config.cells
   claim rules.are_in_picture(@quiet_sectors, @config)
   claim @warm_up.follows(@heating) and @antenna.follows(@readings)
+  claim @antenna.has_timed(@readings)
   claim @antenna.matches(@sweep, @config) and @picture.matches(@sweep, @antenna.turn)
   claim if @antenna.marked_after is some(marked) { marked <= @now }
   claim every _, time in @sweep.this_turn {
@@ -123,6 +124,12 @@ spec fn Driver.knows_latest_delay(self) -> Bool {
         and latest.at.micros()
           == rules.due_after(previous, @config) + @stagger.latest_delay().micros()
     }
+}
+
+// Whether the rule on quiet sectors holds a pulse at this time, after the latest reading.
+spec fn Driver.would_hold(self, at: Duration) -> Bool {
+  @sweep.bearing(@config) is some(bearing)
+    and rules.is_held(@quiet_sectors, bearing, @sweep.count(), at.micros() - @now.micros(), @config)
 }
 
 // Returns a driver that's off. The serial number picks its pattern of gaps between pulses, so it
@@ -221,6 +228,27 @@ pub fn Driver.step(edit self) -> Status fails ClockWentBack uses Scanner {
       and pulse.at - reading.now >= old @config.lead_time
       and rules.is_on_schedule(pulse, old @duty.pulses, reading.now, old @config)
       and pulse.width == old @width
+  }
+
+  // No pulse is fired that could go into a quiet sector, and no row is filed in one.
+  claim every Scanner.fire(pulse, _) returned _ {
+    not rules.is_too_fast(@quiet_sectors, @readings, @config) and not @would_hold(pulse.at)
+  }
+
+  claim if succeeds and result is :filed(bearing) {
+    not rules.is_quiet(@quiet_sectors, bearing, @config)
+  }
+
+  // A sector stops a pulse for just those reasons, and only if nothing else would have.
+  claim if succeeds and result is :too_fast | :quiet {
+    spec earliest = max(@now + @config.lead_time, max(@spaced_until, @duty.rested_at))
+    spec at = earliest + @stagger.latest_delay()
+    Scanner.fire never called
+      and rules.has_ticked(@readings, at, @config.stall_after)
+      and rules.was_marked(@readings, at, @config.slowest_turn)
+      and @sweep.bearing(@config) is not none
+      and (result is :too_fast) == rules.is_too_fast(@quiet_sectors, @readings, @config)
+      and (result is :too_fast or @would_hold(at))
   }
 
   // A step that doesn't fire takes as long as the spacing.

@@ -131,3 +131,62 @@ pub spec fn is_quiet(sectors: [Sector], bearing: Int, config: Config) -> Bool {
 spec fn clockwise(from: Int, to: Int, config: Config) -> Int {
   if from <= to { to - from } else { to - from + config.bearings }
 }
+
+// The ticks that the fastest antenna covers in this many microseconds, rounded up.
+pub spec fn travel(micros: Int, config: Config) -> Int {
+  (micros * config.ticks_per_turn).ceil_div(config.fastest_turn.micros())
+}
+
+// Whether any part of a tick is on a bearing.
+pub spec fn is_on(tick: Int, bearing: Int, config: Config) -> Bool {
+  tick * config.bearings < (bearing + 1) * config.ticks_per_turn
+    and bearing * config.ticks_per_turn < (tick + 1) * config.bearings
+}
+
+// Whether any tick in a range is on a bearing. The range goes round the bow.
+pub spec fn covers(from: Int, to: Int, bearing: Int, config: Config) -> Bool {
+  opaque
+  any tick in from..=to {
+    is_on(tick.floor_mod(config.ticks_per_turn), bearing, config)
+  }
+}
+
+// Whether a pulse that comes `micros` after a reading of this count could go to a bearing.
+pub spec fn could_reach(count: Int, micros: Int, bearing: Int, config: Config) -> Bool {
+  covers(
+    count - config.tick_slack,
+    count + config.tick_slack + travel(micros, config),
+    bearing,
+    config,
+  )
+}
+
+// Whether to hold that pulse, where `own` is the reading's bearing.
+pub spec fn is_held(sectors: [Sector], own: Int, count: Int, micros: Int, config: Config) -> Bool {
+  opaque
+  is_quiet(sectors, own, config) or any bearing in 0..config.bearings {
+    is_quiet(sectors, bearing, config) and could_reach(count, micros, bearing, config)
+  }
+}
+
+// The microsecond of the reading before the one that showed the latest mark.
+pub spec fn before_latest_mark(readings: [Reading]) -> Int? {
+  [.., previous, latest] = readings else return none
+  if latest.bow_mark is none { return before_latest_mark(readings[..readings.size - 1]) }
+  previous.now.micros()
+}
+
+// The microseconds from the reading before one mark to the one that showed the next, and latest.
+pub spec fn latest_turn(readings: [Reading]) -> Int? {
+  latest = readings.last() else return none
+  spec earlier = readings[..readings.size - 1]
+  if latest.bow_mark is none { return latest_turn(earlier) }
+  start = before_latest_mark(earlier) else return none
+  latest.now.micros() - start
+}
+
+pub spec fn is_too_fast(sectors: [Sector], readings: [Reading], config: Config) -> Bool {
+  sectors.size > 0
+    and latest_turn(readings) is some(micros)
+    and micros < config.fastest_turn.micros()
+}

@@ -45,6 +45,12 @@ pub spec fn Sweep.bearing(self, config: Config) -> Int? {
   ticks * config.bearings / config.ticks_per_turn
 }
 
+// The ticks since the latest mark.
+pub spec fn Sweep.count(self) -> Int {
+  mark = @marks.last() else return 0
+  ticks_between(mark, @ticks)
+}
+
 pub spec fn Sweep.with_row(self, bearing: Size, now: Uptime) -> Sweep {
   claim every config: Config { result.bearing(config) == @bearing(config) }
 

@@ -52,6 +52,12 @@ pub spec fn Antenna.follows(self, readings: [Reading]) -> Bool {
     }
 }
 
+// Whether this has timed the latest turn as these readings do.
+pub spec fn Antenna.has_timed(self, readings: [Reading]) -> Bool {
+  @marked_after?.micros() == rules.before_latest_mark(readings)
+    and @turn_time?.micros() == rules.latest_turn(readings)
+}
+
 // Whether this knows as much of the bow as the sweep does.
 pub spec fn Antenna.matches(self, sweep: Sweep, config: Config) -> Bool {
   @position(config)?.bearing == sweep.bearing(config) and match @bow {

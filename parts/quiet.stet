@@ -1,5 +1,9 @@
 // The sectors that the antenna turns through without firing.
-import ../config { Config }
+
+part quiet_proofs
+
+import ../config { Config, Divisions }
+import ../rules
 import ./antenna { Position }
 
 // It runs clockwise, with both ends included, so it crosses the bow if `last` is less than `first`.
@@ -35,32 +39,47 @@ pub fn Sector.has(self, bearing: Int) -> Bool {
 // Whether to hold a pulse that would come `time` after the antenna was read at this position.
 pub fn must_hold(sectors: [Sector], position: Position, time: Duration, config: Config) -> Bool {
   require time >= 0s
+  proved require rules.are_in_picture(sectors, config) and position.bearing < config.bearings
+  claim result == rules.is_held(sectors, position.bearing, position.ticks, time.micros(), config)
+  claim result or not rules.is_quiet(sectors, position.bearing, config)
 
   if sectors.is_empty() { return false }
-  if time >= config.fastest_turn { return true }  // The antenna could be anywhere by then.
-  reach = Reach(position.ticks, time, config)
-  sectors.any(sector => sector.has(position.bearing) or reach.meets(sector, config))
+  arc = reach(position.ticks, time, config)
+  proof overlap_is_a_shared_bearing(sectors, arc, config)
+
+  // Two arcs of a circle overlap just if one of them starts inside the other.
+  sectors.any(
+    sector => sector.has(position.bearing) or sector.has(arc.first) or arc.has(sector.first)
+  )
 }
 
-// The bearings that a pulse could go to. They count on past the bow, both ways, without wrapping.
-data Reach { first: Int, last: Int }
+// Returns the bearings that a pulse could go to, `time` after a reading of this count.
+fn reach(ticks: u32, time: Duration, config: Config) -> Sector {
+  require time >= 0s
+  claim 0 <= result.first < config.bearings and 0 <= result.last < config.bearings
+  claim every bearing in 0..config.bearings {
+    result.has(bearing) == rules.could_reach(ticks, time.micros(), bearing, config)
+  }
 
-fn Reach.new(ticks: Int, time: Duration, config: Config) -> Reach {
-  require 0 <= ticks < 1 << 32, 0s <= time < config.fastest_turn
+  spec from = Int(ticks) - config.tick_slack
+  spec to = Int(ticks) + config.tick_slack + rules.travel(time.micros(), config)
+  proof ticks_cover_an_arc(from, to, config)
+
+  all_round = Sector { first: 0, last: config.bearings - 1 }
+  if time >= config.fastest_turn {
+    prove to - from >= config.ticks_per_turn
+    return all_round
+  }
 
   travel = (time.micros() * config.ticks_per_turn).ceil_div(config.fastest_turn.micros())
 
   // A tick can straddle two bearings, so this runs to the very end of the last one.
-  start = ticks - config.tick_slack
-  end = ticks + config.tick_slack + travel + 1
-  Reach {
-    first: (start * config.bearings).floor_div(config.ticks_per_turn),
-    last: (end * config.bearings - 1).floor_div(config.ticks_per_turn),
-  }
-}
-
-// Two arcs of a circle overlap just if one of them starts inside the other.
-fn Reach.meets(self, sector: Sector, config: Config) -> Bool {
-  sector.has(@first.floor_mod(config.bearings))
-    or (sector.first - @first).floor_mod(config.bearings) <= @last - @first
+  start = Int(ticks) - config.tick_slack
+  end = Int(ticks) + config.tick_slack + travel + 1
+  first = (start * config.bearings).floor_div(config.ticks_per_turn)
+  last = (end * config.bearings - 1).floor_div(config.ticks_per_turn)
+  prove first == first_bearing(from, config) and last == last_bearing(to, config)
+  if last - first >= config.bearings { return all_round }
+  proof wrapping_keeps_an_arc(first, last, config.bearings)
+  Sector { first: first.floor_mod(config.bearings), last: last.floor_mod(config.bearings) }
 }
