@@ -141,13 +141,4 @@ proof fn angle_is_on_its_bearing(angle: Int, parts: Int, tick: Int, bearing: Int
   require bearing * turn * parts <= scaled < (bearing + 1) * turn * parts
 
   claim rules.is_on(tick, bearing, config)
-
-  prove tick * config.bearings * parts <= scaled < (tick + 1) * config.bearings * parts
-  cancels(tick * config.bearings, (bearing + 1) * turn, parts)
-  cancels(bearing * turn, (tick + 1) * config.bearings, parts)
-}
-
-proof fn cancels(less: Int, more: Int, factor: Int) {
-  require factor > 0, less * factor < more * factor
-  claim less < more
 }

@@ -66,10 +66,7 @@ fn reach(ticks: u32, time: Duration, config: Config) -> Sector {
   proof ticks_cover_an_arc(from, to, config)
 
   all_round = Sector { first: 0, last: config.bearings - 1 }
-  if time >= config.fastest_turn {
-    prove to - from >= config.ticks_per_turn
-    return all_round
-  }
+  if time >= config.fastest_turn { return all_round }
 
   travel = (time.micros() * config.ticks_per_turn).ceil_div(config.fastest_turn.micros())
 

@@ -47,9 +47,6 @@ proof fn arc_is_covered(from: Int, to: Int, bearing: Int, config: Config) {
   spec unwrapped = first + (bearing - first).floor_mod(config.bearings)
   spec tick = max(from, (unwrapped * config.ticks_per_turn).floor_div(config.bearings))
   prove unwrapped * config.ticks_per_turn < (to + 1) * config.bearings
-  prove from * config.bearings < (unwrapped + 1) * config.ticks_per_turn
-  prove tick <= to
-  prove rules.is_on(tick, unwrapped, config)
   wrapping_keeps_a_tick_on(tick, unwrapped, config)
   wraps_to(unwrapped, -(bearing - first).floor_div(config.bearings), bearing, config.bearings)
 }
@@ -64,16 +61,8 @@ proof fn covered_is_in_arc(from: Int, to: Int, tick: Int, bearing: Int, config: 
 
   spec turns = tick.floor_div(config.ticks_per_turn)
   spec unwrapped = bearing + turns * config.bearings
-  prove rules.is_on(tick, unwrapped, config)
   prove first <= unwrapped
   prove unwrapped <= last
-  spec offset = (bearing - first).floor_mod(config.bearings)
-  wraps_to(
-    unwrapped - first,
-    turns + (bearing - first).floor_div(config.bearings),
-    offset,
-    config.bearings,
-  )
 }
 
 pub proof fn wrapping_keeps_a_tick_on(tick: Int, bearing: Int, config: Config) {
@@ -88,7 +77,6 @@ pub proof fn wrapping_keeps_a_tick_on(tick: Int, bearing: Int, config: Config) {
   spec wrapped = bearing - turns * config.bearings
   prove rules.is_on(tick.floor_mod(config.ticks_per_turn), wrapped, config)
   prove 0 <= wrapped < config.bearings
-  wraps_to(bearing, turns, wrapped, config.bearings)
 }
 
 proof fn wraps_to(number: Int, turns: Int, rest: Int, size: Int) {
@@ -102,20 +90,6 @@ proof fn wrapping_keeps_an_arc(first: Int, last: Int, bearings: Divisions) {
   spec arc = Sector { first: first.floor_mod(bearings), last: last.floor_mod(bearings) }
   claim every bearing in 0..bearings {
     arc.has(bearing) == is_in_arc(first, last, bearing, bearings)
-  } by {
-    spec turns = first.floor_div(bearings)
-    spec end = arc.first + last - first
-    if end < bearings {
-      wraps_to(last, turns, end, bearings)
-    } else {
-      wraps_to(last, turns + 1, end - bearings, bearings)
-    }
-
-    if bearing >= arc.first {
-      wraps_to(bearing - first, -turns, bearing - arc.first, bearings)
-    } else {
-      wraps_to(bearing - first, -turns - 1, bearing - arc.first + bearings, bearings)
-    }
   }
 }
 
