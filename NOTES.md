@@ -25,7 +25,7 @@
 - Three pulses have to agree, since with two, a radar whose period equals one of our gaps would get through. Another boat with this driver still leaves about three specks a turn.
 - If several pulses fall on one bearing, each leaves a finished row, with the strongest agreed echo at each distance so far in that pass. So a bearing may be reported several times running.
 - An echo's strength is the weakest of the three pulses', and it's dropped if that's below `min_echo`.
-- The tuner searches the whole band at the start, and again after a round of 16 pulses that are all below `min_tune_level`. No row is filed during a search. A jump that leaves the transmitter barely heard is climbed instead. On the simulated scanner, rows are filed again within 200 pulses of any jump inside the band.
+- The tuner searches the whole band at the start, and again after a round of 16 pulses that are all below `min_tune_level`. No row is filed during a search. A jump that leaves the transmitter barely heard is climbed instead. On the simulated scanner, with its default drift and the default spacing, rows are filed again within 200 pulses of any jump inside the band.
 - Settings that break a rule in config.stet panic where the Config is made, with the reason. Others that can't work, such as a `slowest_turn` that's shorter than a real turn, are accepted and give stale rows.
 
 ### Quiet sectors

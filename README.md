@@ -1,5 +1,5 @@
 # river_radar
-A driver for a boat's radar, as a Stet package. It warms the transmitter up, follows the antenna, keeps the receiver tuned by hill climbing, and staggers its pulses so that other boats' radars leave no streaks. It keeps a picture with one row of echoes for each bearing.
+A driver for a boat's radar, as a Stet package. It warms the transmitter up, follows the antenna, keeps the receiver tuned by hill climbing, and staggers its pulses so that other boats' radars leave no streaks. It keeps a picture with one row of echoes for each bearing, and never fires into the sectors that you name as quiet.
 
 ## Using it
 Add the package with `stet add PATH boat/river_radar`. Then provide the `Scanner` port, and call `step` in a loop. This program uses the simulated scanner that comes with it:
@@ -32,24 +32,26 @@ fn main() {
 | `Driver(serial_number, config)` | Makes a driver that's off. Give each boat its own number. config.stet has the settings, whose defaults give 2048 bearings of 1024 cells, at a byte each. **Set the ratings from your scanner's data sheet.** |
 | `set_mode(mode)` | Chooses `:off`, `:standby` (warm, with the antenna stopped) or `:transmit`. It takes effect on the next step, so to shut down, set `:off` and step once more. |
 | `set_width(ns)` | Sets the pulse width, from 1 to 1000 ns. It starts at 100. |
+| `set_quiet_sectors(sectors)` | Replaces the quiet sectors, from the next step on. It fails with `BadSectors` if there are more than eight, or a bearing is outside the picture, and the old ones then stay. See "Quiet sectors". |
+| `is_quiet(bearing)` | Returns whether a bearing is in a quiet sector, so that a display can shade it. |
 | `step()` | Reads the scanner, and fires one pulse or pauses. Returns `:filed(bearing)` when that row is finished, or else why there's no row. It fails if the scanner's clock goes back. |
 | `row(bearing)` | Returns `:fresh(echoes)` or `:stale(echoes)`, as of the latest step. |
 
 For a real scanner, write the four operations in scanner.stet. `fire` has to trigger at exactly the time that it's given, or not at all. With the default settings, **call `step` again within 230 µs of each pulse** (see "Getting every row"). A program that falls behind gets stale rows, and never an unsafe pulse.
 
-The demo draws a river with and without the driver's filter, in a terminal 98 columns wide. The benchmark times a step.
+The demo draws a river with and without the driver's filter, and with a quiet sector shaded, in a terminal 98 columns wide. The benchmark times a step.
 
     stet build demo/main.stet -o tmp/demo && tmp/demo
     stet build bench/main.stet -o tmp/bench && tmp/bench
 
-On one x86-64 core, a step took about 65 ns with the defaults, and 540 ns with 4096 bearings of 8192 cells. Pulses are at least 250 µs apart by default.
+On one x86-64 core, a step took about 65 ns with the defaults, and 540 ns with 4096 bearings of 8192 cells. Eight quiet sectors add about a quarter to the first figure. Pulses are at least 250 µs apart by default.
 
 ## Getting every row
 Two times decide whether the picture is whole.
 - The **gap** between pulses is `spacing`, or the pulse's rest if that's longer. The rest is the width times `window / (pulse_time_limit - 1 µs)`, with the ratio rounded up, and the answer rounded up to a microsecond. By default, the gap is 250 µs for widths up to 247 ns, and grows to 1011 µs at 1000 ns. Staggering adds up to 60 µs.
 - The **delay** is the longest time from a pulse to the next step's reading. It includes the time that `fire` spends listening, as well as your own work.
 
-Once the radar is scanning, and while nothing fails, every step files a row and every row stays fresh if all of these hold:
+Once the radar is scanning, and while nothing fails, outside any quiet sectors and their margins every step files a row and every row stays fresh if all of these hold:
 
 | Limit | If it isn't met |
 |-|-|
@@ -69,15 +71,43 @@ A bearing is `ticks_per_turn / bearings` ticks wide, rounded down. If the antenn
 | 1020 µs | 2048 | 100 ns | 2.5 s | 140 µs |
 | 1020 µs | 1024 | 100 ns | 2.5 s | 1000 µs |
 
-Even with no delay, 2048 bearings need a turn of 2.2 s or more at 1000 ns, or a width of at most 544 ns with a 1.25 s turn. The driver isn't told the antenna's speed, so it can't refuse settings that break these limits.
+Even with no delay, 2048 bearings need a turn of 2.2 s or more at 1000 ns, or a width of at most 544 ns with a 1.25 s turn. The driver isn't told the antenna's actual speed, so it can't refuse settings that break these limits.
 
 Two things can cost a row even within them. A change of width that changes the gap may cost one step's `:filed`, and a bow mark that comes early leaves stale any last rows that it cut off.
+
+## Quiet sectors
+The antenna turns through a quiet sector without firing, to spare a wheelhouse or a working deck. This one is the 60 degrees astern, with `Sector` imported beside `Driver`:
+
+    driver.set_quiet_sectors([Sector { first: 853, last: 1194 }])
+
+A sector runs clockwise from `first` to `last`, both included, and may cross the bow. Sectors may overlap, and can be set in any mode. They last until they're replaced, and `[]` clears them. **A new driver has none,** so set them again on one that takes over.
+
+A pulse's **travel** is the ticks that the antenna would cover from the step's reading to the pulse, at one turn in `fastest_turn` (1 s by default), rounded up. The step reports `:quiet` and fires nothing if its own bearing is quiet, or if any tick from `tick_slack` behind the count to `tick_slack` plus the travel ahead is on a quiet bearing, even in part. No row is filed in a sector, so its rows go stale as the antenna passes.
+
+- **Allow for the beam's width yourself.** The driver only knows where the middle of the beam points. Widen each side of a sector by at least half of the beam's width, and allow for any side lobes.
+- **The protection assumes** that the antenna only turns clockwise, that it's never faster than `fastest_turn`, even for a moment, and that the count since the latest bow mark is right to within `tick_slack`. False or lost ticks beyond that aren't noticed until a mark is early or overdue, and pulses can go into a sector until then.
+- **The check on speed is only a backstop.** While a sector is set and the latest whole turn took less than `fastest_turn`, steps report `:too_fast` and fire nothing. The turn is timed from the reading before one mark to the reading that shows the next. So that's up to a turn late, and misses a gust within a turn, or an excess that's smaller than those gaps between readings.
+- **Drift isn't followed within a sector,** since the tuner needs pulses. It carries on from its old setting, and if the transmitter has moved too far by then, more rows are lost while steps report `:tuning`.
+
+A caller within the limits above loses a sector's own rows, and a margin on each side:
+- **Before it,** the rows that `tick_slack` and the travel reach. The travel is longest for a gap + 60 µs.
+- **After it,** the rows that go by in `tick_slack` ticks, and then in the time to gather three pulses. That's at most `spacing` + `lead_time` + gap + 120 µs + 2 × delay.
+
+With the default settings, the most rows that are lost beside a sector are:
+
+| Width | Turn | Delay | Before | After |
+|-|-|-|-|-|
+| 100 ns | 2.5 s | up to 230 µs | 3 | 2 |
+| 100 ns | 1.25 s | up to 230 µs | 3 | 3 |
+| 1000 ns | 2.5 s | up to 149 µs | 5 | 3 |
 
 ## What's proved
 These hold for any readings, any settings and any order of calls, for one driver on a scanner that keeps the promises in scanner.stet. rules.stet and sweep.stet have the definitions.
 - **Never cold.** A pulse is fired only in transmit mode, only if the driver has had the heater switched on for a whole `warm_up` before it, and only if no reading in that time showed a break in the heater.
 - **Never stalled.** A pulse is fired only within `stall_after` of a motor tick, and within `slowest_turn` of a bow mark.
 - **Within the limit.** The pulses in any `window`, wherever it starts, add up to at most `pulse_time_limit`, however the width is changed.
+- **Never into a quiet sector.** No pulse is fired that the rule in "Quiet sectors" holds, or while a sector is set and the latest turn was too fast. A pulse that the rule lets through doesn't point into a sector, if the count is right to within `tick_slack` and the antenna goes clockwise no faster than `fastest_turn`. No row is filed on a quiet bearing.
+- **Quiet only for cause.** A step reports `:quiet` or `:too_fast` only if that rule applies, the antenna is turning and the bow is known, and `:too_fast` comes first. So neither is reported without sectors. Sectors are refused just if there are more than eight or a bearing is outside the picture. Only an accepted list changes them, and `is_quiet` is true of just their bearings.
 - **On time.** A pulse has the width that was set. It's timed for a gap after the pulse before or `lead_time` after the step's reading, whichever is later, plus 0 to 60 µs.
 - **Only agreed echoes, and all of them.** When a step files a row, each cell that `row` returns has the weakest of the last three pulses' echoes there, or 0 if that's below `min_echo`. It keeps a stronger echo only if that was filed there since the latest bow mark. No other row's echoes change.
 - **No streaks.** A row is filed only if those three pulses were all heard at `min_tune_level` or more, were within `beam_ticks` by their readings, and were staggered. Those are checked on every pulse. No steady radar can line up with three staggered pulses, if it fires at most 15,625 times a second, for at most 2 µs.
@@ -93,7 +123,8 @@ The proofs stop at the `Scanner` port. They take its readings as true, and say n
 ## What's only tested
 - That the radar does start firing, and recovers after faults.
 - That the limits in "Getting every row" together give a whole picture. Uneven callers are tried on each row of its table of delays, and on generated settings that only just meet the limits.
+- That a sector costs no more than its margins, on each row of their table and on the same generated settings, and that a held step keeps the tuning.
 - That the bearing which the ticks give is where the simulated antenna really points, and that the stale rows are those it really passed.
-- That the tuner finds the transmitter, follows its drift, and accepts a pulse that's in tune. It moves one step in 16 pulses, or about 220 a second by default, and a faster drift costs rows while it searches again.
+- That the tuner finds the transmitter, follows its drift, and accepts a pulse that's in tune. It moves one step in 16 pulses, or about 220 a second by default, and a faster drift costs rows while it searches again. After a jump in frequency, rows are filed again within 200 pulses, on the simulated scanner with its default drift and the default spacing.
 
 The simulator also checks the first three rules at run time, and panics if a pulse breaks one. Nothing has been tried on real hardware. Two or more foreign radars, or one that staggers its own pulses, can agree by chance and leave a speck. Even one steady radar can widen a real barge by a pulse or two, if its pulses come at the barge's distance.
