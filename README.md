@@ -44,7 +44,7 @@ The demo draws a river with and without the driver's filter, and with a quiet se
     stet build demo/main.stet -o tmp/demo && tmp/demo
     stet build bench/main.stet -o tmp/bench && tmp/bench
 
-On one x86-64 core, a step took about 65 ns with the defaults, and 540 ns with 4096 bearings of 8192 cells. Eight quiet sectors add about a quarter to the first figure. Pulses are at least 250 µs apart by default.
+On one x86-64 core, a step took about 65 ns with the defaults, and 540 ns with 4096 bearings of 8192 cells. Eight quiet sectors add about a fifth to the first figure. Pulses are at least 250 µs apart by default.
 
 ## Getting every row
 Two times decide whether the picture is whole.

@@ -342,11 +342,11 @@ pub fn Driver.step(edit self) -> Status fails ClockWentBack uses Scanner {
   if not @antenna.is_turning(at, @config.stall_after) { return @wait(:stalled) }
   if not @antenna.has_passed_bow(at, @config.slowest_turn) { return @wait(:finding_bow) }
   position = @antenna.position(@config) else return @wait(:finding_bow)
-  if not @quiet_sectors.is_empty() and @antenna.is_too_fast(@config.fastest_turn) {
-    return @wait(:too_fast)
+  if not @quiet_sectors.is_empty() {
+    if @antenna.is_too_fast(@config.fastest_turn) { return @wait(:too_fast) }
+    if quiet.must_hold(@quiet_sectors, position, at - @now, @config) { return @wait(:quiet) }
   }
 
-  if quiet.must_hold(@quiet_sectors, position, at - @now, @config) { return @wait(:quiet) }
   @transmit(Pulse { at, width: @width, tuning: @tuner.tuning() }, position, reading)
 }
 
