@@ -1,8 +1,8 @@
 # Notes
 
 ## Open questions
-- **Which bearing is a tick on, if it straddles two?** That happens when `bearings` doesn't divide `ticks_per_turn`, so never by default. A pulse is held if either is quiet. Counting only the bearing where the tick starts would let a pulse into the first part of a sector, against rule 8. The cost is at most one more tick before a sector.
-- **May the tuner change, to keep within 200 pulses?** The ticket on quiet sectors asks for that limit, and also that nothing changes without sectors. The tuner took up to 209, with the widest pulses and the fastest drift away from it. The limit was put first: a climb that has lost pulses for ten rounds running now takes one double step. Shorter climbs are as they were.
+- **What becomes of the rows already filed, when the bow offset changes?** The ticket doesn't say. They turn with the offset, and stay as fresh as they were. Left in place, they'd show a barge on a bearing where it isn't, against rules 5 and 6. Made stale, they'd blank the picture at each nudge, against rule 7.
+- **Do quiet sectors go by the boat's bow or the scanner's mark?** The ticket doesn't name them. They go by the bow, like the rows, since a deck doesn't move when the offset is trimmed. So a wrong offset misplaces them by as much as it's wrong, and rule 8 now says that it needs the right one, as it always did of the mark.
 
 ## Rules that must always hold
 1. The transmitter never fires while it's cold.
@@ -10,9 +10,9 @@
 3. The total pulse time in any window stays within its limit, wherever the window starts.
 4. An echo is shown only if consecutive pulses agree on its distance, so another boat's radar leaves no streak.
 5. A bearing that wasn't swept is marked stale. Old echoes, or a deaf receiver's silence, are never passed off as the river.
-6. A barge is shown at its true bearing and distance, and its row is finished before the next pulse.
+6. With the right bow offset, a barge is shown at its true bearing from the boat's real bow and at its true distance, and its row is finished before the next pulse.
 7. While nothing fails, a caller that keeps within the limits in README.md gets every row, apart from the quiet sectors and their margins.
-8. No pulse is fired while the antenna points into a quiet sector, at any width and however late the caller is, so long as it never turns faster than `fastest_turn` and its count is right to within `tick_slack`.
+8. No pulse is fired while the antenna points into a quiet sector, at any width and however late the caller is, so long as it never turns faster than `fastest_turn`, the bow offset is right, and its count is right to within `tick_slack`.
 
 ## Other rules
 - A new driver always waits a whole warm-up, and so does any break in the heater, however short. Switching off counts as a break, whatever the heater's sensor says. A new driver knows nothing of an earlier one's pulses.
@@ -25,11 +25,18 @@
 - Three pulses have to agree, since with two, a radar whose period equals one of our gaps would get through. Another boat with this driver still leaves about three specks a turn.
 - If several pulses fall on one bearing, each leaves a finished row, with the strongest agreed echo at each distance so far in that pass. So a bearing may be reported several times running.
 - An echo's strength is the weakest of the three pulses', and it's dropped if that's below `min_echo`.
-- The tuner searches the whole band at the start, and again after a round of 16 pulses that are all below `min_tune_level`. No row is filed during a search. A jump that leaves the transmitter barely heard is climbed instead. On the simulated scanner, with its default drift and the default spacing, rows are filed again within 200 pulses of any jump inside the band.
+- The tuner searches the whole band at the start, and again after a round of 16 pulses that are all below `min_tune_level`. No row is filed during a search. A jump that leaves the transmitter barely heard is climbed instead, and a climb that has lost pulses for ten rounds running takes one double step. On the simulated scanner, with its default drift and the default spacing, rows are filed again within 200 pulses of any jump inside the band.
 - Settings that break a rule in config.stet panic where the Config is made, with the reason. Others that can't work, such as a `slowest_turn` that's shorter than a real turn, are accepted and give stale rows.
+
+### The bow offset
+- It's the bearing at which the antenna really points when the mark comes. A step's bearing is the one that its ticks since the mark give, plus the offset, round the bow. So while a mark is late, it's the bearing before the offset.
+- It starts at 0, can be set in any mode, and applies from the next step on. Nothing else changes it. One that's negative or past the last bearing is refused, and the old one stays.
+- The step after a change turns the whole picture by the difference, and each row keeps its echoes, its age and whether it's fresh. A change costs no pulse, warm-up, bow or tuning.
 
 ### Quiet sectors
 - A sector runs clockwise from its first bearing to its last, both included. Up to eight replace the earlier ones from the next step on, and nothing else changes them. More than eight, or a bearing outside the picture (a negative one too), is refused, and the old ones stay.
+- Sectors are measured from the boat's bow, like the rows, and a change of offset doesn't renumber them. A tick's bearing includes the offset.
+- A tick that straddles two bearings is on both. That happens only when `bearings` doesn't divide `ticks_per_turn`.
 - A pulse is held just when the step's own bearing is quiet, or a quiet bearing has any of the ticks from `tick_slack` behind the count to `tick_slack` plus the travel ahead of it, round the bow. The travel is the ticks from the reading to the pulse at `fastest_turn`, rounded up.
 - A turn is timed from the reading before one mark to the reading that shows the next, with or without sectors. While the latest is shorter than `fastest_turn` and any sector is set, nothing is fired.
 - The reasons for not firing come in this order: off, warming up, standby, stalled, finding the bow, too fast, quiet. The last two pause like the others, use no pulse time, and keep the motor, warm-up, bow and tuning.
