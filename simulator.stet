@@ -20,11 +20,15 @@ pub data Model {
   ticks_per_turn: u32 = 4096,
   first_tick: u32 = 0xffff_ff00,  // The count wraps around in the first turn.
 
+  // The mark comes just as the antenna enters this bearing, out of this many from the boat's bow.
+  mark_bearing: Size = 0,
+  bearings: Size = 2048,
+
   // The transmitter's frequency swings this many tuning steps each side of the middle of the band.
   drift: Int = 200,
   drift_period: Positive = 120s,
   seed: Int = 0,  // For the noise.
-}
+} where mark_bearing < bearings, "the mark's bearing is past the last one"
 
 // Another boat's radar. Its times are in nanoseconds.
 pub data ForeignRadar { period: Int, width: Int = 300, start: Int = 0, strength: u8 = 255 }
@@ -42,8 +46,8 @@ pub type Simulator {
   pub readonly model: Model,
   pub readonly now: Uptime = 0s,
 
-  // The strength of the true echoes, by bearing and then by cell. Any number of rows make a full
-  // turn, and there's open water beyond the end of each.
+  // The strength of the true echoes, by bearing from the boat's bow and then by cell. Any number of
+  // rows make a full turn, and there's open water beyond the end of each.
   pub scene: Scene = [[]],
   pub foreign_radars: List<ForeignRadar> = [],
   pub readonly power: Power = Power { heater: false, motor: false },
@@ -61,13 +65,13 @@ pub type Simulator {
   ticked_at: Uptime? = none,
   marked_at: Uptime? = none,
   has_heater_dropped: Bool = false,
-  travel: Duration,  // How long the antenna would take to get here from the bow, with whole turns.
+  travel: Duration,  // How long the antenna would take to get here from the mark, with whole turns.
   tick_offset: u32,
   rng: random.Rng,
   bow_mark: u32? = none,
 }
 
-// The scanner starts cold, with its antenna pointing astern.
+// The scanner starts cold, with its antenna half a turn from the mark.
 pub fn Simulator.new(model: Model = Model {}) -> Simulator {
   Simulator {
     model,
@@ -86,9 +90,13 @@ pub fn Simulator.pass(edit self, time: Duration) {
   if @power.motor and not @is_jammed { @turn(time) }
 }
 
-// Returns which of this many equal sectors the antenna really points into.
+// Returns which of this many equal sectors the antenna really points into, from the boat's bow.
 pub fn Simulator.bearing(self, bearings: Size) -> Int {
-  (@travel % @model.turn_time) * bearings / @model.turn_time
+  // In these units, a microsecond's travel and the mark's bearing are both whole numbers.
+  turn = i128(@model.turn_time.micros())
+  circle = turn * @model.bearings
+  angle = i128(@travel.micros()) * @model.bearings + turn * @model.mark_bearing
+  Int(angle % circle * bearings / circle)
 }
 
 // Makes the tick count jump forward or back. No driver could tell extra ticks from real ones, so
