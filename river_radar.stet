@@ -10,6 +10,7 @@ import ./config
 import ./parts/agreement { Origin, Traces }
 import ./parts/antenna { Antenna, Position }
 import ./parts/duty { Duty }
+import ./parts/mounting
 import ./parts/picture { Picture }
 import ./parts/quiet
 import ./parts/stagger { Stagger }
@@ -27,6 +28,9 @@ pub type Span = config.Span
 // A quiet sector, and why a list of them was refused. parts/quiet.stet describes both.
 pub type Sector = quiet.Sector
 pub type BadSectors = quiet.BadSectors
+
+// Why a bow offset was refused.
+pub type BadOffset = mounting.BadOffset
 
 pub type Mode =
   | off
@@ -66,6 +70,7 @@ pub unique type Driver {
   pub readonly mode: Mode = :off,
   pub readonly width: Width = 100,
   pub readonly quiet_sectors: List<Sector> = [],
+  pub readonly bow_offset: Size = 0,
   now: Uptime = 0s,
   spaced_until: Duration = 0s,
   has_clock_failed: Bool = false,
@@ -87,6 +92,7 @@ pub unique type Driver {
     picture.cells == config.cells,
     traces.cells() == config.cells
   claim rules.are_in_picture(@quiet_sectors, @config)
+  claim @bow_offset < @config.bearings
   claim @warm_up.follows(@heating) and @antenna.follows(@readings)
   claim @antenna.has_timed(@readings)
   claim @antenna.matches(@sweep, @config) and @picture.matches(@sweep, @antenna.turn)
@@ -107,10 +113,12 @@ pub unique type Driver {
       mode: @mode,
       width: @width,
       quiet_sectors: @quiet_sectors,
+      bow_offset: @bow_offset,
     })
   }
   claim every pub method { @config == old @config }
   claim every pub method except [set_quiet_sectors] { @quiet_sectors == old @quiet_sectors }
+  claim every pub method except [set_bow_offset] { @bow_offset == old @bow_offset }
 
   // The rules on pulses are claimed of a step, so no other method that edits may fire one.
   claim every pub method except [step] { Scanner.fire never called }
@@ -136,6 +144,7 @@ spec fn Driver.would_hold(self, at: Duration) -> Bool {
 // should differ from one boat to the next.
 pub fn Driver.new(serial_number: Int, config: Config = Config {}) -> Driver {
   claim result.config == config and result.mode is :off and result.quiet_sectors.is_empty()
+  claim result.bow_offset == 0
 
   Driver {
     config,
@@ -168,6 +177,18 @@ pub fn Driver.set_quiet_sectors(edit self, sectors: [Sector]) fails BadSectors {
 
   quiet.check(sectors, @config.bearings)
   @quiet_sectors = copy sectors
+}
+
+// Sets the bearing at which the antenna really points when the mark comes, clockwise from the bow.
+// It takes effect on the next step. If it's refused, the old one stays.
+pub fn Driver.set_bow_offset(edit self, offset: Int) fails BadOffset {
+  claim succeeds == (0 <= offset < @config.bearings)
+  claim @bow_offset == if succeeds { offset } else { old @bow_offset }
+  claim @mode == old @mode and @width == old @width
+
+  last_bearing = @config.bearings - 1
+  if not 0 <= offset <= last_bearing { fail BadOffset { offset, last_bearing } }
+  @bow_offset = offset
 }
 
 // Whether a bearing is in a quiet sector. The margins beside one don't count.
