@@ -71,6 +71,7 @@ pub unique type Driver {
   pub readonly width: Width = 100,
   pub readonly quiet_sectors: List<Sector> = [],
   pub readonly bow_offset: Size = 0,
+  shown_offset: Size = 0,  // The bow offset as of the latest step.
   now: Uptime = 0s,
   spaced_until: Duration = 0s,
   has_clock_failed: Bool = false,
@@ -92,7 +93,7 @@ pub unique type Driver {
     picture.cells == config.cells,
     traces.cells() == config.cells
   claim rules.are_in_picture(@quiet_sectors, @config)
-  claim @bow_offset < @config.bearings
+  claim @bow_offset < @config.bearings and @shown_offset < @config.bearings
   claim @warm_up.follows(@heating) and @antenna.follows(@readings)
   claim @antenna.has_timed(@readings)
   claim @antenna.matches(@sweep, @config) and @picture.matches(@sweep, @antenna.turn)
@@ -180,7 +181,8 @@ pub fn Driver.set_quiet_sectors(edit self, sectors: [Sector]) fails BadSectors {
 }
 
 // Sets the bearing at which the antenna really points when the mark comes, clockwise from the bow.
-// It takes effect on the next step. If it's refused, the old one stays.
+// It takes effect on the next step, which turns the whole picture to suit. If it's refused, the old
+// one stays.
 pub fn Driver.set_bow_offset(edit self, offset: Int) fails BadOffset {
   claim succeeds == (0 <= offset < @config.bearings)
   claim @bow_offset == if succeeds { offset } else { old @bow_offset }
@@ -226,7 +228,11 @@ pub fn Driver.step(edit self) -> Status fails ClockWentBack uses Scanner {
   claim if last Scanner.read returned reading and last Scanner.switch(power) returned _ {
     spec moved = if power.motor { (old @sweep).after(reading, @config) } else { Sweep {} }
     @sweep
-      == if succeeds and result is :filed(bearing) { moved.with_row(bearing, @now) } else { moved }
+      == if succeeds and result is :filed(bearing) {
+        moved.with_row(rules.turned(bearing, -@bow_offset, @config), @now)
+      } else {
+        moved
+      }
   }
 
   // Every pulse is asked for, warm, sent from a turning antenna, and within the limit.
@@ -300,20 +306,26 @@ pub fn Driver.step(edit self) -> Status fails ClockWentBack uses Scanner {
   // That row gains what the three agree on, and keeps nothing from an earlier turn.
   claim if succeeds and result is :filed(bearing) {
     last Scanner.read returned reading and every cell in 0..@config.cells {
-      spec is_same_pass = reading.bow_mark is none and (old @sweep).this_turn.has(bearing)
-      spec kept = if is_same_pass { (old self).shown(bearing)[cell] } else { 0 }
+      spec is_same_pass = reading.bow_mark is none
+        and (old @sweep).this_turn.has(rules.turned(bearing, -@bow_offset, @config))
+      spec was_at = rules.turned(bearing, old @shown_offset - @bow_offset, @config)
+      spec kept = if is_same_pass { (old self).shown(was_at)[cell] } else { 0 }
       @shown(bearing)[cell] == max(kept, rules.agreed_echo(@answers, cell, @config.min_echo))
     }
   }
 
-  // No other row's echoes change.
+  // No other row's echoes change, but the whole picture turns by any change in the offset.
+  claim @shown_offset == @bow_offset
   claim every bearing in 0..@config.bearings {
-    (succeeds and result == :filed(bearing)) or @shown(bearing) == (old self).shown(bearing)
+    spec was_at = rules.turned(bearing, old @shown_offset - @bow_offset, @config)
+    (succeeds and result == :filed(bearing)) or @shown(bearing) == (old self).shown(was_at)
   }
 
-  // Nothing is fired until the bow is found, and a row goes where the ticks since the mark say.
+  // Nothing is fired until the bow is found, and a row goes where the ticks and the offset say.
   claim Scanner.fire never called or @sweep.bearing(@config) is not none
-  claim if succeeds and result is :filed(bearing) { @sweep.bearing(@config) == bearing }
+  claim if succeeds and result is :filed(bearing) {
+    @sweep.bearing(@config) is some(swept) and bearing == rules.turned(swept, @bow_offset, @config)
+  }
 
   // The row that a step reports is fresh by then, and a driver that has shut down has no such row.
   claim if succeeds and result is :filed(bearing) {
@@ -344,6 +356,7 @@ pub fn Driver.step(edit self) -> Status fails ClockWentBack uses Scanner {
   claim fails == @has_clock_failed
   claim if fails { Scanner.fire never called }
 
+  @shown_offset = @bow_offset
   reading = Scanner.read()
   if @has_clock_failed or reading.now < @now {
     @has_clock_failed = true
@@ -377,10 +390,13 @@ pub fn Driver.row(self, bearing: Size) -> Row {
 
   // However the ticks run on, an antenna that has stopped going round leaves no live picture.
   spec is_going_round = rules.was_marked(@readings, @now, @config.slowest_turn)
-  claim (result is :fresh(_)) == (is_going_round and @sweep.has_swept(bearing, @now, @config))
+  claim (result is :fresh(_))
+    == (is_going_round
+      and @sweep.has_swept(rules.turned(bearing, -@shown_offset, @config), @now, @config))
 
-  echoes = @picture.row(bearing)
-  if @is_fresh(bearing) { :fresh(echoes) } else { :stale(echoes) }
+  swept = mounting.from_mark(bearing, @shown_offset, @config.bearings)
+  echoes = @picture.row(swept)
+  if @is_fresh(swept) { :fresh(echoes) } else { :stale(echoes) }
 }
 
 // The echoes that a user reads, whether they're fresh or stale.
@@ -388,14 +404,15 @@ spec fn Driver.shown(self, bearing: Size) -> [u8] {
   opaque
 
   require bearing < @config.bearings
-  claim result == @picture.row(bearing)
+  claim result == @picture.row(rules.turned(bearing, -@shown_offset, @config))
 
   match @row(bearing) {
     :fresh(echoes) | :stale(echoes) => echoes
   }
 }
 
-// While the bow is lost or overdue, any row could have been filed under the wrong bearing.
+// The bearing is from the mark. While the bow is lost or overdue, any row could have been filed
+// under the wrong one.
 fn Driver.is_fresh(self, bearing: Size) -> Bool {
   require bearing < @config.bearings
 
@@ -420,13 +437,18 @@ fn Driver.transmit(edit self, pulse: Pulse, position: Position, reading: Reading
   }
 
   proved require @sweep.bearing(@config) == position.bearing
-  claim if result is :filed(bearing) { @sweep.bearing(@config) == bearing }
+  claim if result is :filed(bearing) {
+    @sweep.bearing(@config) == position.bearing
+      and bearing == rules.turned(position.bearing, @bow_offset, @config)
+  }
+
   claim if result is :filed(_) {
     @picture.is_fresh(position.bearing, position, @now, @config.slowest_turn)
   }
 
   claim every bearing in 0..@config.bearings {
-    result == :filed(bearing) or @picture.row(bearing) == (old @picture).row(bearing)
+    (result is :filed(_) and bearing == position.bearing)
+      or @picture.row(bearing) == (old @picture).row(bearing)
   }
 
   // A pulse counts even if it's missed, so the limit doesn't depend on what the scanner reports.
@@ -446,7 +468,7 @@ fn Driver.transmit(edit self, pulse: Pulse, position: Position, reading: Reading
 
   // The antenna was read just after the middle pulse, so the three are centered on this bearing.
   @file_row(position)
-  :filed(position.bearing)
+  :filed(mounting.from_bow(position.bearing, @bow_offset, @config.bearings))
 }
 
 fn Driver.file_row(edit self, position: Position) {

@@ -115,6 +115,19 @@ pub spec fn was_prompt(
     and answer.reading.now.micros() + config.lead_time.micros() <= due_after(previous, config)
 }
 
+// The bearing that's this many clockwise from another, round the bow.
+pub spec fn turned(bearing: Int, change: Int, config: Config) -> Size {
+  opaque
+
+  spec sum = bearing + change
+  claim result < config.bearings
+  claim if 0 <= sum < config.bearings { result == sum }
+  claim if -config.bearings <= sum < 0 { result == sum + config.bearings }
+  claim if config.bearings <= sum < 2 * config.bearings { result == sum - config.bearings }
+
+  (bearing + change).floor_mod(config.bearings)
+}
+
 pub spec fn are_in_picture(sectors: [Sector], config: Config) -> Bool {
   every sector in sectors {
     0 <= sector.first < config.bearings and 0 <= sector.last < config.bearings

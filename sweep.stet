@@ -1,5 +1,6 @@
 // A plain account of where the antenna points, and which bearings it has swept. Like rules.stet,
-// this is only for the claims, and shares nothing with the driver's code.
+// this is only for the claims, and shares nothing with the driver's code. Its bearings are counted
+// from the mark, with no bow offset.
 import ./config { Config }
 import ./scanner { Reading, Uptime }
 

@@ -10,7 +10,8 @@ type Bow = unknown | seen(u32) | confirmed(u32)
 
 data Count { ticks: u32, at: Uptime }
 
-// `turn` counts the bow marks, and `ticks` is the count since the latest.
+// `turn` counts the bow marks, and `ticks` is the count since the latest. `bearing` is from the
+// mark too, with no bow offset.
 pub data Position { turn: Int, ticks: u32, bearing: Size }
 
 pub type Antenna {

@@ -1,4 +1,4 @@
-// A row of echoes for each bearing, with a record of when it was swept.
+// A row of echoes for each bearing from the mark, with a record of when it was swept.
 import ../config { Divisions, Span }
 import ../scanner { Uptime }
 import ../sweep { Sweep }

@@ -1,10 +1,12 @@
 // What a radar shows when its scanner is mounted askew.
-import ../river_radar { Config }
+import ../river_radar { Config, Mode, Status }
+import ../scanner { Pulse, Scanner }
 import ../simulator { Model }
-import ./rig { Rig }
+import ./rig { Rig, small, small_model }
 
 // The default timing. The short warm-up and short rows only make the tests quicker.
 const full = Config { warm_up: 50ms, cells: 4 }
+const full_model = Model { warm_up: 50ms }
 const turn = 2.5s
 const barge_cell = 2
 
@@ -15,7 +17,7 @@ fn bearings(first: Int, last: Int) -> List<Int> {
 
 // Returns a radar that has just been switched on, with a barge on these true bearings.
 fn askew(mark_bearing: Size, barge: [Int]) -> Rig {
-  var rig = Rig(:transmit, full, Model { warm_up: 50ms, mark_bearing })
+  var rig = Rig(:transmit, full, Model { ..full_model, mark_bearing })
   rig.scanner.scene = List.filled_by(2048, bearing => {
     List.filled_by(
       full.cells,
@@ -45,18 +47,129 @@ fn Rig.barge_rows(self) -> List<Int> {
   rows
 }
 
+// Waits for the first row, and then each step has to file one.
 fn Rig.scan_two_turns(edit self) -> List<Int> {
   @start()
   expect @run(turn * 2) == [:filed(0)]
   @barge_rows()
 }
 
-test "a mark to starboard draws a barge too far to port" {
+test "a mark to starboard draws a barge too far to port, unless the offset is set" {
+  (offset, first, last) = each((0, 466, 486), (34, 500, 520))
   var rig = askew(34, bearings(500, 520))
-  expect rig.scan_two_turns() == bearings(466, 486)
+  rig.driver.set_bow_offset(offset)
+  expect rig.scan_two_turns() == bearings(first, last)
 }
 
-test "a mark to port draws a barge across the bow to starboard" {
+test "a mark to port draws a barge across the bow to starboard, unless the offset is set" {
+  (offset, first, last) = each((0, 3, 21), (2037, 2040, 10))
   var rig = askew(2037, bearings(2040, 10))
-  expect rig.scan_two_turns() == bearings(3, 21)
+  rig.driver.set_bow_offset(offset)
+  expect rig.scan_two_turns() == bearings(first, last)
+}
+
+test "an offset that's set under way applies to the next step, and restarts nothing" {
+  var rig = askew(34, bearings(500, 520))
+  _ = rig.scan_two_turns()
+  while rig.step() != :filed(1000) {}
+  rig.driver.set_bow_offset(34)
+  before = rig.scanner.pulse_count
+  expect rig.step() is :filed(1034 | 1035) and rig.scanner.pulse_count == before + 1
+  expect rig.run(turn * 2) == [:filed(0)]
+  expect rig.barge_rows() == bearings(500, 520)
+}
+
+test "the next step turns the whole picture, so the barge is never drawn by an old offset" {
+  var rig = askew(34, bearings(500, 520))
+  var drawn = rig.scan_two_turns()
+  for (offset, first, last) in [(34, 500, 520), (35, 501, 521), (1572, 2038, 10), (0, 466, 486)] {
+    rig.driver.set_bow_offset(offset)
+    expect rig.barge_rows() == drawn
+    _ = rig.step()
+    drawn = rig.barge_rows()
+    expect drawn == bearings(first, last)
+  }
+}
+
+test "the offset outlasts standby, switching off, a stall and a false mark" {
+  var rig = askew(34, bearings(500, 520))
+  rig.driver.set_bow_offset(34)
+  rig.start()
+  for mode in [Mode.standby, Mode.off] {
+    rig.driver.set_mode(mode)
+    expect rig.step() is :standby | :off
+    rig.driver.set_mode(:transmit)
+    expect rig.scan_two_turns() == bearings(500, 520) and rig.driver.bow_offset == 34
+  }
+
+  rig.scanner.is_jammed = true
+  expect rig.run(100ms) == [:filed(0), :stalled]
+  rig.scanner.is_jammed = false
+  expect rig.scan_two_turns() == bearings(500, 520) and rig.driver.bow_offset == 34
+
+  rig.scanner.give_false_mark()
+  expect rig.step() == :finding_bow
+  expect rig.scan_two_turns() == bearings(500, 520) and rig.driver.bow_offset == 34
+}
+
+// Passes each call on to the scanner, and keeps the pulse that was asked for.
+type Recorder { pulse: Pulse? = none }
+
+Recorder is Scanner {
+  forward read, switch, pause
+
+  fn fire(edit self, pulse: Pulse, edit echoes: [u8]) -> Scanner.fire {
+    @pulse = pulse
+    Scanner.fire(pulse, edit echoes)
+  }
+}
+
+fn Rig.recorded_step(edit self) -> (Status, Pulse?) {
+  var recorder = Recorder {}
+  status = with Scanner = edit @scanner, Scanner = edit recorder { @driver.step() }
+  (status, recorder.pulse)
+}
+
+test "an offset changes no pulse, and only moves each row round" {
+  config = Config { ..full, bearings: 1000 }
+  var plain = Rig(:transmit, config, full_model), rig = Rig(:transmit, config, full_model)
+  rig.driver.set_bow_offset(999)
+  var rows = Set<Int>()
+  while plain.scanner.now < config.warm_up + turn * 5 {
+    (status, fired) = plain.recorded_step()
+    expect rig.recorded_step()
+      == (
+        match status {
+          :filed(0) => :filed(999)
+          :filed(bearing) => :filed(bearing - 1)
+          else => status
+        },
+        fired,
+      )
+
+    if status is :filed(bearing) { rows.add(bearing) }
+  }
+
+  expect rows.size == 1000
+}
+
+type Bearings = Int where 1 <= it <= 64
+
+test "with the right offset, any step files the bearing of the antenna's tick" (
+  rows: Bearings,
+  mark: u8,
+) {
+  mark_bearing = Int(mark) % rows
+  var rig = Rig.running(
+    Config { ..small, bearings: rows, cells: 1 },
+    Model { ..small_model, mark_bearing, bearings: rows },
+  )
+
+  rig.driver.set_bow_offset(mark_bearing)
+  for _ in 0..500 {
+    // A tick is `rows` of these parts, and a bearing is 256 of them.
+    angle = rig.scanner.bearing(256 * rows)
+    tick_start = angle - (angle - mark_bearing * 256).floor_mod(rows)
+    expect rig.step() == :filed(tick_start.floor_mod(256 * rows) / 256)
+  }
 }

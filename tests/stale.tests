@@ -1,7 +1,7 @@
 import ../river_radar { ClockWentBack }
 import ../scanner { Width }
-import ../simulator { Simulator }
-import ./rig { Rig, small, turn }
+import ../simulator { Model, Simulator }
+import ./rig { Rig, small, small_model, turn }
 
 // Returns a radar with a whole fresh picture, whose antenna has just reached this bearing.
 fn swept_to(bearing: Size) -> Rig {
@@ -124,10 +124,19 @@ test "a failed clock makes everything stale" {
 
 type Millis = Int where 0 <= it <= 100
 type Events = List<Event> where it.size <= 12
-type Event = run(Millis) | be_busy(Millis) | jam(Bool) | detune(Bool) | set_width(Width)
+type Bearing = Int where 0 <= it < 64
+
+type Event =
+  | run(Millis)
+  | be_busy(Millis)
+  | jam(Bool)
+  | detune(Bool)
+  | set_width(Width)
+  | set_bow_offset(Bearing)
 
 // The model marks each bearing as the antenna really leaves it, and doesn't count turns.
 type Marks {
+  mark_bearing: Int,
   antenna: Int,
   first_filed: List<Duration?>,
   is_filed_on_this_pass: Bool = false,
@@ -139,7 +148,7 @@ fn Marks.move_to(edit self, bearing: Int) {
   while @antenna != bearing {
     if not @is_filed_on_this_pass { @first_filed[@antenna] = none }
     @antenna = (@antenna + 1) % 64
-    if @antenna == 0 { @passed_bow_after = @read_at }
+    if @antenna == @mark_bearing { @passed_bow_after = @read_at }
     @is_filed_on_this_pass = false
   }
 }
@@ -149,19 +158,32 @@ fn Marks.step(edit self, edit rig: Rig) {
   @move_to(rig.scanner.bearing(64))
   @read_at = now
   if rig.step() is :filed(bearing) {
-    expect bearing == @antenna
-    if not @is_filed_on_this_pass { @first_filed[bearing] = now }
+    expect bearing == @drawn_at(@antenna, rig.driver.bow_offset)
+    if not @is_filed_on_this_pass { @first_filed[@antenna] = now }
     @is_filed_on_this_pass = true
   }
+}
+
+// A true bearing is drawn as far out as the offset is.
+fn Marks.drawn_at(self, bearing: Int, offset: Int) -> Int {
+  (bearing + offset - @mark_bearing).floor_mod(64)
 }
 
 fn Marks.is_fresh(self, bearing: Size, now: Duration) -> Bool {
   @first_filed[bearing] is some(time) and now - min(time, @passed_bow_after) <= small.slowest_turn
 }
 
-test "the stale bearings are those that a plain model marks" (events: Events) {
-  var rig = Rig(:transmit)
-  var marks = Marks { antenna: 32, first_filed: List<Duration?>.filled(64, none) }
+test "the stale bearings are those that a plain model marks" (
+  events: Events,
+  mark_bearing: Bearing,
+) {
+  var rig = Rig(:transmit, small, Model { ..small_model, mark_bearing, bearings: 64 })
+  var marks = Marks {
+    mark_bearing,
+    antenna: rig.scanner.bearing(64),
+    first_filed: List<Duration?>.filled(64, none),
+  }
+
   while rig.scanner.now < turn * 3 { marks.step(edit rig) }
   for event in events {
     match event {
@@ -170,12 +192,14 @@ test "the stale bearings are those that a plain model marks" (events: Events) {
       :jam(is_jammed) => rig.scanner.is_jammed = is_jammed
       :detune(is_off) => rig.scanner.frequency_shift = if is_off { 1000 } else { 0 }
       :set_width(width) => rig.driver.set_width(width)
+      :set_bow_offset(offset) => rig.driver.set_bow_offset(offset)
     }
 
     now = rig.scanner.now
     marks.step(edit rig)
     expect every bearing in 0..64 {
-      (rig.driver.row(bearing) is :fresh(_)) == marks.is_fresh(bearing, now)
+      row = rig.driver.row(marks.drawn_at(bearing, rig.driver.bow_offset))
+      (row is :fresh(_)) == marks.is_fresh(bearing, now)
     }
   }
 }
