@@ -101,9 +101,11 @@ proof fn crosses_the_bow(from: Int, to: Int, bearings: Int, turn: Int) {
 }
 
 // A pulse that isn't held doesn't go into a quiet sector. The antenna's true angles, at the reading
-// and at the pulse, are measured from the bow in as many `parts` of a tick as you like.
+// and at the pulse, are measured from the mark in as many `parts` of a tick as you like. The mark
+// is `offset` bearings from the bow.
 pub proof fn no_pulse_enters_a_sector(
   sectors: [Sector],
+  offset: Size,
   bearing: Int,
   count: Int,
   micros: Int,
@@ -112,7 +114,8 @@ pub proof fn no_pulse_enters_a_sector(
   at_pulse: Int,
   config: Config,
 ) {
-  require parts > 0, not rules.is_held(sectors, bearing, count, micros, config)
+  require parts > 0, offset < config.bearings
+  require not rules.is_held(sectors, offset, bearing, count, micros, config)
 
   // The count is right to within the slack, and the antenna goes forward, no faster than it may.
   require (at_reading.floor_div(parts) - count).abs() <= config.tick_slack
@@ -121,7 +124,7 @@ pub proof fn no_pulse_enters_a_sector(
     <= micros * config.ticks_per_turn * parts
 
   spec points_at = (at_pulse * config.bearings).floor_div(config.ticks_per_turn * parts)
-  claim not rules.is_quiet(sectors, points_at.floor_mod(config.bearings), config)
+  claim not rules.is_quiet(sectors, (points_at + offset).floor_mod(config.bearings), config)
 
   spec tick = at_pulse.floor_div(parts)
   prove 0 <= at_pulse - at_reading <= rules.travel(micros, config) * parts

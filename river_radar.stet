@@ -138,7 +138,14 @@ spec fn Driver.knows_latest_delay(self) -> Bool {
 // Whether the rule on quiet sectors holds a pulse at this time, after the latest reading.
 spec fn Driver.would_hold(self, at: Duration) -> Bool {
   @sweep.bearing(@config) is some(bearing)
-    and rules.is_held(@quiet_sectors, bearing, @sweep.count(), at.micros() - @now.micros(), @config)
+    and rules.is_held(
+      @quiet_sectors,
+      @bow_offset,
+      bearing,
+      @sweep.count(),
+      at.micros() - @now.micros(),
+      @config,
+    )
 }
 
 // Returns a driver that's off. The serial number picks its pattern of gaps between pulses, so it
@@ -378,7 +385,9 @@ pub fn Driver.step(edit self) -> Status fails ClockWentBack uses Scanner {
   position = @antenna.position(@config) else return @wait(:finding_bow)
   if not @quiet_sectors.is_empty() {
     if @antenna.is_too_fast(@config.fastest_turn) { return @wait(:too_fast) }
-    if quiet.must_hold(@quiet_sectors, position, at - @now, @config) { return @wait(:quiet) }
+    if quiet.must_hold(@quiet_sectors, @bow_offset, position, at - @now, @config) {
+      return @wait(:quiet)
+    }
   }
 
   @transmit(Pulse { at, width: @width, tuning: @tuner.tuning() }, position, reading)

@@ -164,7 +164,8 @@ pub spec fn covers(from: Int, to: Int, bearing: Int, config: Config) -> Bool {
   }
 }
 
-// Whether a pulse that comes `micros` after a reading of this count could go to a bearing.
+// Whether a pulse that comes `micros` after a reading of this count could go to a bearing from the
+// mark.
 pub spec fn could_reach(count: Int, micros: Int, bearing: Int, config: Config) -> Bool {
   covers(
     count - config.tick_slack,
@@ -174,11 +175,19 @@ pub spec fn could_reach(count: Int, micros: Int, bearing: Int, config: Config) -
   )
 }
 
-// Whether to hold that pulse, where `own` is the reading's bearing.
-pub spec fn is_held(sectors: [Sector], own: Int, count: Int, micros: Int, config: Config) -> Bool {
+// Whether to hold that pulse, where `own` is the reading's bearing from the mark.
+pub spec fn is_held(
+  sectors: [Sector],
+  offset: Int,
+  own: Int,
+  count: Int,
+  micros: Int,
+  config: Config,
+) -> Bool {
   opaque
-  is_quiet(sectors, own, config) or any bearing in 0..config.bearings {
-    is_quiet(sectors, bearing, config) and could_reach(count, micros, bearing, config)
+  is_quiet(sectors, turned(own, offset, config), config) or any bearing in 0..config.bearings {
+    is_quiet(sectors, bearing, config)
+      and could_reach(count, micros, turned(bearing, -offset, config), config)
   }
 }
 

@@ -5,6 +5,7 @@ part quiet_proofs
 import ../config { Config, Divisions }
 import ../rules
 import ./antenna { Position }
+import ./mounting { from_bow }
 
 // It runs clockwise, with both ends included, so it crosses the bow if `last` is less than `first`.
 pub data Sector { first: Int, last: Int }
@@ -37,23 +38,46 @@ pub fn Sector.has(self, bearing: Int) -> Bool {
 }
 
 // Whether to hold a pulse that would come `time` after the antenna was read at this position.
-pub fn must_hold(sectors: [Sector], position: Position, time: Duration, config: Config) -> Bool {
+pub fn must_hold(
+  sectors: [Sector],
+  offset: Size,
+  position: Position,
+  time: Duration,
+  config: Config,
+) -> Bool {
   require time >= 0s
-  proved require rules.are_in_picture(sectors, config) and position.bearing < config.bearings
-  claim result == rules.is_held(sectors, position.bearing, position.ticks, time.micros(), config)
-  claim result or not rules.is_quiet(sectors, position.bearing, config)
+  proved require rules.are_in_picture(sectors, config)
+  proved require offset < config.bearings and position.bearing < config.bearings
+  claim result
+    == rules.is_held(sectors, offset, position.bearing, position.ticks, time.micros(), config)
+  claim result
+    or not rules.is_quiet(sectors, rules.turned(position.bearing, offset, config), config)
 
   if sectors.is_empty() { return false }
-  arc = reach(position.ticks, time, config)
+  own = from_bow(position.bearing, offset, config.bearings)
+  arc = reach(position.ticks, time, config).turned(offset, config)
   proof overlap_is_a_shared_bearing(sectors, arc, config)
 
   // Two arcs of a circle overlap just if one of them starts inside the other.
-  sectors.any(
-    sector => sector.has(position.bearing) or sector.has(arc.first) or arc.has(sector.first)
-  )
+  sectors.any(sector => sector.has(own) or sector.has(arc.first) or arc.has(sector.first))
 }
 
-// Returns the bearings that a pulse could go to, `time` after a reading of this count.
+// Turns an arc from the mark into one from the bow.
+fn Sector.turned(self, offset: Size, config: Config) -> Sector {
+  require 0 <= @first < config.bearings, 0 <= @last < config.bearings, offset < config.bearings
+  claim 0 <= result.first < config.bearings and 0 <= result.last < config.bearings
+  claim every bearing in 0..config.bearings {
+    result.has(bearing) == @has(rules.turned(bearing, -offset, config))
+  }
+
+  Sector {
+    first: from_bow(@first, offset, config.bearings),
+    last: from_bow(@last, offset, config.bearings),
+  }
+}
+
+// Returns the bearings from the mark that a pulse could go to, `time` after a reading of this
+// count.
 fn reach(ticks: u32, time: Duration, config: Config) -> Sector {
   require time >= 0s
   claim 0 <= result.first < config.bearings and 0 <= result.last < config.bearings

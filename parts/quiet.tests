@@ -1,5 +1,11 @@
 // The plain version tries each tick in the range, at each point where a bearing could start.
-fn plainly_held(sectors: [Sector], position: Position, time: Duration, config: Config) -> Bool {
+fn plainly_held(
+  sectors: [Sector],
+  offset: Size,
+  position: Position,
+  time: Duration,
+  config: Config,
+) -> Bool {
   var is_quiet = List.filled(config.bearings, false)
   for sector in sectors {
     var bearing = sector.first
@@ -17,15 +23,15 @@ fn plainly_held(sectors: [Sector], position: Position, time: Duration, config: C
   for tick in count - config.tick_slack..=count + config.tick_slack + travel {
     for part in 0..config.bearings {
       angle = tick.floor_mod(config.ticks_per_turn) * config.bearings + part
-      if is_quiet[angle / config.ticks_per_turn] { return true }
+      if is_quiet[(angle / config.ticks_per_turn + offset) % config.bearings] { return true }
     }
   }
 
-  is_quiet[position.bearing]
+  is_quiet[(position.bearing + offset) % config.bearings]
 }
 
 // The count runs past a turn, as it does while a mark is late.
-fn matches_at_every_count(sectors: [Sector], time: Duration, config: Config) -> Bool {
+fn matches_at_every_count(sectors: [Sector], offset: Size, time: Duration, config: Config) -> Bool {
   (turn, bearings) = (config.ticks_per_turn, config.bearings)
   every ticks in 0..=turn + config.tick_slack {
     position = Position {
@@ -34,7 +40,8 @@ fn matches_at_every_count(sectors: [Sector], time: Duration, config: Config) -> 
       bearing: min(ticks, turn - 1) * bearings / turn,
     }
 
-    must_hold(sectors, position, time, config) == plainly_held(sectors, position, time, config)
+    must_hold(sectors, offset, position, time, config)
+      == plainly_held(sectors, offset, position, time, config)
   }
 }
 
@@ -46,10 +53,11 @@ test "any one sector of a small radar holds just the pulses that the plain versi
     fastest_turn: 12ms,
   }
 
+  offset = each(0, config.bearings / 2, config.bearings - 1)
   for time in [1us, 1ms, 1001us, 9ms, 11_999us, 12ms, 30ms] {
     for first in 0..config.bearings {
       for last in 0..config.bearings {
-        expect matches_at_every_count([Sector { first, last }], time, config)
+        expect matches_at_every_count([Sector { first, last }], offset, time, config)
       }
     }
   }
@@ -64,6 +72,7 @@ test "several sectors hold just the pulses that the plain version does" (
   bearings: Bearings,
   tick_slack: Slack,
   micros: u16,
+  offset: u8,
 ) {
   config = Config { ticks_per_turn: 64, bearings, tick_slack }
   sectors = ends.map(((first, size)) => Sector {
@@ -71,7 +80,7 @@ test "several sectors hold just the pulses that the plain version does" (
     last: (Int(first) + size % 4) % bearings,
   })
 
-  expect matches_at_every_count(sectors, 1us * micros, config)
+  expect matches_at_every_count(sectors, offset % bearings, 1us * micros, config)
 }
 
 test "the largest settings don't overflow" {
@@ -79,6 +88,7 @@ test "the largest settings don't overflow" {
   config = Config { ticks_per_turn: most, bearings: most, tick_slack: 65_535, fastest_turn: 24h }
   position = Position { turn: 0, ticks: u32(most + 65_535), bearing: most - 1 }
   sectors = [Sector { first: most / 2, last: most / 2 }]
-  expect [1us, 24h - 1us, 24h].map(time => must_hold(sectors, position, time, config))
+  offset = each(0, most - 1)
+  expect [1us, 24h - 1us, 24h].map(time => must_hold(sectors, offset, position, time, config))
     == [false, true, true]
 }

@@ -54,6 +54,33 @@ test "a sector may cross the bow, or be the bow alone" {
     == bearings(0, last + 2) + bearings(either + 1, 2047)
 }
 
+// Of the last three, one ends at the mark, one starts just after it, and one spans it and the bow.
+test "with the right offset, a sector stays on the boat's own bearings" {
+  (mark_bearing, first, last) = each((34, 1000, 1100), (34, 10, 33), (34, 35, 60), (2037, 2030, 10))
+  var rig = Rig.running(full, Model { ..full_model, mark_bearing })
+  rig.driver.set_quiet_sectors([Sector { first, last }])
+  rig.driver.set_bow_offset(mark_bearing)
+  end = rig.scanner.now + turn * 2
+  while rig.scanner.now < end { expect rig.safe_step() is :quiet | :gathering | :filed(_) }
+
+  lost =
+    bearings(first - 2, first + (last - first).floor_mod(2048) + 2).map(bearing => bearing % 2048)
+  expect rig.stale_bearings().filter(bearing => bearing != first - 3) == lost.sorted()
+}
+
+test "an offset that puts the antenna in a sector holds the very next pulse" {
+  var rig = Rig.running(full, Model { ..full_model, mark_bearing: 34 })
+  rig.driver.set_quiet_sectors([deck])
+  while rig.step() != :filed(980) {}
+  rig.driver.set_bow_offset(34)
+  before = rig.scanner.pulse_count
+  expect rig.run(5ms) == [:quiet] and rig.scanner.pulse_count == before
+  expect rig.driver.quiet_sectors == [deck]
+
+  rig.driver.set_bow_offset(0)
+  expect rig.step() == :gathering and rig.scanner.pulse_count == before + 1
+}
+
 test "setting or clearing a sector changes no row by itself" {
   var rig = scanning([])
   rig.scanner.scene = [[200]]
@@ -113,6 +140,13 @@ test "no pulse enters a sector from the fastest antenna, with wide pulses and a 
 type Bearings = Int where 16 <= it <= 256
 type Slack = u16 where it <= 4
 
+// How far the small radar's antenna really is past the mark.
+fn Rig.ticks_from_mark(self) -> Int {
+  model = @scanner.model
+  parts = @scanner.bearing(256 * model.bearings) - 256 * model.mark_bearing
+  parts.floor_div(model.bearings).floor_mod(256)
+}
+
 // The antenna is as fast as it may be, and in each turn the count is right or out by all of the
 // slack. The rows are mostly uneven.
 fn scan_safely(
@@ -122,23 +156,26 @@ fn scan_safely(
   start: u8,
   delay: Duration,
   seed: Int,
+  mark_bearing: Size = 0,
 ) {
-  var rig = Rig.running(Config {
+  config = Config {
     ..small,
     bearings: rows,
     tick_slack,
     cells: 1,
     fastest_turn: small_model.turn_time,
-  })
+  }
 
+  var rig = Rig.running(config, Model { ..small_model, mark_bearing, bearings: rows })
+  rig.driver.set_bow_offset(mark_bearing)
   var rng = random.new(seed), tick = 0
   first = Int(start) * rows / 256
   rig.driver.set_quiet_sectors([Sector { first, last: (first + rows / 8) % rows }])
   rig.driver.set_width(width)
   before = rig.scanner.pulse_count
   for _ in 0..2000 {
-    if rig.scanner.bearing(256) < tick { rig.miscount(i32((rng.below(3) - 1) * tick_slack)) }
-    tick = rig.scanner.bearing(256)
+    if rig.ticks_from_mark() < tick { rig.miscount(i32((rng.below(3) - 1) * tick_slack)) }
+    tick = rig.ticks_from_mark()
     rig.scanner.pass(rng.below(delay.micros() + 1) * 1us)
     expect rig.safe_step() is :quiet | :gathering | :filed(_)
   }
@@ -155,6 +192,18 @@ test "no pulse enters a sector, whatever the rows, slack, width and delay" (
   seed: Int,
 ) {
   scan_safely(rows, tick_slack, width, start, 20us * delay, seed)
+}
+
+test "no pulse enters a sector from a scanner that's askew, with the right offset" (
+  rows: Bearings,
+  tick_slack: Slack,
+  width: Width,
+  start: u8,
+  delay: u8,
+  seed: Int,
+  mark: u8,
+) {
+  scan_safely(rows, tick_slack, width, start, 20us * delay, seed, Int(mark) * rows / 256)
 }
 
 // Bearing 25 of 101 starts a third of the way through tick 63.
