@@ -315,7 +315,7 @@ pub fn Driver.step(edit self) -> Status fails ClockWentBack uses Scanner {
     last Scanner.read returned reading and every cell in 0..@config.cells {
       spec is_same_pass = reading.bow_mark is none
         and (old @sweep).this_turn.has(rules.turned(bearing, -@bow_offset, @config))
-      spec was_at = rules.turned(bearing, old @shown_offset - @bow_offset, @config)
+      spec was_at = rules.before_change(bearing, old @shown_offset, @bow_offset, @config)
       spec kept = if is_same_pass { (old self).shown(was_at)[cell] } else { 0 }
       @shown(bearing)[cell] == max(kept, rules.agreed_echo(@answers, cell, @config.min_echo))
     }
@@ -324,7 +324,7 @@ pub fn Driver.step(edit self) -> Status fails ClockWentBack uses Scanner {
   // No other row's echoes change, but the whole picture turns by any change in the offset.
   claim @shown_offset == @bow_offset
   claim every bearing in 0..@config.bearings {
-    spec was_at = rules.turned(bearing, old @shown_offset - @bow_offset, @config)
+    spec was_at = rules.before_change(bearing, old @shown_offset, @bow_offset, @config)
     (succeeds and result == :filed(bearing)) or @shown(bearing) == (old self).shown(was_at)
   }
 
@@ -449,6 +449,7 @@ fn Driver.transmit(edit self, pulse: Pulse, position: Position, reading: Reading
   claim if result is :filed(bearing) {
     @sweep.bearing(@config) == position.bearing
       and bearing == rules.turned(position.bearing, @bow_offset, @config)
+      and position.bearing == rules.turned(bearing, -@bow_offset, @config)
   }
 
   claim if result is :filed(_) {
@@ -456,8 +457,8 @@ fn Driver.transmit(edit self, pulse: Pulse, position: Position, reading: Reading
   }
 
   claim every bearing in 0..@config.bearings {
-    (result is :filed(_) and bearing == position.bearing)
-      or @picture.row(bearing) == (old @picture).row(bearing)
+    spec swept = rules.turned(bearing, -@bow_offset, @config)
+    result == :filed(bearing) or @picture.row(swept) == (old @picture).row(swept)
   }
 
   // A pulse counts even if it's missed, so the limit doesn't depend on what the scanner reports.

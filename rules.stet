@@ -128,6 +128,16 @@ pub spec fn turned(bearing: Int, change: Int, config: Config) -> Size {
   (bearing + change).floor_mod(config.bearings)
 }
 
+// Where a row was, before the offset changed from one value to another.
+pub spec fn before_change(bearing: Int, from: Int, to: Int, config: Config) -> Size {
+  opaque
+
+  require 0 <= bearing < config.bearings, 0 <= from < config.bearings, 0 <= to < config.bearings
+  claim result < config.bearings and turned(result, -from, config) == turned(bearing, -to, config)
+
+  turned(bearing, from - to, config)
+}
+
 pub spec fn are_in_picture(sectors: [Sector], config: Config) -> Bool {
   every sector in sectors {
     0 <= sector.first < config.bearings and 0 <= sector.last < config.bearings
