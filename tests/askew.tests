@@ -1,4 +1,5 @@
 // What a radar shows when its scanner is mounted askew.
+import random
 import ../river_radar { Config, Mode, Status }
 import ../scanner { Pulse, Scanner }
 import ../simulator { Model }
@@ -171,5 +172,30 @@ test "with the right offset, any step files the bearing of the antenna's tick" (
     angle = rig.scanner.bearing(256 * rows)
     tick_start = angle - (angle - mark_bearing * 256).floor_mod(rows)
     expect rig.step() == :filed(tick_start.floor_mod(256 * rows) / 256)
+  }
+}
+
+// This is README.md's way to find the offset.
+test "taking a landmark's row from the offset draws it dead ahead" {
+  (mark_bearing, guess) = each((34, 0), (2037, 0), (34, 50))
+  var rig = askew(mark_bearing, [0])
+  rig.driver.set_bow_offset(guess)
+  [drawn_at] = rig.scan_two_turns() else panic("the landmark is in one row")
+
+  rig.driver.set_bow_offset(
+    (rig.driver.bow_offset - drawn_at).floor_mod(rig.driver.config.bearings)
+  )
+  _ = rig.step()
+  expect rig.driver.bow_offset == mark_bearing and rig.barge_rows() == [0]
+}
+
+test "a new offset before every step costs no row" (seed: Int) {
+  var rig = Rig.running(), rng = random.new(seed)
+  _ = rig.run(small_model.turn_time)
+  for _ in 0..600 {
+    offset = rng.below(64)
+    rig.driver.set_bow_offset(offset)
+    from_mark = rig.scanner.bearing(64)
+    expect rig.step() == :filed((from_mark + offset) % 64) and rig.stale_bearings().is_empty()
   }
 }
