@@ -1,5 +1,5 @@
 # river_radar
-A driver for a boat's radar, as a Stet package. It warms the transmitter up, follows the antenna, keeps the receiver tuned by hill climbing, and staggers its pulses so that other boats' radars leave no streaks. It keeps a picture with one row of echoes for each bearing, and never fires into the sectors that you name as quiet.
+A driver for a boat's radar, as a Stet package. It warms the transmitter up, follows the antenna, keeps the receiver tuned by hill climbing, and staggers its pulses so that other boats' radars leave no streaks. It keeps a picture with one row of echoes for each bearing from the boat's bow, even if the scanner is mounted askew, and never fires into the sectors that you name as quiet.
 
 ## Using it
 Add the package with `stet add PATH boat/river_radar`. Then provide the `Scanner` port, and call `step` in a loop. This program uses the simulated scanner that comes with it:
@@ -32,6 +32,7 @@ fn main() {
 | `Driver(serial_number, config)` | Makes a driver that's off. Give each boat its own number. config.stet has the settings, whose defaults give 2048 bearings of 1024 cells, at a byte each. **Set the ratings from your scanner's data sheet.** |
 | `set_mode(mode)` | Chooses `:off`, `:standby` (warm, with the antenna stopped) or `:transmit`. It takes effect on the next step, so to shut down, set `:off` and step once more. |
 | `set_width(ns)` | Sets the pulse width, from 1 to 1000 ns. It starts at 100. |
+| `set_bow_offset(bearings)` | Corrects for a scanner that's mounted askew, from the next step on, and `driver.bow_offset` reads it back. It fails with `BadOffset` if it's negative or past the last bearing, and the old one then stays. See "The bow offset". |
 | `set_quiet_sectors(sectors)` | Replaces the quiet sectors, from the next step on. It fails with `BadSectors` if there are more than eight, or a bearing is outside the picture, and the old ones then stay. See "Quiet sectors". |
 | `is_quiet(bearing)` | Returns whether a bearing is in a quiet sector, so that a display can shade it. |
 | `step()` | Reads the scanner, and fires one pulse or pauses. Returns `:filed(bearing)` when that row is finished, or else why there's no row. It fails if the scanner's clock goes back. |
@@ -73,7 +74,26 @@ A bearing is `ticks_per_turn / bearings` ticks wide, rounded down. If the antenn
 
 Even with no delay, 2048 bearings need a turn of 2.2 s or more at 1000 ns, or a width of at most 544 ns with a 1.25 s turn. The driver isn't told the antenna's actual speed, so it can't refuse settings that break these limits.
 
-Two things can cost a row even within them. A change of width that changes the gap may cost one step's `:filed`, and a bow mark that comes early leaves stale any last rows that it cut off.
+Two things can cost a row even within them. A change of width that changes the gap may cost one step's `:filed`, and a bow mark that comes early leaves stale any rows just before it that it cut off.
+
+## The bow offset
+A scanner's mark is seldom exactly in line with the keel. The **bow offset** is the bearing at which the antenna really points when the mark comes, in whole bearings clockwise from the bow. With 2048 bearings, a mark 6 degrees to starboard is 34, and one 2 degrees to port is 2037. Rows and quiet sectors are then both measured from the boat's real bow.
+
+To find it:
+1. With the radar scanning, steer so that a small, distant landmark is dead ahead, as sighted along the keel. Go by where the boat points, since a current can carry it another way.
+2. Note the row at the middle of the landmark's echo, and take that from the offset, round the bow:
+
+       driver.set_bow_offset((driver.bow_offset - drawn_at).floor_mod(driver.config.bearings))
+
+   With the offset at 0, a landmark that's drawn in row 2014 gives 34, and one in row 11 gives 2037.
+3. Nudge it until the landmark is in row 0. Raise the offset if the landmark is drawn to port, and lower it if it's to starboard.
+4. Keep the number. It outlasts modes, stalls and a lost bow, but **a new driver's offset is 0,** so set it on each one before switching on.
+
+It can be set in any mode, as often as you like, and costs no pulse, warm-up, bow or tuning. The next step turns the whole picture by the change, and each row stays as fresh as it was. **So redraw every row after that step,** if your display only copies the rows that are reported.
+
+**A wrong offset misplaces the quiet sectors too,** by as much as it's wrong. Until it's trimmed, widen them on each side by the most that it could be out. If you chose their bearings from an askew picture, give them again from the real bow.
+
+To try it, `Simulator(Model { mark_bearing: 34 })` is a scanner whose mark comes just as the antenna enters bearing 34. That's out of the Model's `bearings`, which is 2048 by default. Its scene is from the boat's real bow.
 
 ## Quiet sectors
 The antenna turns through a quiet sector without firing, to spare a wheelhouse or a working deck. This one is the 60 degrees astern, with `Sector` imported beside `Driver`:
@@ -85,7 +105,7 @@ A sector runs clockwise from `first` to `last`, both included, and may cross the
 A pulse's **travel** is the ticks that the antenna would cover from the step's reading to the pulse, at one turn in `fastest_turn` (1 s by default), rounded up. The step reports `:quiet` and fires nothing if its own bearing is quiet, or if any tick from `tick_slack` behind the count to `tick_slack` plus the travel ahead is on a quiet bearing, even in part. No row is filed in a sector, so its rows go stale as the antenna passes.
 
 - **Allow for the beam's width yourself.** The driver only knows where the middle of the beam points. Widen each side of a sector by at least half of the beam's width, and allow for any side lobes.
-- **The protection assumes** that the antenna only turns clockwise, that it's never faster than `fastest_turn`, even for a moment, and that the count since the latest bow mark is right to within `tick_slack`. False or lost ticks beyond that aren't noticed until a mark is early or overdue, and pulses can go into a sector until then.
+- **The protection assumes** that the bow offset is right, that the antenna only turns clockwise, that it's never faster than `fastest_turn`, even for a moment, and that the count since the latest bow mark is right to within `tick_slack`. If the mark comes partway through a bearing, the part that the offset leaves over uses up some of that slack. False or lost ticks beyond that aren't noticed until a mark is early or overdue, and pulses can go into a sector until then.
 - **The check on speed is only a backstop.** While a sector is set and the latest whole turn took less than `fastest_turn`, steps report `:too_fast` and fire nothing. The turn is timed from the reading before one mark to the reading that shows the next. So that's up to a turn late, and misses a gust within a turn, or an excess that's smaller than those gaps between readings.
 - **Drift isn't followed within a sector,** since the tuner needs pulses. It carries on from its old setting, and if the transmitter has moved too far by then, more rows are lost while steps report `:tuning`.
 
@@ -106,13 +126,14 @@ These hold for any readings, any settings and any order of calls, for one driver
 - **Never cold.** A pulse is fired only in transmit mode, only if the driver has had the heater switched on for a whole `warm_up` before it, and only if no reading in that time showed a break in the heater.
 - **Never stalled.** A pulse is fired only within `stall_after` of a motor tick, and within `slowest_turn` of a bow mark.
 - **Within the limit.** The pulses in any `window`, wherever it starts, add up to at most `pulse_time_limit`, however the width is changed.
-- **Never into a quiet sector.** No pulse is fired that the rule in "Quiet sectors" holds, or while a sector is set and the latest turn was too fast. A pulse that the rule lets through doesn't point into a sector, if the count is right to within `tick_slack` and the antenna goes clockwise no faster than `fastest_turn`. No row is filed on a quiet bearing.
+- **Never into a quiet sector.** No pulse is fired that the rule in "Quiet sectors" holds, or while a sector is set and the latest turn was too fast. A pulse that the rule lets through doesn't point into a sector, if the bow offset is right, the count is right to within `tick_slack` and the antenna goes clockwise no faster than `fastest_turn`. No row is filed on a quiet bearing.
 - **Quiet only for cause.** A step reports `:quiet` or `:too_fast` only if that rule applies, the antenna is turning and the bow is known, and `:too_fast` comes first. So neither is reported without sectors. Sectors are refused just if there are more than eight or a bearing is outside the picture. Only an accepted list changes them, and `is_quiet` is true of just their bearings.
 - **On time.** A pulse has the width that was set. It's timed for a gap after the pulse before or `lead_time` after the step's reading, whichever is later, plus 0 to 60 µs.
-- **Only agreed echoes, and all of them.** When a step files a row, each cell that `row` returns has the weakest of the last three pulses' echoes there, or 0 if that's below `min_echo`. It keeps a stronger echo only if that was filed there since the latest bow mark. No other row's echoes change.
+- **Only agreed echoes, and all of them.** When a step files a row, each cell that `row` returns has the weakest of the last three pulses' echoes there, or 0 if that's below `min_echo`. It keeps a stronger echo only if that was filed there since the latest bow mark. No other row's echoes change, except that the whole picture turns by any change in the bow offset.
 - **No streaks.** A row is filed only if those three pulses were all heard at `min_tune_level` or more, were within `beam_ticks` by their readings, and were staggered. Those are checked on every pulse. No steady radar can line up with three staggered pulses, if it fires at most 15,625 times a second, for at most 2 µs.
-- **The right row.** Nothing is fired without two bow marks a turn apart. A row is filed at the bearing that the step's reading gives, by its ticks since the latest mark, or at the last bearing while a mark is late. A false mark in a true turn loses the bow, at once or at the next mark.
-- **Stale unless swept.** A row is fresh exactly when the bow is known, the readings show a mark within `slowest_turn`, the row was filed on the antenna's latest pass over it, and that pass first filed it at most `slowest_turn` ago. A row is fresh when `step` reports it. Between bow marks, the bearing never goes back, and only filing makes a stale row fresh.
+- **The right row.** Nothing is fired without two bow marks a turn apart. A row is filed at the bearing that the step's reading gives, by its ticks since the latest mark plus the bow offset, round the bow, or at the bearing before the offset while a mark is late. A false mark in a true turn loses the bow, at once or at the next mark.
+- **The offset is the caller's.** It starts at 0, and is refused just if it's negative or past the last bearing. Only an accepted one changes it. Setting it changes nothing else until the next step, and loses neither the warm-up nor the bow.
+- **Stale unless swept.** A row is fresh exactly when the bow is known, the readings show a mark within `slowest_turn`, the row was filed on the antenna's latest pass over it, and that pass first filed it at most `slowest_turn` ago. A row is fresh when `step` reports it. When the offset changes, each row's record turns with it. Apart from that, between bow marks the bearing never goes back, and only filing makes a stale row fresh.
 - **A stopped motor leaves no live picture.** The heater is switched on unless the mode is `:off`, and the motor just when the mode is `:transmit` and the warm-up is over. Any step that leaves the motor off makes every row stale and forgets the bow.
 - **Keeping up, in two parts.** If three steps running fire at one width, and no delay between them is over gap - `lead_time`, their pulses are staggered. The third then files a row if all were heard and within `beam_ticks`. And two readings that are at most a bearing's ticks apart skip no bearing, if the bow mark is on time.
 - Once a reading's time is earlier than the one before, the heater and motor are switched off, nothing more is fired and every row is stale.
@@ -124,7 +145,8 @@ The proofs stop at the `Scanner` port. They take its readings as true, and say n
 - That the radar does start firing, and recovers after faults.
 - That the limits in "Getting every row" together give a whole picture. Uneven callers are tried on each row of its table of delays, and on generated settings that only just meet the limits.
 - That a sector costs no more than its margins, on each row of their table and on the same generated settings, and that a held step keeps the tuning.
-- That the bearing which the ticks give is where the simulated antenna really points, and that the stale rows are those it really passed.
+- That a change of offset costs no pulse or tuning, and that the steps in "The bow offset" find the right one.
+- That the bearing which the ticks and the right offset give is where the simulated antenna really points, and that the stale rows are those it really passed.
 - That the tuner finds the transmitter, follows its drift, and accepts a pulse that's in tune. It moves one step in 16 pulses, or about 220 a second by default, and a faster drift costs rows while it searches again. After a jump in frequency, rows are filed again within 200 pulses, on the simulated scanner with its default drift and the default spacing.
 
 The simulator also checks the first three rules at run time, and panics if a pulse breaks one. Nothing has been tried on real hardware. Two or more foreign radars, or one that staggers its own pulses, can agree by chance and leave a speck. Even one steady radar can widen a real barge by a pulse or two, if its pulses come at the barge's distance.
