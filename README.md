@@ -32,7 +32,7 @@ fn main() {
 | `Driver(serial_number, config)` | Makes a driver that's off. Give each boat its own number. config.stet has the settings, whose defaults give 2048 bearings of 1024 cells, at a byte each. **Set the ratings from your scanner's data sheet.** |
 | `set_mode(mode)` | Chooses `:off`, `:standby` (warm, with the antenna stopped) or `:transmit`. It takes effect on the next step, so to shut down, set `:off` and step once more. |
 | `set_width(ns)` | Sets the pulse width, from 1 to 1000 ns. It starts at 100. |
-| `set_bow_offset(bearings)` | Corrects for a scanner that's mounted askew, from the next step on, and `driver.bow_offset` reads it back. It fails with `BadOffset` if it's negative or past the last bearing, and the old one then stays. See "The bow offset". |
+| `set_bow_offset(offset)` | Corrects for a scanner that's mounted askew, from the next step on, and `driver.bow_offset` reads it back. It fails with `BadOffset` if it's negative or past the last bearing, and the old one then stays. See "The bow offset". |
 | `set_quiet_sectors(sectors)` | Replaces the quiet sectors, from the next step on. It fails with `BadSectors` if there are more than eight, or a bearing is outside the picture, and the old ones then stay. See "Quiet sectors". |
 | `is_quiet(bearing)` | Returns whether a bearing is in a quiet sector, so that a display can shade it. |
 | `step()` | Reads the scanner, and fires one pulse or pauses. Returns `:filed(bearing)` when that row is finished, or else why there's no row. It fails if the scanner's clock goes back. |
