@@ -133,7 +133,6 @@ pub proof fn no_pulse_enters_a_sector(
     <= count + config.tick_slack + rules.travel(micros, config)
   angle_is_on_its_bearing(at_pulse, parts, tick, points_at, config)
   wrapping_keeps_a_tick_on(tick, points_at, config)
-  prove rules.could_reach(count, micros, points_at.floor_mod(config.bearings), config)
 }
 
 proof fn angle_is_on_its_bearing(angle: Int, parts: Int, tick: Int, bearing: Int, config: Config) {
