@@ -105,7 +105,8 @@ A sector runs clockwise from `first` to `last`, both included, and may cross the
 A pulse's **travel** is the ticks that the antenna would cover from the step's reading to the pulse, at one turn in `fastest_turn` (1 s by default), rounded up. The step reports `:quiet` and fires nothing if its own bearing is quiet, or if any tick from `tick_slack` behind the count to `tick_slack` plus the travel ahead is on a quiet bearing, even in part. No row is filed in a sector, so its rows go stale as the antenna passes.
 
 - **Allow for the beam's width yourself.** The driver only knows where the middle of the beam points. Widen each side of a sector by at least half of the beam's width, and allow for any side lobes.
-- **The protection assumes** that the bow offset is right, that the antenna only turns clockwise, that it's never faster than `fastest_turn`, even for a moment, and that the count since the latest bow mark is right to within `tick_slack`. If the mark comes partway through a bearing, the part that the offset leaves over uses up some of that slack. False or lost ticks beyond that aren't noticed until a mark is early or overdue, and pulses can go into a sector until then.
+- **The protection assumes** that the bow offset is right, that the antenna only turns clockwise, that it's never faster than `fastest_turn`, even for a moment, and that the count since the latest bow mark is right to within `tick_slack`. False or lost ticks beyond that aren't noticed until a mark is early or overdue, and pulses can go into a sector until then.
+- **A trimmed offset can still be up to a bearing out,** since the mark may come partway through one. That uses up `tick_slack`, and with wide rows, such as 360 to a turn, it can be more than all of it. So widen each side of a sector by one more bearing.
 - **The check on speed is only a backstop.** While a sector is set and the latest whole turn took less than `fastest_turn`, steps report `:too_fast` and fire nothing. The turn is timed from the reading before one mark to the reading that shows the next. So that's up to a turn late, and misses a gust within a turn, or an excess that's smaller than those gaps between readings.
 - **Drift isn't followed within a sector,** since the tuner needs pulses. It carries on from its old setting, and if the transmitter has moved too far by then, more rows are lost while steps report `:tuning`.
 
@@ -126,20 +127,27 @@ These hold for any readings, any settings and any order of calls, for one driver
 - **Never cold.** A pulse is fired only in transmit mode, only if the driver has had the heater switched on for a whole `warm_up` before it, and only if no reading in that time showed a break in the heater.
 - **Never stalled.** A pulse is fired only within `stall_after` of a motor tick, and within `slowest_turn` of a bow mark.
 - **Within the limit.** The pulses in any `window`, wherever it starts, add up to at most `pulse_time_limit`, however the width is changed.
-- **Never into a quiet sector.** No pulse is fired that the rule in "Quiet sectors" holds, or while a sector is set and the latest turn was too fast. A pulse that the rule lets through doesn't point into a sector, if the bow offset is right, the count is right to within `tick_slack` and the antenna goes clockwise no faster than `fastest_turn`. No row is filed on a quiet bearing.
-- **Quiet only for cause.** A step reports `:quiet` or `:too_fast` only if that rule applies, the antenna is turning and the bow is known, and `:too_fast` comes first. So neither is reported without sectors. Sectors are refused just if there are more than eight or a bearing is outside the picture. Only an accepted list changes them, and `is_quiet` is true of just their bearings.
+- **Never into a quiet sector.** No pulse is fired when the rule in "Quiet sectors" says to hold it, or while a sector is set and the latest turn was too fast. No row is filed on a quiet bearing. The pulses that are fired point outside every sector, so long as the antenna goes clockwise no faster than `fastest_turn`, and the count and the bow offset together place it to within `tick_slack`.
+- **Quiet only for cause.** A step reports `:quiet` or `:too_fast` only when the rule for it applies, the antenna is turning and the bow is known. If both apply, it reports `:too_fast`, and without sectors it reports neither.
+- **The sectors are the caller's.** A list is refused just if it has more than eight, or a bearing outside the picture. Only an accepted list changes them, and `is_quiet` is true of their bearings and no others.
+- **The offset is the caller's.** It starts at 0, and is refused just if it's negative or past the last bearing. Only an accepted one changes it. The next step turns the whole picture by the change, with each row's echoes and age, and loses neither the warm-up nor the bow for it.
 - **On time.** A pulse has the width that was set. It's timed for a gap after the pulse before or `lead_time` after the step's reading, whichever is later, plus 0 to 60 µs.
-- **Only agreed echoes, and all of them.** When a step files a row, each cell that `row` returns has the weakest of the last three pulses' echoes there, or 0 if that's below `min_echo`. It keeps a stronger echo only if that was filed there since the latest bow mark. No other row's echoes change, except that the whole picture turns by any change in the bow offset.
-- **No streaks.** A row is filed only if those three pulses were all heard at `min_tune_level` or more, were within `beam_ticks` by their readings, and were staggered. Those are checked on every pulse. No steady radar can line up with three staggered pulses, if it fires at most 15,625 times a second, for at most 2 µs.
-- **The right row.** Nothing is fired without two bow marks a turn apart. A row is filed at the bearing that the step's reading gives, by its ticks since the latest mark plus the bow offset, round the bow, or at the bearing before the offset while a mark is late. A false mark in a true turn loses the bow, at once or at the next mark.
-- **The offset is the caller's.** It starts at 0, and is refused just if it's negative or past the last bearing. Only an accepted one changes it. Setting it changes nothing else until the next step, and loses neither the warm-up nor the bow.
-- **Stale unless swept.** A row is fresh exactly when the bow is known, the readings show a mark within `slowest_turn`, the row was filed on the antenna's latest pass over it, and that pass first filed it at most `slowest_turn` ago. A row is fresh when `step` reports it. When the offset changes, each row's record turns with it. Apart from that, between bow marks the bearing never goes back, and only filing makes a stale row fresh.
-- **A stopped motor leaves no live picture.** The heater is switched on unless the mode is `:off`, and the motor just when the mode is `:transmit` and the warm-up is over. Any step that leaves the motor off makes every row stale and forgets the bow.
-- **Keeping up, in two parts.** If three steps running fire at one width, and no delay between them is over gap - `lead_time`, their pulses are staggered. The third then files a row if all were heard and within `beam_ticks`. And two readings that are at most a bearing's ticks apart skip no bearing, if the bow mark is on time.
-- Once a reading's time is earlier than the one before, the heater and motor are switched off, nothing more is fired and every row is stale.
-- The driver's own code doesn't panic, given valid settings, memory for the picture, a bearing that's in range, and fewer than 2^63 bow marks. A step doesn't allocate, which is checked with the benchmark's scanner.
+- **Only agreed echoes, and all of them.** When a step files a row, each cell gets the weakest of the last three pulses' echoes at that distance, or 0 if that's below `min_echo`. A cell keeps a stronger echo only if that was filed there since the latest bow mark. No other row's echoes change.
+- **No streaks from one steady radar.** A row is filed only if those three pulses were staggered, were within `beam_ticks` by their readings, and had a tune level of `min_tune_level` or more. Those are checked on every pulse. No steady radar can line up with three staggered pulses, if it fires at most 15,625 times a second, for at most 2 µs.
+- **The row that the ticks give.** Nothing is fired without two bow marks a turn apart. A row's bearing is the one that the ticks since the latest mark give, plus the bow offset, round the bow. While a mark is late, it's the bearing before the offset. A false mark in a turn with the right number of ticks loses the bow, at once or at the next mark.
+- **Stale unless filed.** A row is fresh when `step` reports it, and between bow marks nothing else makes a stale row fresh. It's fresh just when all of these hold:
+  - The bow is known, and the readings show a mark within `slowest_turn`.
+  - At least one pulse filed the row on the antenna's latest pass over it. Passes go by the ticks, and between marks the bearing that they give never goes back.
+  - That pass first filed it at most `slowest_turn` ago.
+- **Switching the motor off leaves no live picture.** Any step that leaves it off makes every row stale and forgets the bow. The motor is on just when the mode is `:transmit` and the warm-up is over, and the heater is on unless the mode is `:off`. A jam doesn't switch the motor off, so rows can stay fresh for up to `slowest_turn` after one.
+- **A prompt caller's pulses are staggered.** That holds for any three steps running that fire at one width, with no delay over gap - `lead_time`. The third then files a row, if none of them reported `:tuning` or `:missed` and they were within `beam_ticks`.
+- **No bearing is skipped** between two readings that are at most a bearing's ticks apart, if the bow mark is on time.
+- **A failed clock stops everything.** Once a reading's time is earlier than the one before, the heater and motor are switched off, nothing more is fired and every row is stale.
+- **The driver's own code doesn't panic,** given valid settings, memory for the picture, a width and a bearing that are in range, and fewer than 2^63 bow marks. A step doesn't allocate, which is checked with the benchmark's scanner.
 
-The proofs stop at the `Scanner` port. They take its readings as true, and say nothing of how long the code takes to run. A heater that fails after a step's reading doesn't stop that step's pulse, and false ticks can hide a stall for up to `slowest_turn`. A Config's settings are checked at run time, when it's made.
+**A fresh row with no echo isn't proved to be open water.** One pulse makes a whole row fresh, even if the rest of it goes unheard through lost tuning, a late caller or a sector's margin. With wide rows, such as 128 to a turn, that can hide a barge (see REVIEWS.md). An echo that fewer than three pulses hit is dropped too.
+
+The proofs stop at the `Scanner` port. They take its readings as true, and say nothing of how long the code takes to run. A heater that fails after a step's reading doesn't stop that step's pulse. False or lost ticks put rows on the wrong bearings until a mark is early or overdue, and false ones can hide a stall for up to `slowest_turn`. A Config's settings are checked at run time, when it's made.
 
 ## What's only tested
 - That the radar does start firing, and recovers after faults.
@@ -147,6 +155,6 @@ The proofs stop at the `Scanner` port. They take its readings as true, and say n
 - That a sector costs no more than its margins, on each row of their table and on the same generated settings, and that a held step keeps the tuning.
 - That a change of offset costs no pulse or tuning, and that the steps in "The bow offset" find the right one.
 - That the bearing which the ticks and the right offset give is where the simulated antenna really points, and that the stale rows are those it really passed.
-- That the tuner finds the transmitter, follows its drift, and accepts a pulse that's in tune. It moves one step in 16 pulses, or about 220 a second by default, and a faster drift costs rows while it searches again. After a jump in frequency, rows are filed again within 200 pulses, on the simulated scanner with its default drift and the default spacing.
+- That the tuner finds the transmitter, follows its drift, and accepts a pulse that's in tune. It moves one step in 16 pulses, or about 220 a second by default, and a faster drift costs rows while it searches again. After a jump in frequency, rows are filed again within 200 pulses, on the simulated scanner with its default drift and the default spacing. A second jump during the search can cost a few more.
 
 The simulator also checks the first three rules at run time, and panics if a pulse breaks one. Nothing has been tried on real hardware. Two or more foreign radars, or one that staggers its own pulses, can agree by chance and leave a speck. Even one steady radar can widen a real barge by a pulse or two, if its pulses come at the barge's distance.
