@@ -1,18 +1,7 @@
 import ../river_radar { Config }
 import ../scanner { Pulse, Scanner }
 import ../simulator { ForeignRadar, cell_time }
-import ./rig { Rig, small, turn }
-
-// Returns a scene with one thing in it, on a few of `rows` bearings and at one distance.
-fn scene_with(rows: Size, first: Size, count: Size, cell: Size) -> List<List<u8>> {
-  List.filled_by(rows, row => {
-    List.filled_by(cell + 1, at => if at == cell and first <= row < first + count {
-      u8(200)
-    } else {
-      0
-    })
-  })
-}
+import ./rig { Rig, scene_with, small, turn }
 
 // The bearing and the cell of each echo in the picture.
 fn echoes(rig: Rig) -> List<(Int, Int)> {

@@ -21,6 +21,19 @@ pub const small_model = Model {
   ticks_per_turn: 256,
 }
 
+pub const short_rows = Config { cells: 4 }
+
+// Returns a scene with one thing in it, on a few of `rows` bearings and at one distance.
+pub fn scene_with(rows: Size, first: Size, count: Size, cell: Size) -> List<List<u8>> {
+  List.filled_by(rows, row => {
+    List.filled_by(cell + 1, at => if at == cell and first <= row < first + count {
+      u8(200)
+    } else {
+      0
+    })
+  })
+}
+
 pub unique data Rig { driver: Driver, scanner: Simulator }
 
 pub fn Rig.new(mode: Mode, config: Config = small, model: Model = small_model) -> Rig {
@@ -33,6 +46,15 @@ pub fn Rig.new(mode: Mode, config: Config = small, model: Model = small_model) -
 pub fn Rig.running(config: Config = small, model: Model = small_model) -> Rig {
   var rig = Rig(:transmit, config, model)
   _ = rig.run(config.warm_up + model.turn_time * 11 / 4)
+  rig
+}
+
+// Returns a radar that has been transmitting from the start until this time, on the default
+// scanner. Short rows only make the tests quicker.
+pub fn Rig.full_size(time: Duration, config: Config = short_rows, model: Model = Model {}) -> Rig {
+  var rig = Rig { driver: Driver.new(4711, config), scanner: Simulator(model) }
+  rig.driver.set_mode(:transmit)
+  _ = rig.run(time)
   rig
 }
 
