@@ -1,4 +1,4 @@
-import ../river_radar { ClockWentBack }
+import ../river_radar { ClockWentBack, Sector }
 import ../scanner { Width }
 import ../simulator { Model, Simulator }
 import ./rig { Rig, small, small_model, turn }
@@ -131,25 +131,31 @@ type Event =
   | be_busy(Millis)
   | jam(Bool)
   | detune(Bool)
+  | miss_pulses(Bool)
+  | set_sector(Bearing)
   | set_width(Width)
   | set_bow_offset(Bearing)
 
-// The model marks each bearing as the antenna really leaves it, and doesn't count turns.
+// The model marks each bearing as the antenna really leaves it, and doesn't count turns. Steps that
+// file nothing cost their own bearings, the last row filed before them and the first after.
 type Marks {
   mark_bearing: Int,
   antenna: Int,
   first_filed: List<Duration?>,
   is_filed_on_this_pass: Bool = false,
+  is_unheard_on_this_pass: Bool = false,
+  just_filed: Int? = none,
   read_at: Duration = 0s,
   passed_bow_after: Duration = 0s,
 }
 
 fn Marks.move_to(edit self, bearing: Int) {
   while @antenna != bearing {
-    if not @is_filed_on_this_pass { @first_filed[@antenna] = none }
+    if @is_unheard_on_this_pass or not @is_filed_on_this_pass { @first_filed[@antenna] = none }
     @antenna = (@antenna + 1) % 64
     if @antenna == @mark_bearing { @passed_bow_after = @read_at }
     @is_filed_on_this_pass = false
+    @is_unheard_on_this_pass = false
   }
 }
 
@@ -161,6 +167,11 @@ fn Marks.step(edit self, edit rig: Rig) {
     expect bearing == @drawn_at(@antenna, rig.driver.bow_offset)
     if not @is_filed_on_this_pass { @first_filed[@antenna] = now }
     @is_filed_on_this_pass = true
+    if @just_filed is none { @first_filed[@antenna] = none }
+    @just_filed = @antenna
+  } else {
+    @is_unheard_on_this_pass = true
+    if @just_filed.take() is some(bearing) { @first_filed[bearing] = none }
   }
 }
 
@@ -191,6 +202,8 @@ test "the stale bearings are those that a plain model marks" (
       :be_busy(ms) => rig.scanner.pass(ms * 1ms)
       :jam(is_jammed) => rig.scanner.is_jammed = is_jammed
       :detune(is_off) => rig.scanner.frequency_shift = if is_off { 1000 } else { 0 }
+      :miss_pulses(is_slow) => rig.scanner.fire_delay = if is_slow { 1ms } else { 0s }
+      :set_sector(first) => rig.driver.set_quiet_sectors([Sector { first, last: first }])
       :set_width(width) => rig.driver.set_width(width)
       :set_bow_offset(offset) => rig.driver.set_bow_offset(offset)
     }

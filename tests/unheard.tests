@@ -1,6 +1,6 @@
 // A row that went partly unheard mustn't pass for open water.
 import ../river_radar { Config, Sector }
-import ./rig { Rig, scene_with, short_rows }
+import ./rig { Rig, scene_with, short_rows, small, small_model }
 
 const turn = 2.5s
 const cell = 3
@@ -65,5 +65,64 @@ test "a wide row that a sector's margin cuts into is stale, though it isn't quie
     _ = rig.run(turn)
     stale = rig.stale_bearings()
     expect stale.has(149) and stale.all(bearing => 148 <= bearing <= 212)
+  }
+}
+
+type Halvings = Int where 0 <= it <= 6
+type Lateness = Int where 0 <= it <= 5000
+type Slice = Int where 0 <= it < 64
+
+// At any of these widths, three pulses hit a buoy that's 2ms wide.
+type NarrowWidth = Int where 1 <= it <= 590
+
+type Upset =
+  | shift_frequency(i8)
+  | miss_a_pulse
+  | be_late(micros: Lateness)
+  | set_width(NarrowWidth)
+  | set_sector(Slice)
+
+// Each comes with a number of steps to take after it.
+type Upsets = List<(Upset, u8)> where it.size <= 12
+
+// Takes a step. Every fresh row that the antenna has left then has to show all of its buoys.
+fn Rig.step_among_buoys(edit self) {
+  rows = @driver.config.bearings
+  antenna = @scanner.bearing(rows)
+  _ = @step()
+  for buoy in 0..64 {
+    row = buoy * rows / 64
+    if row != antenna and @driver.row(row) is :fresh(echoes) { expect echoes[buoy] > 0 }
+  }
+}
+
+// There's a buoy on each 64th of a turn, at a distance of its own.
+test "whatever upsets the radar, no buoy is missing from a fresh row" (
+  halvings: Halvings,
+  upsets: Upsets,
+) {
+  rows = 64 >> halvings
+  var rig = Rig(:transmit, Config { ..small, bearings: rows, cells: 64 })
+  rig.scanner.scene = List.filled_by(64, buoy => scene_with(1, 0, 1, buoy)[0])
+  while rig.scanner.now < small_model.turn_time * 4 { rig.step_among_buoys() }
+  expect rig.stale_bearings().is_empty()
+
+  for (upset, steps) in upsets {
+    match upset {
+      :shift_frequency(shift) => rig.scanner.frequency_shift = shift
+      :miss_a_pulse => rig.scanner.fire_delay = 1ms
+      :be_late(micros) => rig.scanner.pass(micros * 1us)
+      :set_width(width) => rig.driver.set_width(width)
+      :set_sector(slice) => {
+        bearing = slice * rows / 64
+        rig.driver.set_quiet_sectors([Sector { first: bearing, last: bearing }])
+      }
+    }
+
+    rig.step_among_buoys()
+    rig.scanner.fire_delay = 0s
+
+    // A caller who's late on every step just has a lower pulse rate, so one step is prompt.
+    for _ in 0..=Int(steps) { rig.step_among_buoys() }
   }
 }
