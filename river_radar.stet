@@ -49,10 +49,10 @@ pub type Status =
   | missed                // The pulse was asked for too late. If that's common, raise lead_time.
   | tuning                // It fired, but the receiver wasn't in tune.
   | gathering             // It fired, but doesn't yet have three pulses that can be compared.
-  | filed(bearing: Size)  // It fired, and this bearing's row is finished.
+  | filed(bearing: Size)  // It fired, and this bearing's row is finished. It may be stale.
 
 // The strength of the echo at each distance, nearest first, with 0 where there's none. A stale row
-// has whatever was last filed there, and says nothing of what's on that bearing now.
+// has whatever was last filed there, which may be old, or from a pass that was partly unheard.
 pub type Row = fresh([u8]) | stale([u8])
 
 // The scanner has probably restarted, so nothing that the driver knows about it can be trusted.
@@ -374,23 +374,9 @@ pub fn Driver.step(edit self) -> Status fails ClockWentBack uses Scanner {
 
   @observe(reading)
   Scanner.switch(@power())
-  if @mode is :off { return @wait(:off) }
-  if not @is_warm() { return @wait(:warming_up) }
-  if @mode is :standby { return @wait(:standby) }
-
-  earliest = max(@now + @config.lead_time, max(@spaced_until, @duty.rested_at))
-  at = earliest + @stagger.next_delay()
-  if not @antenna.is_turning(at, @config.stall_after) { return @wait(:stalled) }
-  if not @antenna.has_passed_bow(at, @config.slowest_turn) { return @wait(:finding_bow) }
-  position = @antenna.position(@config) else return @wait(:finding_bow)
-  if not @quiet_sectors.is_empty() {
-    if @antenna.is_too_fast(@config.fastest_turn) { return @wait(:too_fast) }
-    if quiet.must_hold(@quiet_sectors, @bow_offset, position, at - @now, @config) {
-      return @wait(:quiet)
-    }
-  }
-
-  @transmit(Pulse { at, width: @width, tuning: @tuner.tuning() }, position, reading)
+  status = @fire_or_wait(reading)
+  if status is not :filed(_) { @picture.break_off() }
+  status
 }
 
 // Returns a bearing's row, as of the latest step.
@@ -428,6 +414,26 @@ fn Driver.is_fresh(self, bearing: Size) -> Bool {
   @antenna.position(@config) is some(position)
     and @antenna.has_passed_bow(@now, @config.slowest_turn)
     and @picture.is_fresh(bearing, position, @now, @config.slowest_turn)
+}
+
+fn Driver.fire_or_wait(edit self, reading: Reading) -> Status {
+  if @mode is :off { return @wait(:off) }
+  if not @is_warm() { return @wait(:warming_up) }
+  if @mode is :standby { return @wait(:standby) }
+
+  earliest = max(@now + @config.lead_time, max(@spaced_until, @duty.rested_at))
+  at = earliest + @stagger.next_delay()
+  if not @antenna.is_turning(at, @config.stall_after) { return @wait(:stalled) }
+  if not @antenna.has_passed_bow(at, @config.slowest_turn) { return @wait(:finding_bow) }
+  position = @antenna.position(@config) else return @wait(:finding_bow)
+  if not @quiet_sectors.is_empty() {
+    if @antenna.is_too_fast(@config.fastest_turn) { return @wait(:too_fast) }
+    if quiet.must_hold(@quiet_sectors, @bow_offset, position, at - @now, @config) {
+      return @wait(:quiet)
+    }
+  }
+
+  @transmit(Pulse { at, width: @width, tuning: @tuner.tuning() }, position, reading)
 }
 
 fn Driver.wait(self, reason: Status) -> Status {

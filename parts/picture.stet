@@ -4,15 +4,19 @@ import ../scanner { Uptime }
 import ../sweep { Sweep }
 import ./antenna { Position }
 
-// When a row was started, and in which turn of the antenna.
-data Stamp { turn: Int, at: Duration }
+// When a row was started, in which turn of the antenna, and whether that pass has had no break.
+data Stamp { turn: Int, at: Duration, is_unbroken: Bool }
 
 pub type Picture {
   pub readonly bearings: Divisions,
   pub readonly cells: Divisions,
   echoes: List<u8>,
   stamps: List<Stamp?>,
-} where echoes.size == bearings * cells, stamps.size == bearings
+  just_filed: Size?,  // The row that the latest step filed, if it filed one.
+}
+  where echoes.size == bearings * cells,
+    stamps.size == bearings,
+    if just_filed is some(bearing) { bearing < bearings }
 
 pub fn Picture.new(bearings: Divisions, cells: Divisions) -> Picture {
   Picture {
@@ -20,6 +24,7 @@ pub fn Picture.new(bearings: Divisions, cells: Divisions) -> Picture {
     cells,
     echoes: List.filled(bearings * cells, u8(0)),
     stamps: List<Stamp?>.filled(bearings, none),
+    just_filed: none,
   }
 }
 
@@ -46,8 +51,8 @@ pub fn Picture.row(self, bearing: Size) -> edit [u8] {
   @echoes[bearing * @cells..(bearing + 1) * @cells]
 }
 
-// A row is fresh if it's from the antenna's latest pass over its bearing, and isn't too old. That's
-// worked out from its stamp, so skipping any number of bearings takes no work.
+// A row is fresh if it's from the antenna's latest pass over its bearing, had no break, and isn't
+// too old. That's worked out from its stamp, so skipping any number of bearings takes no work.
 pub fn Picture.is_fresh(
   self,
   bearing: Size,
@@ -60,7 +65,7 @@ pub fn Picture.is_fresh(
   stamp = @stamps[bearing] else return false
   is_latest = stamp.turn == antenna.turn
     or (i128(stamp.turn) + 1 == antenna.turn and bearing >= antenna.bearing)
-  is_latest and now - stamp.at <= max_age
+  is_latest and stamp.is_unbroken and now - stamp.at <= max_age
 }
 
 // Readies a row for more echoes. The first pulse of each pass clears it, and later ones add to it,
@@ -73,7 +78,20 @@ pub fn Picture.open_row(edit self, position: Position, now: Uptime) {
     }
   }
 
-  if @stamps[position.bearing] is some(stamp) and stamp.turn == position.turn { return }
-  @stamps[position.bearing] = Stamp { turn: position.turn, at: now }
+  follows_a_row = @just_filed is not none
+  @just_filed = position.bearing
+  if edit @stamps[position.bearing] is some(stamp) and stamp.turn == position.turn {
+    if not follows_a_row { stamp.is_unbroken = false }
+    return
+  }
+
+  @stamps[position.bearing] = Stamp { turn: position.turn, at: now, is_unbroken: follows_a_row }
   @row(position.bearing).fill(0)
+}
+
+// Records a step that filed nothing. The water that it left unheard may reach back into the last
+// row that was filed, and on into the next, so neither can be trusted for this pass.
+pub fn Picture.break_off(edit self) {
+  bearing = @just_filed.take() else return
+  if edit @stamps[bearing] is some(stamp) { stamp.is_unbroken = false }
 }

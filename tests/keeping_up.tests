@@ -165,7 +165,11 @@ test "any caller within the limits gets every row beyond a sector's margins" (
     sectors.push(Sector { first, last: last % bearings })
     from = first * 256 / bearings - config.tick_slack - travel
     to = ((last + 1) * 256).ceil_div(bearings) + config.tick_slack + restart
-    for at in from..to { may_be_lost.add(at.floor_mod(256) * bearings / 256) }
+    for at in from..to {
+      for next_to in -1..=1 {
+        may_be_lost.add((at.floor_mod(256) * bearings / 256 + next_to).floor_mod(bearings))
+      }
+    }
   }
 
   caller.rig.driver.set_quiet_sectors(sectors)
@@ -200,9 +204,9 @@ fn rows_lost(width: Width, turn_time: Duration, delay: Duration) -> (Int, Int) {
 
 // These are the rows of README.md's table of margins.
 test rows_lost {
-  100, 2.5s, 230us  => (3, 2)
-  100, 1.25s, 230us => (3, 3)
-  1000, 2.5s, 149us => (5, 3)
+  100, 2.5s, 230us  => (4, 3)
+  100, 1.25s, 230us => (4, 4)
+  1000, 2.5s, 149us => (6, 4)
 }
 
 // Two gaps take about 7 ticks here. The readings span fewer if the first is late and the last

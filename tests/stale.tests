@@ -13,20 +13,30 @@ fn swept_to(bearing: Size) -> Rig {
   rig
 }
 
+// Steps until two rows have been filed. The first was partly unheard, so only the second is fresh.
+fn Rig.expect_stale_until_second_row(edit self) {
+  var rows = List<Int>()
+  while rows.size < 2 {
+    expect @stale_bearings().size == 64
+    if @step() is :filed(bearing) { rows.push_unique(bearing) }
+  }
+
+  expect @stale_bearings().size == 63 and @driver.row(rows[1]) is :fresh(_)
+}
+
 test "everything is stale until it has been swept" {
   var rig = Rig(:transmit)
   expect rig.stale_bearings().size == 64
-  while rig.step() is not :filed(_) { expect rig.stale_bearings().size == 64 }
-  expect rig.stale_bearings().size == 63
+  rig.expect_stale_until_second_row()
 }
 
 test "bearings that go by while the program is busy are stale until the next turn" {
   var rig = swept_to(61)
   rig.scanner.pass(10ms)
   _ = rig.run(4ms)
-  expect rig.stale_bearings() == [0, 1, 62, 63]
+  expect rig.stale_bearings() == [0, 1, 2, 61, 62, 63]
   _ = rig.run(turn - 20ms)
-  expect rig.stale_bearings() == [0, 1, 62, 63]
+  expect rig.stale_bearings() == [0, 1, 2, 61, 62, 63]
   _ = rig.run(20ms)
   expect rig.stale_bearings().is_empty()
 }
@@ -35,16 +45,17 @@ test "a deaf receiver gives stale rows, and not open water" {
   var rig = swept_to(10)
   rig.scanner.frequency_shift = 1000
   _ = rig.run(9ms)
-  expect rig.stale_bearings() == [11, 12, 13]
+  expect rig.stale_bearings() == [10, 11, 12, 13]
   _ = rig.run(turn)
   expect rig.stale_bearings().size == 64
 }
 
+// Row 10 is stale sooner, since the stall broke off its pass.
 test "rows age while the antenna is jammed, the oldest first" {
   var rig = swept_to(10)
   rig.scanner.is_jammed = true
   _ = rig.run(small.slowest_turn - turn + 7ms)
-  expect rig.stale_bearings() == [11, 12, 13]
+  expect rig.stale_bearings() == [10, 11, 12, 13]
   _ = rig.run(turn)
   expect rig.stale_bearings().size == 64
 }
@@ -67,15 +78,14 @@ test "rows from a miscounted turn don't come back when the bow is found" {
   goes_back = each(false, true)
   if goes_back { rig.scanner.miscount(-20) } else { rig.miscount(-20) }
   while rig.step() is not :finding_bow {}
-  while rig.step() is not :filed(_) { expect rig.stale_bearings().size == 64 }
-  expect rig.stale_bearings().size == 63
+  rig.expect_stale_until_second_row()
 }
 
 test "a tick count that goes back doesn't make unswept rows fresh again" {
   var rig = swept_to(10)
   rig.scanner.frequency_shift = 1000
   _ = rig.run(9ms)
-  expect rig.stale_bearings() == [11, 12, 13]
+  expect rig.stale_bearings() == [10, 11, 12, 13]
   rig.scanner.miscount(each(-4, -20))
   _ = rig.step()
   expect rig.driver.row(13) is :stale(_)
@@ -110,8 +120,7 @@ test "any stop of the motor makes everything stale, until two more marks have co
   rig.scanner.is_heater_broken = false
   while not rig.scanner.power.motor { _ = rig.step() }
   expect rig.run(turn).all(status => status is :stalled | :finding_bow)
-  while rig.step() is not :filed(_) { expect rig.stale_bearings().size == 64 }
-  expect rig.stale_bearings().size == 63
+  rig.expect_stale_until_second_row()
 }
 
 test "a failed clock makes everything stale" {
