@@ -18,7 +18,7 @@ import ./parts/tuner { Tuner }
 import ./parts/warm_up { WarmUp }
 import ./rules { Answer }
 import ./scanner { Power, Pulse, Reading, Scanner, Uptime, Width }
-import ./sweep { Sweep }
+import ./sweep { Hearing, Sweep }
 
 // The settings, and the types of their fields. config.stet describes each one.
 pub type Config = config.Config
@@ -85,6 +85,7 @@ pub unique type Driver {
   readings: ProofOnly<List<Reading>> = proof_only([]),
   answers: ProofOnly<List<Answer>> = proof_only([]),
   sweep: ProofOnly<Sweep> = proof_only(Sweep {}),
+  hearing: ProofOnly<Hearing> = proof_only(Hearing {}),
 
   // The readings since the last step that had the heater switched off.
   heating: ProofOnly<List<Reading>> = proof_only([]),
@@ -97,6 +98,7 @@ pub unique type Driver {
   claim @warm_up.follows(@heating) and @antenna.follows(@readings)
   claim @antenna.has_timed(@readings)
   claim @antenna.matches(@sweep, @config) and @picture.matches(@sweep, @antenna.turn)
+  claim @picture.has_heard(@hearing)
   claim if @antenna.marked_after is some(marked) { marked <= @now }
   claim every _, time in @sweep.this_turn {
     @antenna.marked_after is some(marked) and marked <= time
@@ -242,6 +244,17 @@ pub fn Driver.step(edit self) -> Status fails ClockWentBack uses Scanner {
       }
   }
 
+  claim if succeeds and last Scanner.read returned reading {
+    @hearing
+      == if result is :filed(bearing) {
+        spec swept = rules.turned(bearing, -@bow_offset, @config)
+        spec is_new_pass = reading.bow_mark is not none or not (old @sweep).this_turn.has(swept)
+        (old @hearing).with_row(swept, is_new_pass)
+      } else {
+        (old @hearing).with_nothing()
+      }
+  }
+
   // Every pulse is asked for, warm, sent from a turning antenna, and within the limit.
   claim before Scanner.fire(pulse, _) {
     old @mode is :transmit
@@ -334,9 +347,12 @@ pub fn Driver.step(edit self) -> Status fails ClockWentBack uses Scanner {
     @sweep.bearing(@config) is some(swept) and bearing == rules.turned(swept, @bow_offset, @config)
   }
 
-  // The row that a step reports is fresh by then, and a driver that has shut down has no such row.
+  // The row that a step reports is fresh by then, unless it went partly unheard. A driver that has
+  // shut down has no fresh row.
   claim if succeeds and result is :filed(bearing) {
-    bearing < @config.bearings and @row(bearing) is :fresh(_)
+    bearing < @config.bearings
+      and (@row(bearing) is :fresh(_))
+        == not @hearing.partly_unheard.has(rules.turned(bearing, -@bow_offset, @config))
   }
 
   claim if fails {
@@ -375,7 +391,7 @@ pub fn Driver.step(edit self) -> Status fails ClockWentBack uses Scanner {
   @observe(reading)
   Scanner.switch(@power())
   status = @fire_or_wait(reading)
-  if status is not :filed(_) { @picture.break_off() }
+  if status is not :filed(_) { @break_off() }
   status
 }
 
@@ -385,9 +401,11 @@ pub fn Driver.row(self, bearing: Size) -> Row {
 
   // However the ticks run on, an antenna that has stopped going round leaves no live picture.
   spec is_going_round = rules.was_marked(@readings, @now, @config.slowest_turn)
+  spec from_mark = rules.turned(bearing, -@shown_offset, @config)
   claim (result is :fresh(_))
     == (is_going_round
-      and @sweep.has_swept(rules.turned(bearing, -@shown_offset, @config), @now, @config))
+      and @sweep.has_swept(from_mark, @now, @config)
+      and not @hearing.partly_unheard.has(from_mark))
 
   swept = mounting.from_mark(bearing, @shown_offset, @config.bearings)
   echoes = @picture.row(swept)
@@ -417,6 +435,9 @@ fn Driver.is_fresh(self, bearing: Size) -> Bool {
 }
 
 fn Driver.fire_or_wait(edit self, reading: Reading) -> Status {
+  proved require reading.now == @now
+  proved require if @answers.last() is some(answer) { answer.step < @readings.size }
+
   if @mode is :off { return @wait(:off) }
   if not @is_warm() { return @wait(:warming_up) }
   if @mode is :standby { return @wait(:standby) }
@@ -460,6 +481,7 @@ fn Driver.transmit(edit self, pulse: Pulse, position: Position, reading: Reading
 
   claim if result is :filed(_) {
     @picture.is_fresh(position.bearing, position, @now, @config.slowest_turn)
+      == not @hearing.partly_unheard.has(position.bearing)
   }
 
   claim every bearing in 0..@config.bearings {
@@ -493,13 +515,21 @@ fn Driver.file_row(edit self, position: Position) {
   proved require @antenna.has_passed_bow(@now, @config.slowest_turn)
   proved require @sweep.marks.size > 0
   claim @picture.is_fresh(position.bearing, position, @now, @config.slowest_turn)
+    == not @hearing.partly_unheard.has(position.bearing)
   claim every other in 0..@config.bearings {
     other == position.bearing or @picture.row(other) == (old @picture).row(other)
   }
 
   @picture.open_row(position, @now)
   @traces.add_to_row(@config.min_echo, edit @picture.row(position.bearing))
+  @hearing =
+    proof_only(@hearing.with_row(position.bearing, not @sweep.this_turn.has(position.bearing)))
   @sweep = proof_only(@sweep.with_row(position.bearing, @now))
+}
+
+fn Driver.break_off(edit self) {
+  @picture.break_off()
+  @hearing = proof_only(@hearing.with_nothing())
 }
 
 fn Driver.observe(edit self, reading: Reading) {

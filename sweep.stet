@@ -66,3 +66,24 @@ pub spec fn Sweep.has_swept(self, bearing: Size, now: Uptime, config: Config) ->
   spec turn = if is_passed { @this_turn } else { @last_turn }
   turn.get(bearing) is some(time) and now - time <= config.slowest_turn
 }
+
+// Which rows went partly unheard, on the pass that last filed them.
+pub spec data Hearing {
+  just_filed: Int? = none,  // The row that the latest step filed, if it filed one.
+  partly_unheard: SpecSet<Int> = SpecSet(),
+}
+
+// Steps that file nothing cost the last row that was filed before them.
+pub spec fn Hearing.with_nothing(self) -> Hearing {
+  bearing = @just_filed else return self
+  Hearing { partly_unheard: @partly_unheard.with_key(bearing) }
+}
+
+// They also cost the first that's filed after them. Only a new pass makes up for either.
+pub spec fn Hearing.with_row(self, bearing: Size, is_new_pass: Bool) -> Hearing {
+  spec kept = if is_new_pass { @partly_unheard.without(bearing) } else { @partly_unheard }
+  Hearing {
+    just_filed: bearing,
+    partly_unheard: if @just_filed is none { kept.with_key(bearing) } else { kept },
+  }
+}

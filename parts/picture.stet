@@ -1,7 +1,7 @@
 // A row of echoes for each bearing from the mark, with a record of when it was swept.
 import ../config { Divisions, Span }
 import ../scanner { Uptime }
-import ../sweep { Sweep }
+import ../sweep { Hearing, Sweep }
 import ./antenna { Position }
 
 // When a row was started, in which turn of the antenna, and whether that pass has had no break.
@@ -38,6 +38,16 @@ pub spec fn Picture.matches(self, sweep: Sweep, turn: Int) -> Bool {
       and (if sweep.marks.size >= 2 and not sweep.this_turn.has(bearing) {
         sweep.last_turn.get(bearing) == time_in(turn - 1, stamp)
       })
+  }
+}
+
+// Whether the rows with a break are those that went partly unheard.
+pub spec fn Picture.has_heard(self, hearing: Hearing) -> Bool {
+  opaque
+  @just_filed == hearing.just_filed and every bearing in 0..@bearings {
+    if @stamps[bearing] is some(stamp) {
+      stamp.is_unbroken == not hearing.partly_unheard.has(bearing)
+    }
   }
 }
 
@@ -78,6 +88,11 @@ pub fn Picture.open_row(edit self, position: Position, now: Uptime) {
     }
   }
 
+  claim every hearing: Hearing {
+    spec is_new_pass = (old @stamps)[position.bearing]?.turn != position.turn
+    if (old self).has_heard(hearing) { @has_heard(hearing.with_row(position.bearing, is_new_pass)) }
+  }
+
   follows_a_row = @just_filed is not none
   @just_filed = position.bearing
   if edit @stamps[position.bearing] is some(stamp) and stamp.turn == position.turn {
@@ -92,6 +107,14 @@ pub fn Picture.open_row(edit self, position: Position, now: Uptime) {
 // Records a step that filed nothing. The water that it left unheard may reach back into the last
 // row that was filed, and on into the next, so neither can be trusted for this pass.
 pub fn Picture.break_off(edit self) {
+  claim every sweep: Sweep, turn: Int {
+    if (old self).matches(sweep, turn) { @matches(sweep, turn) }
+  }
+
+  claim every hearing: Hearing {
+    if (old self).has_heard(hearing) { @has_heard(hearing.with_nothing()) }
+  }
+
   bearing = @just_filed.take() else return
   if edit @stamps[bearing] is some(stamp) { stamp.is_unbroken = false }
 }
