@@ -9,7 +9,7 @@
 2. The transmitter never fires while the antenna is stalled.
 3. The total pulse time in any window stays within its limit, wherever the window starts.
 4. An echo is shown only if consecutive pulses agree on its distance, so another boat's radar leaves no streak.
-5. A bearing that wasn't swept is marked stale. Old echoes, or a deaf receiver's silence, are never passed off as the river.
+5. A bearing that wasn't swept is marked stale, and so is a row that went partly unheard on the antenna's latest pass. Old echoes, or a deaf receiver's silence, are never passed off as the river.
 6. With the right bow offset, a barge is shown at its true bearing from the boat's real bow and at its true distance, and its row is finished before the next pulse.
 7. While nothing fails, a caller that keeps within the limits in README.md gets every row, apart from the quiet sectors and their margins.
 8. No pulse is fired while the antenna points into a quiet sector, at any width and however late the caller is, so long as it never turns faster than `fastest_turn`, the bow offset is right, and its count is right to within `tick_slack`.
@@ -19,7 +19,8 @@
 - The motor runs only in transmit mode, once the transmitter is warm.
 - Firing needs two bow marks that are a turn apart, give or take `tick_slack`. A mark that's early, late or missing by the tick count, a count that goes back, or any stop of the motor (for standby, switching off or a break in the heater), makes every row stale and starts that again.
 - After `slowest_turn` with no bow mark, nothing is fired and every row is stale until a mark comes that fits. A mark is timed from the reading before it, so a long gap between readings can cause that too.
-- A row is stale once the antenna has passed its bearing without filing it, or once it's older than `slowest_turn`.
+- A row is stale once the antenna has passed its bearing without filing it, or once it's older than `slowest_turn`. Until the antenna has filed a row or passed it, the row is judged by the pass before.
+- Steps that file nothing, for any reason, always cost the last row filed before them and the first after. That includes the first row after the start, and the one step that a change of width can cost.
 - A gap of more than `stall_after` between two readings counts as a stall, even if there were ticks in it.
 - Wide pulses are spaced further apart to keep within the limit. They're never narrowed or sent in bursts. A missed pulse counts towards the limit.
 - Three pulses have to agree, since with two, a radar whose period equals one of our gaps would get through. Another boat with this driver still leaves about three specks a turn.

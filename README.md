@@ -35,8 +35,8 @@ fn main() {
 | `set_bow_offset(offset)` | Corrects for a scanner that's mounted askew, from the next step on, and `driver.bow_offset` reads it back. It fails with `BadOffset` if it's negative or past the last bearing, and the old one then stays. See "The bow offset". |
 | `set_quiet_sectors(sectors)` | Replaces the quiet sectors, from the next step on. It fails with `BadSectors` if there are more than eight, or a bearing is outside the picture, and the old ones then stay. See "Quiet sectors". |
 | `is_quiet(bearing)` | Returns whether a bearing is in a quiet sector, so that a display can shade it. |
-| `step()` | Reads the scanner, and fires one pulse or pauses. Returns `:filed(bearing)` when that row is finished, or else why there's no row. It fails if the scanner's clock goes back. |
-| `row(bearing)` | Returns `:fresh(echoes)` or `:stale(echoes)`, as of the latest step. |
+| `step()` | Reads the scanner, and fires one pulse or pauses. Returns `:filed(bearing)` when that row is finished, even if it's stale, or else why there's no row. It fails if the scanner's clock goes back. |
+| `row(bearing)` | Returns `:fresh(echoes)` or `:stale(echoes)`, as of the latest step. See "Stale rows". |
 
 For a real scanner, write the four operations in scanner.stet. `fire` has to trigger at exactly the time that it's given, or not at all. With the default settings, **call `step` again within 230 µs of each pulse** (see "Getting every row"). A program that falls behind gets stale rows, and never an unsafe pulse.
 
@@ -46,6 +46,11 @@ The demo draws a river with and without the driver's filter, and with a quiet se
     stet build bench/main.stet -o tmp/bench && tmp/bench
 
 On one x86-64 core, a step took about 65 ns with the defaults, and 540 ns with 4096 bearings of 8192 cells. Eight quiet sectors add about a fifth to the first figure. Pulses are at least 250 µs apart by default.
+
+## Stale rows
+A row is stale if any of it went unheard on the antenna's latest pass, whether through lost tuning, a missed pulse, a late step or a sector's margin. Steps that file nothing cost the rows that go by meanwhile, and also the last row filed before them and the first after. Those two keep whatever echoes were heard, and stay stale until they're filed on a later pass.
+
+So a row can go stale on the step after it was reported. **Ask `row` whether it's fresh each time that you draw it.**
 
 ## Getting every row
 Two times decide whether the picture is whole.
@@ -74,7 +79,7 @@ A bearing is `ticks_per_turn / bearings` ticks wide, rounded down. If the antenn
 
 Even with no delay, 2048 bearings need a turn of 2.2 s or more at 1000 ns, or a width of at most 544 ns with a 1.25 s turn. The driver isn't told the antenna's actual speed, so it can't refuse settings that break these limits.
 
-Two things can cost a row even within them. A change of width that changes the gap may cost one step's `:filed`, and a bow mark that comes early leaves stale any rows just before it that it cut off.
+Two things can cost a row even within them. A change of width that changes the gap may cost one step's `:filed`, and so the rows on each side of that step. A bow mark that comes early leaves stale any rows just before it that it cut off.
 
 ## The bow offset
 A scanner's mark is seldom exactly in line with the keel. The **bow offset** is the bearing at which the antenna really points when the mark comes, in whole bearings clockwise from the bow. With 2048 bearings, a mark 6 degrees to starboard is 34, and one 2 degrees to port is 2037. Rows and quiet sectors are then both measured from the boat's real bow.
@@ -111,16 +116,16 @@ A pulse's **travel** is the ticks that the antenna would cover from the step's r
 - **Drift isn't followed within a sector,** since the tuner needs pulses. It carries on from its old setting, and if the transmitter has moved too far by then, more rows are lost while steps report `:tuning`.
 
 A caller within the limits above loses a sector's own rows, and a margin on each side:
-- **Before it,** the rows that `tick_slack` and the travel reach. The travel is longest for a gap + 60 µs.
-- **After it,** the rows that go by in `tick_slack` ticks, and then in the time to gather three pulses. That's at most `spacing` + `lead_time` + gap + 120 µs + 2 × delay.
+- **Before it,** the rows that `tick_slack` and the travel reach, and the last one that's filed. The travel is longest for a gap + 60 µs.
+- **After it,** the rows that go by in `tick_slack` ticks, and then in the time to gather three pulses. That's at most `spacing` + `lead_time` + gap + 120 µs + 2 × delay. The first row that's filed is lost too.
 
 With the default settings, the most rows that are lost beside a sector are:
 
 | Width | Turn | Delay | Before | After |
 |-|-|-|-|-|
-| 100 ns | 2.5 s | up to 230 µs | 3 | 2 |
-| 100 ns | 1.25 s | up to 230 µs | 3 | 3 |
-| 1000 ns | 2.5 s | up to 149 µs | 5 | 3 |
+| 100 ns | 2.5 s | up to 230 µs | 4 | 3 |
+| 100 ns | 1.25 s | up to 230 µs | 4 | 4 |
+| 1000 ns | 2.5 s | up to 149 µs | 6 | 4 |
 
 ## What's proved
 These hold for any readings, any settings and any order of calls, for one driver on a scanner that keeps the promises in scanner.stet. rules.stet and sweep.stet have the definitions.
@@ -135,22 +140,24 @@ These hold for any readings, any settings and any order of calls, for one driver
 - **Only agreed echoes, and all of them.** When a step files a row, each cell gets the weakest of the last three pulses' echoes at that distance, or 0 if that's below `min_echo`. A cell keeps a stronger echo only if that was filed there since the latest bow mark. No other row's echoes change.
 - **No streaks from one steady radar.** A row is filed only if those three pulses were staggered, were within `beam_ticks` by their readings, and had a tune level of `min_tune_level` or more. Those are checked on every pulse. No steady radar can line up with three staggered pulses, if it fires at most 15,625 times a second, for at most 2 µs.
 - **The row that the ticks give.** Nothing is fired without two bow marks a turn apart. A row's bearing is the one that the ticks since the latest mark give, plus the bow offset, round the bow. While a mark is late, it's the bearing before the offset. A false mark in a turn with the right number of ticks loses the bow, at once or at the next mark.
-- **Stale unless filed.** A row is fresh when `step` reports it, and between bow marks nothing else makes a stale row fresh. It's fresh just when all of these hold:
+- **Stale unless filed.** Between bow marks, only filing a stale row can make it fresh. A row is fresh just when all of these hold:
   - The bow is known, and the readings show a mark within `slowest_turn`.
   - At least one pulse filed the row on the antenna's latest pass over it. Passes go by the ticks, and between marks the bearing that they give never goes back.
   - That pass first filed it at most `slowest_turn` ago.
+  - In that pass, no step that filed it came just before or just after one that filed nothing.
 - **Switching the motor off leaves no live picture.** Any step that leaves it off makes every row stale and forgets the bow. The motor is on just when the mode is `:transmit` and the warm-up is over, and the heater is on unless the mode is `:off`. A jam doesn't switch the motor off, so rows can stay fresh for up to `slowest_turn` after one.
 - **A prompt caller's pulses are staggered.** That holds for any three steps running that fire at one width, with no delay over gap - `lead_time`. The third then files a row, if none of them reported `:tuning` or `:missed` and they were within `beam_ticks`.
 - **No bearing is skipped** between two readings that are at most a bearing's ticks apart, if the bow mark is on time.
 - **A failed clock stops everything.** Once a reading's time is earlier than the one before, the heater and motor are switched off, nothing more is fired and every row is stale.
 - **The driver's own code doesn't panic,** given valid settings, memory for the picture, a width and a bearing that are in range, and fewer than 2^63 bow marks. A step doesn't allocate, which is checked with the benchmark's scanner.
 
-**A fresh row with no echo isn't proved to be open water.** One pulse makes a whole row fresh, even if the rest of it goes unheard through lost tuning, a late caller or a sector's margin. With wide rows, such as 128 to a turn, that can hide a barge (see REVIEWS.md). An echo that fewer than three pulses hit is dropped too.
+**A fresh row with no echo isn't proved to be open water.** An echo that fewer than three pulses hit is dropped. A caller who's late by much the same time on several steps running still files rows, from pulses that are further apart, and so can miss a wider echo. The row that the antenna is on shows only as much as it has swept.
 
 The proofs stop at the `Scanner` port. They take its readings as true, and say nothing of how long the code takes to run. A heater that fails after a step's reading doesn't stop that step's pulse. False or lost ticks put rows on the wrong bearings until a mark is early or overdue, and false ones can hide a stall for up to `slowest_turn`. A Config's settings are checked at run time, when it's made.
 
 ## What's only tested
 - That the radar does start firing, and recovers after faults.
+- That the rule on stale rows is enough: after jumps in frequency, missed pulses, late steps, changes of width and sectors, every fresh row that the antenna has left shows each buoy in it that's three pulses wide.
 - That the limits in "Getting every row" together give a whole picture. Uneven callers are tried on each row of its table of delays, and on generated settings that only just meet the limits.
 - That a sector costs no more than its margins, on each row of their table and on the same generated settings, and that a held step keeps the tuning.
 - That a change of offset costs no pulse or tuning, and that the steps in "The bow offset" find the right one.
