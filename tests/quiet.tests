@@ -211,6 +211,31 @@ test "no pulse enters a sector that starts partway through a tick" {
   scan_safely(101, 0, 400, 64, 100us, each(0..8))
 }
 
+// Returns how many pulses in ten turns really went into the sector. The mark is out of 2048.
+fn pulses_into(rows: Size, first: Int, last: Int, mark_bearing: Size, offset: Size) -> Int {
+  var rig = Rig.running(Config { ..full, bearings: rows }, Model { ..full_model, mark_bearing })
+  rig.driver.set_quiet_sectors([Sector { first, last }])
+  rig.driver.set_bow_offset(offset)
+  (start, end) = (rig.scanner.pulse_count, rig.scanner.now + turn * 10)
+  var strays = 0
+  while rig.scanner.now < end {
+    before = rig.scanner.pulse_count
+    _ = rig.step()
+    strays += Int(rig.scanner.pulse_count > before and first <= rig.scanner.bearing(rows) <= last)
+  }
+
+  expect rig.scanner.pulse_count > start + 60_000
+  strays
+}
+
+test "no pulse enters a sector when the mark comes partway through a wide bearing" {
+  expect pulses_into(360, 150, 210, 41, each(8, 7)) == 0
+}
+
+test "no pulse enters a sector wherever the mark comes between two offsets" {
+  expect pulses_into(128, 53, 74, each(32..=48), each(2, 3)) == 0
+}
+
 test "a sector all round keeps the motor, the warm-up, the bow and the tuning" {
   var rig = scanning([Sector { first: 0, last: 2047 }])
   before = rig.scanner.pulse_count
