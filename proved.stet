@@ -102,10 +102,11 @@ proof fn crosses_the_bow(from: Int, to: Int, bearings: Int, turn: Int) {
 
 // A pulse that isn't held doesn't go into a quiet sector. The antenna's true angles, at the reading
 // and at the pulse, are measured from the mark in as many `parts` of a tick as you like. The mark
-// is `offset` bearings from the bow.
+// is `offset` bearings from the bow, and `error` more, where a bearing is ticks_per_turn * parts.
 pub proof fn no_pulse_enters_a_sector(
   sectors: [Sector],
   offset: Size,
+  error: Int,
   bearing: Int,
   count: Int,
   micros: Int,
@@ -117,15 +118,21 @@ pub proof fn no_pulse_enters_a_sector(
   require parts > 0, offset < config.bearings
   require not rules.is_held(sectors, offset, bearing, count, micros, config)
 
+  // The offset is up to a whole bearing out, either way.
+  spec one_bearing = config.ticks_per_turn * parts
+
+  require error.abs() <= one_bearing
+
   // The count is right to within the slack, and the antenna goes forward, no faster than it may.
   require (at_reading.floor_div(parts) - count).abs() <= config.tick_slack
   require 0
     <= (at_pulse - at_reading) * config.fastest_turn.micros()
     <= micros * config.ticks_per_turn * parts
 
-  spec points_at = (at_pulse * config.bearings).floor_div(config.ticks_per_turn * parts)
-  claim not rules.is_quiet(sectors, (points_at + offset).floor_mod(config.bearings), config)
+  spec really_at = (at_pulse * config.bearings + error).floor_div(one_bearing)
+  claim not rules.is_quiet(sectors, (really_at + offset).floor_mod(config.bearings), config)
 
+  spec points_at = (at_pulse * config.bearings).floor_div(one_bearing)
   spec tick = at_pulse.floor_div(parts)
   prove 0 <= at_pulse - at_reading <= rules.travel(micros, config) * parts
   prove count - config.tick_slack

@@ -139,6 +139,7 @@ test "no pulse enters a sector from the fastest antenna, with wide pulses and a 
 
 type Bearings = Int where 16 <= it <= 256
 type Slack = u16 where it <= 4
+type Eighths = Int where -8 <= it <= 8
 
 // How far the small radar's antenna really is past the mark.
 fn Rig.ticks_from_mark(self) -> Int {
@@ -148,7 +149,7 @@ fn Rig.ticks_from_mark(self) -> Int {
 }
 
 // The antenna is as fast as it may be, and in each turn the count is right or out by all of the
-// slack. The rows are mostly uneven.
+// slack. The rows are mostly uneven. The mark comes `error` eighths of a bearing past the offset.
 fn scan_safely(
   rows: Bearings,
   tick_slack: Slack,
@@ -156,7 +157,8 @@ fn scan_safely(
   start: u8,
   delay: Duration,
   seed: Int,
-  mark_bearing: Size = 0,
+  offset: Size = 0,
+  error: Eighths = 0,
 ) {
   config = Config {
     ..small,
@@ -166,8 +168,9 @@ fn scan_safely(
     fastest_turn: small_model.turn_time,
   }
 
-  var rig = Rig.running(config, Model { ..small_model, mark_bearing, bearings: rows })
-  rig.driver.set_bow_offset(mark_bearing)
+  mark_bearing = (offset * 8 + error).floor_mod(rows * 8)
+  var rig = Rig.running(config, Model { ..small_model, mark_bearing, bearings: rows * 8 })
+  rig.driver.set_bow_offset(offset)
   var rng = random.new(seed), tick = 0
   first = Int(start) * rows / 256
   rig.driver.set_quiet_sectors([Sector { first, last: (first + rows / 8) % rows }])
@@ -204,6 +207,19 @@ test "no pulse enters a sector from a scanner that's askew, with the right offse
   mark: u8,
 ) {
   scan_safely(rows, tick_slack, width, start, 20us * delay, seed, Int(mark) * rows / 256)
+}
+
+test "no pulse enters a sector with an offset that's up to a bearing out" (
+  rows: Bearings,
+  tick_slack: Slack,
+  width: Width,
+  start: u8,
+  delay: u8,
+  seed: Int,
+  mark: u8,
+  error: Eighths,
+) {
+  scan_safely(rows, tick_slack, width, start, 20us * delay, seed, Int(mark) * rows / 256, error)
 }
 
 // Bearing 25 of 101 starts a third of the way through tick 63.
