@@ -134,12 +134,66 @@ pub proof fn no_pulse_enters_a_sector(
 
   spec points_at = (at_pulse * config.bearings).floor_div(one_bearing)
   spec tick = at_pulse.floor_div(parts)
-  prove 0 <= at_pulse - at_reading <= rules.travel(micros, config) * parts
-  prove count - config.tick_slack
-    <= tick
-    <= count + config.tick_slack + rules.travel(micros, config)
+  pulse_is_within_reach(count, micros, parts, at_reading, at_pulse, config)
   angle_is_on_its_bearing(at_pulse, parts, tick, points_at, config)
   wrapping_keeps_a_tick_on(tick, points_at, config)
+  error_moves_by_at_most_one(at_pulse * config.bearings, error, one_bearing)
+  neighbors_are_clear(sectors, offset, bearing, count, micros, points_at, really_at, config)
+}
+
+proof fn pulse_is_within_reach(
+  count: Int,
+  micros: Int,
+  parts: Int,
+  at_reading: Int,
+  at_pulse: Int,
+  config: Config,
+) {
+  require parts > 0, (at_reading.floor_div(parts) - count).abs() <= config.tick_slack
+  require 0
+    <= (at_pulse - at_reading) * config.fastest_turn.micros()
+    <= micros * config.ticks_per_turn * parts
+
+  claim count - config.tick_slack
+    <= at_pulse.floor_div(parts)
+    <= count + config.tick_slack + rules.travel(micros, config)
+
+  prove 0 <= at_pulse - at_reading <= rules.travel(micros, config) * parts
+}
+
+proof fn error_moves_by_at_most_one(angle: Int, error: Int, one_bearing: Int) {
+  require one_bearing > 0, error.abs() <= one_bearing
+
+  claim ((angle + error).floor_div(one_bearing) - angle.floor_div(one_bearing)).abs() <= 1
+}
+
+// Both bearings are from the mark, and count on past it.
+proof fn neighbors_are_clear(
+  sectors: [Sector],
+  offset: Size,
+  own: Int,
+  count: Int,
+  micros: Int,
+  reached: Int,
+  beside: Int,
+  config: Config,
+) {
+  require offset < config.bearings, (beside - reached).abs() <= 1
+  require not rules.is_held(sectors, offset, own, count, micros, config)
+  require rules.could_reach(count, micros, reached.floor_mod(config.bearings), config)
+
+  claim not rules.is_quiet(sectors, (beside + offset).floor_mod(config.bearings), config)
+
+  spec from_bow = (beside + offset).floor_mod(config.bearings)
+  spec next_to = rules.turned(from_bow, reached - beside, config)
+  turns_add_up(beside + offset, reached - beside, config)
+  turns_add_up(reached + offset, -offset, config)
+  prove rules.is_exposed(next_to, offset, own, count, micros, config)
+}
+
+proof fn turns_add_up(bearing: Int, change: Int, config: Config) {
+  claim rules.turned(bearing.floor_mod(config.bearings), change, config)
+    == (bearing + change).floor_mod(config.bearings)
 }
 
 proof fn angle_is_on_its_bearing(angle: Int, parts: Int, tick: Int, bearing: Int, config: Config) {

@@ -185,7 +185,8 @@ pub spec fn could_reach(count: Int, micros: Int, bearing: Int, config: Config) -
   )
 }
 
-// Whether to hold that pulse, where `own` is the reading's bearing from the mark.
+// Whether to hold that pulse, where `own` is the reading's bearing from the mark. Each sector
+// counts as one bearing wider on each side.
 pub spec fn is_held(
   sectors: [Sector],
   offset: Int,
@@ -195,10 +196,25 @@ pub spec fn is_held(
   config: Config,
 ) -> Bool {
   opaque
-  is_quiet(sectors, turned(own, offset, config), config) or any bearing in 0..config.bearings {
+  any bearing in 0..config.bearings {
     is_quiet(sectors, bearing, config)
-      and could_reach(count, micros, turned(bearing, -offset, config), config)
+      and (is_exposed(turned(bearing, -1, config), offset, own, count, micros, config)
+        or is_exposed(bearing, offset, own, count, micros, config)
+        or is_exposed(turned(bearing, 1, config), offset, own, count, micros, config))
   }
+}
+
+// Whether a bearing from the bow is the reading's own, or one that the pulse could go to.
+pub spec fn is_exposed(
+  bearing: Int,
+  offset: Int,
+  own: Int,
+  count: Int,
+  micros: Int,
+  config: Config,
+) -> Bool {
+  bearing == turned(own, offset, config)
+    or could_reach(count, micros, turned(bearing, -offset, config), config)
 }
 
 // The microsecond of the reading before the one that showed the latest mark.

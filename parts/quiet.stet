@@ -54,12 +54,37 @@ pub fn must_hold(
     or not rules.is_quiet(sectors, rules.turned(position.bearing, offset, config), config)
 
   if sectors.is_empty() { return false }
-  own = from_bow(position.bearing, offset, config.bearings)
-  arc = reach(position.ticks, time, config).turned(offset, config)
-  proof overlap_is_a_shared_bearing(sectors, arc, config)
 
-  // Two arcs of a circle overlap just if one of them starts inside the other.
-  sectors.any(sector => sector.has(own) or sector.has(arc.first) or arc.has(sector.first))
+  // The offset may be a bearing out. Widening these two comes to the same as widening each sector.
+  bearing = from_bow(position.bearing, offset, config.bearings)
+  own = Sector { first: bearing, last: bearing }.widened(config)
+  arc = reach(position.ticks, time, config).turned(offset, config).widened(config)
+  proof overlap_is_a_shared_bearing(sectors, own, config)
+  proof overlap_is_a_shared_bearing(sectors, arc, config)
+  sectors.any(sector => sector.overlaps(own) or sector.overlaps(arc))
+}
+
+// Two arcs of a circle overlap just if one of them starts inside the other.
+fn Sector.overlaps(self, other: Sector) -> Bool { @has(other.first) or other.has(@first) }
+
+// Adds one bearing on each side.
+fn Sector.widened(self, config: Config) -> Sector {
+  require 0 <= @first < config.bearings, 0 <= @last < config.bearings
+  claim 0 <= result.first < config.bearings and 0 <= result.last < config.bearings
+  claim every bearing in 0..config.bearings {
+    result.has(bearing)
+      == (@has(rules.turned(bearing, -1, config))
+        or @has(bearing)
+        or @has(rules.turned(bearing, 1, config)))
+  }
+
+  end = config.bearings - 1
+  before = if @first == 0 { end } else { @first - 1 }
+  after = if @last == end { 0 } else { @last + 1 }
+
+  // With no room for both, the ends would pass each other.
+  if before == after or @has(after) { return Sector { first: 0, last: end } }
+  Sector { first: before, last: after }
 }
 
 // Turns an arc from the mark into one from the bow.

@@ -1,4 +1,5 @@
-// The plain version tries each tick in the range, at each point where a bearing could start.
+// The plain version widens each sector, and tries each tick in the range, at each point where a
+// bearing could start.
 fn plainly_held(
   sectors: [Sector],
   offset: Size,
@@ -6,13 +7,11 @@ fn plainly_held(
   time: Duration,
   config: Config,
 ) -> Bool {
-  var is_quiet = List.filled(config.bearings, false)
+  var is_avoided = List.filled(config.bearings, false)
   for sector in sectors {
-    var bearing = sector.first
-    is_quiet[bearing] = true
-    while bearing != sector.last {
-      bearing = (bearing + 1) % config.bearings
-      is_quiet[bearing] = true
+    last = if sector.last < sector.first { sector.last + config.bearings } else { sector.last }
+    for bearing in sector.first - 1..=last + 1 {
+      is_avoided[bearing.floor_mod(config.bearings)] = true
     }
   }
 
@@ -23,11 +22,11 @@ fn plainly_held(
   for tick in count - config.tick_slack..=count + config.tick_slack + travel {
     for part in 0..config.bearings {
       angle = tick.floor_mod(config.ticks_per_turn) * config.bearings + part
-      if is_quiet[(angle / config.ticks_per_turn + offset) % config.bearings] { return true }
+      if is_avoided[(angle / config.ticks_per_turn + offset) % config.bearings] { return true }
     }
   }
 
-  is_quiet[(position.bearing + offset) % config.bearings]
+  is_avoided[(position.bearing + offset) % config.bearings]
 }
 
 // The count runs past a turn, as it does while a mark is late.
@@ -48,7 +47,7 @@ fn matches_at_every_count(sectors: [Sector], offset: Size, time: Duration, confi
 test "any one sector of a small radar holds just the pulses that the plain version does" {
   config = Config {
     ticks_per_turn: 12,
-    bearings: each(1, 5, 6, 12),
+    bearings: each(1, 2, 3, 5, 6, 12),
     tick_slack: each(0, 1, 5),
     fastest_turn: 12ms,
   }

@@ -96,12 +96,11 @@ proof fn wrapping_keeps_an_arc(first: Int, last: Int, bearings: Divisions) {
 proof fn overlap_is_a_shared_bearing(sectors: [Sector], arc: Sector, config: Config) {
   require rules.are_in_picture(sectors, config)
   require 0 <= arc.first < config.bearings, 0 <= arc.last < config.bearings
-  claim (any sector in sectors { sector.has(arc.first) or arc.has(sector.first) })
-    == any bearing in 0..config.bearings {
-      rules.is_quiet(sectors, bearing, config) and arc.has(bearing)
-    }
+  claim (any sector in sectors { sector.overlaps(arc) }) == any bearing in 0..config.bearings {
+    rules.is_quiet(sectors, bearing, config) and arc.has(bearing)
+  }
 
-  if sectors.first_where(sector => sector.has(arc.first) or arc.has(sector.first)) is some(sector) {
+  if sectors.first_where(sector => sector.overlaps(arc)) is some(sector) {
     spec shared = if sector.has(arc.first) { arc.first } else { sector.first }
     prove rules.is_quiet(sectors, shared, config) and arc.has(shared)
   }

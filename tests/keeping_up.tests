@@ -163,8 +163,8 @@ test "any caller within the limits gets every row beyond a sector's margins" (
     first = Int(start) * bearings / 256
     last = first + Int(length / 4) * bearings / 256
     sectors.push(Sector { first, last: last % bearings })
-    from = first * 256 / bearings - config.tick_slack - travel
-    to = ((last + 1) * 256).ceil_div(bearings) + config.tick_slack + restart
+    from = ((first - 1) * 256).floor_div(bearings) - config.tick_slack - travel
+    to = ((last + 2) * 256).ceil_div(bearings) + config.tick_slack + restart
     for at in from..to {
       for next_to in -1..=1 {
         may_be_lost.add((at.floor_mod(256) * bearings / 256 + next_to).floor_mod(bearings))
@@ -204,9 +204,9 @@ fn rows_lost(width: Width, turn_time: Duration, delay: Duration) -> (Int, Int) {
 
 // These are the rows of README.md's table of margins.
 test rows_lost {
-  100, 2.5s, 230us  => (4, 3)
-  100, 1.25s, 230us => (4, 4)
-  1000, 2.5s, 149us => (6, 4)
+  100, 2.5s, 230us  => (5, 4)
+  100, 1.25s, 230us => (5, 5)
+  1000, 2.5s, 149us => (7, 5)
 }
 
 // Two gaps take about 7 ticks here. The readings span fewer if the first is late and the last

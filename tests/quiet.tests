@@ -41,17 +41,17 @@ test "a sector costs its own rows and its margins, and so do two that overlap" {
   halves: List<Sector> = [Sector { first: 1000, last: 1060 }, Sector { first: 1040, last: 1100 }]
   var rig = scanning(each([deck], halves))
   _ = rig.run(turn * 2)
-  expect rig.stale_bearings().filter(bearing => bearing != 996) == bearings(997, 1103)
+  expect rig.stale_bearings().filter(bearing => bearing != 995) == bearings(996, 1104)
   expect [999, 1000, 1100, 1101].map(bearing => rig.driver.is_quiet(bearing))
     == [false, true, true, false]
 }
 
 test "a sector may cross the bow, or be the bow alone" {
-  (first, last, either) = each((2040, 10, 2036), (0, 0, 2044))
+  (first, last, either) = each((2040, 10, 2035), (0, 0, 2043))
   var rig = scanning([Sector { first, last }])
   expect rig.run(turn * 2).all(status => status is :quiet | :gathering | :filed(_))
   expect rig.stale_bearings().filter(bearing => bearing != either)
-    == bearings(0, last + 3) + bearings(either + 1, 2047)
+    == bearings(0, last + 4) + bearings(either + 1, 2047)
 }
 
 // Of the last three, one ends at the mark, one starts just after it, and one spans it and the bow.
@@ -64,8 +64,8 @@ test "with the right offset, a sector stays on the boat's own bearings" {
   while rig.scanner.now < end { expect rig.safe_step() is :quiet | :gathering | :filed(_) }
 
   lost =
-    bearings(first - 3, first + (last - first).floor_mod(2048) + 3).map(bearing => bearing % 2048)
-  expect rig.stale_bearings().filter(bearing => bearing != first - 4) == lost.sorted()
+    bearings(first - 4, first + (last - first).floor_mod(2048) + 4).map(bearing => bearing % 2048)
+  expect rig.stale_bearings().filter(bearing => bearing != first - 5) == lost.sorted()
 }
 
 test "an offset that puts the antenna in a sector holds the very next pulse" {
