@@ -12,7 +12,7 @@
 5. A bearing that wasn't swept is marked stale, and so is a row that went partly unheard on the antenna's latest pass. Old echoes, or a deaf receiver's silence, are never passed off as the river.
 6. With the right bow offset, a barge is shown at its true bearing from the boat's real bow and at its true distance, and its row is finished before the next pulse.
 7. While nothing fails, a caller that keeps within the limits in README.md gets every row, apart from the quiet sectors and their margins.
-8. No pulse is fired while the antenna points into a quiet sector, at any width and however late the caller is, so long as it never turns faster than `fastest_turn`, the bow offset is right, and its count is right to within `tick_slack`.
+8. No pulse is fired while the antenna points into a quiet sector, at any width and however late the caller is, so long as it never turns faster than `fastest_turn`, the bow offset is at most one bearing out, and its count is right to within `tick_slack`.
 
 ## Other rules
 - A new driver always waits a whole warm-up, and so does any break in the heater, however short. Switching off counts as a break, whatever the heater's sensor says. A new driver knows nothing of an earlier one's pulses.
@@ -38,7 +38,7 @@
 - A sector runs clockwise from its first bearing to its last, both included. Up to eight replace the earlier ones from the next step on, and nothing else changes them. More than eight, or a bearing outside the picture (a negative one too), is refused, and the old ones stay.
 - Sectors are measured from the boat's bow, like the rows, and a change of offset doesn't renumber them. A tick's bearing includes the offset.
 - A tick that straddles two bearings is on both. That happens only when `bearings` doesn't divide `ticks_per_turn`.
-- A pulse is held just when the step's own bearing is quiet, or a quiet bearing has any of the ticks from `tick_slack` behind the count to `tick_slack` plus the travel ahead of it, round the bow. The travel is the ticks from the reading to the pulse at `fastest_turn`, rounded up.
+- Pulses are held as if each sector were one bearing wider on each side, whatever the offset. So one is held just when such a sector has the step's own bearing, or any of the ticks from `tick_slack` behind the count to `tick_slack` plus the travel ahead of it, round the bow. The travel is the ticks from the reading to the pulse at `fastest_turn`, rounded up.
 - A turn is timed from the reading before one mark to the reading that shows the next, with or without sectors. While the latest is shorter than `fastest_turn` and any sector is set, nothing is fired.
 - The reasons for not firing come in this order: off, warming up, standby, stalled, finding the bow, too fast, quiet. The last two pause like the others, use no pulse time, and keep the motor, warm-up, bow and tuning.
 - No row is filed on a quiet bearing. Setting or clearing a sector makes no row fresh or stale by itself.

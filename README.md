@@ -96,7 +96,7 @@ To find it:
 
 It can be set in any mode, as often as you like, and costs no pulse, warm-up, bow or tuning. The next step turns the whole picture by the change, and each row stays as fresh as it was. **So redraw every row after that step,** if your display only copies the rows that are reported.
 
-**A wrong offset misplaces the quiet sectors too,** by as much as it's wrong. Until it's trimmed, widen them on each side by the most that it could be out. If you chose their bearings from an askew picture, give them again from the real bow.
+**The offset may be up to one bearing out,** as a trimmed one is when the mark comes partway through a bearing, and the quiet sectors still get no pulse. **One that's further out can let pulses into them.** So until it's trimmed, widen them on each side by the most that it could be out. If you chose their bearings from an askew picture, give them again from the real bow.
 
 To try it, `Simulator(Model { mark_bearing: 34 })` is a scanner whose mark comes just as the antenna enters bearing 34. That's out of the Model's `bearings`, which is 2048 by default. Its scene is from the boat's real bow.
 
@@ -107,32 +107,31 @@ The antenna turns through a quiet sector without firing, to spare a wheelhouse o
 
 A sector runs clockwise from `first` to `last`, both included, and may cross the bow. Sectors may overlap, and can be set in any mode. They last until they're replaced, and `[]` clears them. **A new driver has none,** so set them again on one that takes over.
 
-A pulse's **travel** is the ticks that the antenna would cover from the step's reading to the pulse, at one turn in `fastest_turn` (1 s by default), rounded up. The step reports `:quiet` and fires nothing if its own bearing is quiet, or if any tick from `tick_slack` behind the count to `tick_slack` plus the travel ahead is on a quiet bearing, even in part. No row is filed in a sector, so its rows go stale as the antenna passes.
+A pulse's **travel** is the ticks that the antenna would cover from the step's reading to the pulse, at one turn in `fastest_turn` (1 s by default), rounded up. Pulses are held as if each sector were **one bearing wider on each side,** to allow for the bow offset. So the step reports `:quiet` and fires nothing if its own bearing is quiet or next to a quiet one, or if any tick from `tick_slack` behind the count to `tick_slack` plus the travel ahead is on such a bearing, even in part. No row is filed in a sector, so its rows go stale as the antenna passes.
 
 - **Allow for the beam's width yourself.** The driver only knows where the middle of the beam points. Widen each side of a sector by at least half of the beam's width, and allow for any side lobes.
-- **The protection assumes** that the bow offset is right, that the antenna only turns clockwise, that it's never faster than `fastest_turn`, even for a moment, and that the count since the latest bow mark is right to within `tick_slack`. False or lost ticks beyond that aren't noticed until a mark is early or overdue, and pulses can go into a sector until then.
-- **A trimmed offset can still be up to a bearing out,** since the mark may come partway through one. That uses up `tick_slack`, and with wide rows, such as 360 to a turn, it can be more than all of it. So widen each side of a sector by one more bearing.
+- **The protection assumes** that the bow offset is at most one bearing out, that the antenna only turns clockwise, that it's never faster than `fastest_turn`, even for a moment, and that the count since the latest bow mark is right to within `tick_slack`. False or lost ticks beyond that aren't noticed until a mark is early or overdue, and pulses can go into a sector until then.
 - **The check on speed is only a backstop.** While a sector is set and the latest whole turn took less than `fastest_turn`, steps report `:too_fast` and fire nothing. The turn is timed from the reading before one mark to the reading that shows the next. So that's up to a turn late, and misses a gust within a turn, or an excess that's smaller than those gaps between readings.
 - **Drift isn't followed within a sector,** since the tuner needs pulses. It carries on from its old setting, and if the transmitter has moved too far by then, more rows are lost while steps report `:tuning`.
 
 A caller within the limits above loses a sector's own rows, and a margin on each side:
-- **Before it,** the rows that `tick_slack` and the travel reach, and the last one that's filed. The travel is longest for a gap + 60 µs.
-- **After it,** the rows that go by in `tick_slack` ticks, and then in the time to gather three pulses. That's at most `spacing` + `lead_time` + gap + 120 µs + 2 × delay. The first row that's filed is lost too.
+- **Before it,** one row, then the rows that `tick_slack` and the travel reach, and the last one that's filed. The travel is longest for a gap + 60 µs.
+- **After it,** one row, then the rows that go by in `tick_slack` ticks, and then in the time to gather three pulses. That's at most `spacing` + `lead_time` + gap + 120 µs + 2 × delay. The first row that's filed is lost too.
 
 With the default settings, the most rows that are lost beside a sector are:
 
 | Width | Turn | Delay | Before | After |
 |-|-|-|-|-|
-| 100 ns | 2.5 s | up to 230 µs | 4 | 3 |
-| 100 ns | 1.25 s | up to 230 µs | 4 | 4 |
-| 1000 ns | 2.5 s | up to 149 µs | 6 | 4 |
+| 100 ns | 2.5 s | up to 230 µs | 5 | 4 |
+| 100 ns | 1.25 s | up to 230 µs | 5 | 5 |
+| 1000 ns | 2.5 s | up to 149 µs | 7 | 5 |
 
 ## What's proved
 These hold for any readings, any settings and any order of calls, for one driver on a scanner that keeps the promises in scanner.stet. rules.stet and sweep.stet have the definitions.
 - **Never cold.** A pulse is fired only in transmit mode, only if the driver has had the heater switched on for a whole `warm_up` before it, and only if no reading in that time showed a break in the heater.
 - **Never stalled.** A pulse is fired only within `stall_after` of a motor tick, and within `slowest_turn` of a bow mark.
 - **Within the limit.** The pulses in any `window`, wherever it starts, add up to at most `pulse_time_limit`, however the width is changed.
-- **Never into a quiet sector.** No pulse is fired when the rule in "Quiet sectors" says to hold it, or while a sector is set and the latest turn was too fast. No row is filed on a quiet bearing. The pulses that are fired point outside every sector, so long as the antenna goes clockwise no faster than `fastest_turn`, and the count and the bow offset together place it to within `tick_slack`.
+- **Never into a quiet sector.** No pulse is fired when the rule in "Quiet sectors" says to hold it, or while a sector is set and the latest turn was too fast. No row is filed on a quiet bearing. The pulses that are fired point outside every sector, so long as the antenna goes clockwise no faster than `fastest_turn`, the count is right to within `tick_slack`, and the bow offset is at most one bearing out.
 - **Quiet only for cause.** A step reports `:quiet` or `:too_fast` only when the rule for it applies, the antenna is turning and the bow is known. If both apply, it reports `:too_fast`, and without sectors it reports neither.
 - **The sectors are the caller's.** A list is refused just if it has more than eight, or a bearing outside the picture. Only an accepted list changes them, and `is_quiet` is true of their bearings and no others.
 - **The offset is the caller's.** It starts at 0, and is refused just if it's negative or past the last bearing. Only an accepted one changes it. The next step turns the whole picture by the change, with each row's echoes and age, and loses neither the warm-up nor the bow for it.
