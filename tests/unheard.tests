@@ -1,4 +1,7 @@
 // A row that went partly unheard mustn't pass for open water.
+import runtime
+import sim
+import tasks
 import ../river_radar { Config, Sector }
 import ./rig { Rig, scene_with, short_rows, small, small_model }
 
@@ -66,6 +69,37 @@ test "a wide row that a sector's margin cuts into is stale, though it isn't quie
     stale = rig.stale_bearings()
     expect stale.has(149) and stale.all(bearing => 148 <= bearing <= 212)
   }
+}
+
+// Surrounds the radar with a wall, and shifts the frequency. No row may then pass for open water.
+fn Rig.expect_wall_after_jump(edit self, strength: u8, jump: Int, turns: Int) {
+  bearings = @driver.config.bearings
+  @scanner.scene = [[0, 0, 0, strength]]
+  _ = @run(@scanner.model.turn_time * 9 / 8)
+  expect every bearing in 0..bearings { @shows_echo(bearing) }
+
+  @scanner.frequency_shift = jump
+  end = @scanner.now + @scanner.model.turn_time * turns
+  while @scanner.now < end {
+    if @step() is :filed(bearing) { expect not @shows_open_water(bearing) }
+  }
+
+  expect every bearing in 0..bearings { not @shows_open_water(bearing) }
+}
+
+// Returns a radar that will have had a wall in view for a whole turn at 100s.
+fn before_the_wall(config: Config) -> Rig { Rig.full_size(100s - turn * 9 / 8, config) }
+
+test "a min_tune_level below 64 is refused, with the reason" {
+  sim.allow_panics(1)
+  min_tune_level: u8 = each(0, 8, 63)
+  expect tasks.isolated(() => Config { min_tune_level }) fails _
+  expect runtime.last_stop() is some(stop) and stop.message.contains("has to be at least 64")
+}
+
+test "with the lowest min_tune_level, a jump doesn't show a wall as open water" {
+  var rig = before_the_wall(Config { ..short_rows, min_tune_level: 64 })
+  rig.expect_wall_after_jump(200, each(70, 300), 4)
 }
 
 type Halvings = Int where 0 <= it <= 6
