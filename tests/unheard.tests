@@ -102,6 +102,17 @@ test "with the lowest min_tune_level, a jump doesn't show a wall as open water" 
   rig.expect_wall_after_jump(200, each(70, 300), 4)
 }
 
+// A level that's too near the peak's never tunes at all.
+type Level = u8 where it <= 200
+type Jump = Int where -400 <= it <= 400
+
+test "no min_tune_level that's accepted shows a wall as open water" (level: Level, jump: Jump) {
+  sim.allow_panics(1)
+  config = tasks.isolated(() => Config { ..small, min_tune_level: level }) catch _ { return }
+  var rig = Rig.running(config)
+  rig.expect_wall_after_jump(200, jump, 2)
+}
+
 type Halvings = Int where 0 <= it <= 6
 type Lateness = Int where 0 <= it <= 5000
 type Slice = Int where 0 <= it < 64
