@@ -27,7 +27,7 @@
 - If several pulses fall on one bearing, each leaves a finished row, with the strongest agreed echo at each distance so far in that pass. So a bearing may be reported several times running.
 - An echo's strength is the weakest of the three pulses', and it's dropped if that's below `min_echo`.
 - The tuner searches the whole band at the start, and again after a round of 16 pulses that are all below `min_tune_level`. No row is filed during a search. A jump that leaves the transmitter barely heard is climbed instead, and a climb that has lost pulses for ten rounds running takes one double step. On the simulated scanner, with its default drift and the default spacing, rows are filed again within 200 pulses of any jump inside the band.
-- Settings that break a rule in config.stet panic where the Config is made, with the reason. Others that can't work, such as a `slowest_turn` that's shorter than a real turn, are accepted and give stale rows.
+- Settings that break a rule in config.stet, such as a `min_tune_level` below 64, are refused where the Config is made. The compiler gives the reason if it can see the value, and otherwise the program panics with "not a valid Config". Others that can't work, such as a `slowest_turn` that's shorter than a real turn, are accepted and give stale rows. The exception is a `min_tune_level` within a scanner's noise, which the user has to avoid.
 
 ### The bow offset
 - It's the bearing at which the antenna really points when the mark comes. A step's bearing is the one that its ticks since the mark give, plus the offset, round the bow. So while a mark is late, it's the bearing before the offset.

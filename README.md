@@ -52,6 +52,9 @@ A row is stale if any of it went unheard on the antenna's latest pass, whether t
 
 So a row can go stale on the step after it was reported. **Ask `row` whether it's fresh each time that you draw it.**
 
+## Faint echoes
+A pulse's echoes are used only if its tune level is at least `min_tune_level`, which is 128 by default. A level below 64 is refused when the Config is made. **It also has to be well above your scanner's noise,** which the driver can't know, or a deaf receiver will pass for one that hears open water.
+
 ## Getting every row
 Two times decide whether the picture is whole.
 - The **gap** between pulses is `spacing`, or the pulse's rest if that's longer. The rest is the width times `window / (pulse_time_limit - 1 µs)`, with the ratio rounded up, and the answer rounded up to a microsecond. By default, the gap is 250 µs for widths up to 247 ns, and grows to 1011 µs at 1000 ns. Staggering adds up to 60 µs.

@@ -50,13 +50,16 @@ pub data Config {
   // How long it may take to get from reading the scanner to asking it for a pulse.
   lead_time: Span = 20us,
 
-  // Below this tune level, the receiver is too deaf for its echoes to be used.
+  // Below this tune level, the receiver is too deaf for its echoes to be used. It has to be at
+  // least 64, and well above the scanner's noise.
   min_tune_level: u8 = 128,
 }
   where bearings <= ticks_per_turn, "there are more bearings than ticks",
     // Otherwise a false mark astern would pass for the bow.
     2 * Int(tick_slack) < ticks_per_turn, "tick_slack has to be less than half a turn",
     pulse_time_limit > 1us, "pulse_time_limit has no room for the widest pulse",
+    // Otherwise noise could pass for being in tune, and a deaf receiver would show open water.
+    min_tune_level >= 64, "min_tune_level has to be at least 64, to be clear of the noise",
     // A pulse relies on a tick that's up to two gaps old, so a turning antenna would seem stalled.
     2 * (max(spacing, rest_ratio(window, pulse_time_limit) * 1us) + lead_time + stagger.max_delay)
       < stall_after, "pulses would be too far apart for stall_after"

@@ -82,11 +82,11 @@ test "a transmitter outside the band is reported" {
   expect rig.run(turn) == [:tuning]
 }
 
-// At 36 steps past the end of the band, the simulator's tune level is between 55 and 90.
+// At 32 steps past the end of the band, the simulator's tune level is between 68 and 101.
 test "a weak signal is used only if min_tune_level allows it" {
-  min_tune_level: u8 = each(50, 100)
+  min_tune_level: u8 = each(64, 110)
   var rig = Rig.running(Config { ..small, min_tune_level }, Model { ..small_model, drift: 0 })
-  rig.scanner.frequency_shift = 511 + 36
+  rig.scanner.frequency_shift = 511 + 32
   _ = rig.run(turn)
-  expect rig.run(turn) == [if min_tune_level == 50 { :filed(0) } else { :tuning }]
+  expect rig.run(turn) == [if min_tune_level == 64 { :filed(0) } else { :tuning }]
 }

@@ -1,5 +1,4 @@
 // A row that went partly unheard mustn't pass for open water.
-import runtime
 import sim
 import tasks
 import ../river_radar { Config, Sector }
@@ -90,11 +89,11 @@ fn Rig.expect_wall_after_jump(edit self, strength: u8, jump: Int, turns: Int) {
 // Returns a radar that will have had a wall in view for a whole turn at 100s.
 fn before_the_wall(config: Config) -> Rig { Rig.full_size(100s - turn * 9 / 8, config) }
 
-test "a min_tune_level below 64 is refused, with the reason" {
+// test/refused_level.sh checks the reason.
+test "a min_tune_level below 64 is refused" {
   sim.allow_panics(1)
   min_tune_level: u8 = each(0, 8, 63)
   expect tasks.isolated(() => Config { min_tune_level }) fails _
-  expect runtime.last_stop() is some(stop) and stop.message.contains("has to be at least 64")
 }
 
 test "with the lowest min_tune_level, a jump doesn't show a wall as open water" {
