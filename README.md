@@ -55,6 +55,12 @@ So a row can go stale on the step after it was reported. **Ask `row` whether it'
 ## Faint echoes
 A pulse's echoes are used only if its tune level is at least `min_tune_level`, which is 128 by default. A level below 64 is refused when the Config is made. **It also has to be well above your scanner's noise,** which the driver can't know, or a deaf receiver will pass for one that hears open water.
 
+A receiver that's a little out of tune weakens every echo, and one that falls below `min_echo` is dropped, though its row stays fresh. To survive any tuning that the driver accepts, an echo's strength when in tune has to be at least
+
+    min_echo × peak / (min_tune_level - noise)
+
+Here `peak` is the tune level when exactly in tune, without noise, and `noise` is the most that noise adds to it. That takes echoes to fade in step with the tune level. The simulated scanner has a peak of 240 and noise of 15, so **with the defaults, a strength of 60 is enough,** and the least is 51. With a `min_tune_level` of 64, it's 118. A fainter echo can vanish with no warning until the tuner has caught up.
+
 ## Getting every row
 Two times decide whether the picture is whole.
 - The **gap** between pulses is `spacing`, or the pulse's rest if that's longer. The rest is the width times `window / (pulse_time_limit - 1 µs)`, with the ratio rounded up, and the answer rounded up to a microsecond. By default, the gap is 250 µs for widths up to 247 ns, and grows to 1011 µs at 1000 ns. Staggering adds up to 60 µs.
@@ -153,13 +159,14 @@ These hold for any readings, any settings and any order of calls, for one driver
 - **A failed clock stops everything.** Once a reading's time is earlier than the one before, the heater and motor are switched off, nothing more is fired and every row is stale.
 - **The driver's own code doesn't panic,** given valid settings, memory for the picture, a width and a bearing that are in range, and fewer than 2^63 bow marks. A step doesn't allocate, which is checked with the benchmark's scanner.
 
-**A fresh row with no echo isn't proved to be open water.** An echo that fewer than three pulses hit is dropped. A caller who's late by much the same time on several steps running still files rows, from pulses that are further apart, and so can miss a wider echo. The row that the antenna is on shows only as much as it has swept.
+**A fresh row with no echo isn't proved to be open water.** An echo that fewer than three pulses hit is dropped, and so may a faint one be (see "Faint echoes"). A caller who's late by much the same time on several steps running still files rows, from pulses that are further apart, and so can miss a wider echo. The row that the antenna is on shows only as much as it has swept.
 
 The proofs stop at the `Scanner` port. They take its readings as true, and say nothing of how long the code takes to run. A heater that fails after a step's reading doesn't stop that step's pulse. False or lost ticks put rows on the wrong bearings until a mark is early or overdue, and false ones can hide a stall for up to `slowest_turn`. A Config's settings are checked at run time, when it's made.
 
 ## What's only tested
 - That the radar does start firing, and recovers after faults.
 - That the rule on stale rows is enough: after jumps in frequency, missed pulses, late steps, changes of width and sectors, every fresh row that the antenna has left shows each buoy in it that's three pulses wide.
+- That an echo as strong as "Faint echoes" asks for survives a jump in frequency, on the simulated scanner.
 - That the limits in "Getting every row" together give a whole picture. Uneven callers are tried on each row of its table of delays, and on generated settings that only just meet the limits.
 - That a sector costs no more than its margins, on each row of their table and on the same generated settings, and that a held step keeps the tuning.
 - That a change of offset costs no pulse or tuning, and that the steps in "The bow offset" find the right one.

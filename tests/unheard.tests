@@ -101,6 +101,32 @@ test "with the lowest min_tune_level, a jump doesn't show a wall as open water" 
   rig.expect_wall_after_jump(200, each(70, 300), 4)
 }
 
+test "with the defaults, a wall of strength 60 outlasts a jump" {
+  var rig = before_the_wall(short_rows)
+  rig.expect_wall_after_jump(60, each(15, 20, 300), 4)
+}
+
+// This is README.md's rule, for the simulator's peak of 240 and noise of 15.
+fn faintest_sure_echo(min_echo: u8, min_tune_level: u8) -> Int {
+  (Int(min_echo) * 240).ceil_div(Int(min_tune_level) - 15)
+}
+
+test faintest_sure_echo {
+  24, 128 => 51
+  24, 64  => 118
+}
+
+// These jumps land on both sides of the edge of the receiver's hearing.
+test "an echo that's as strong as README.md asks for survives any tuning that's accepted" {
+  (min_echo, min_tune_level) = each((24, 128), (24, 64), (24, 200), (40, 100))
+  strength = u8(faintest_sure_echo(u8(min_echo), u8(min_tune_level)))
+  config = Config { ..small, cells: 4, min_echo: u8(min_echo), min_tune_level: u8(min_tune_level) }
+  for jump in -60..=60 by 3 {
+    var rig = Rig.running(config)
+    rig.expect_wall_after_jump(strength, jump, 2)
+  }
+}
+
 // A level that's too near the peak's never tunes at all.
 type Level = u8 where it <= 200
 type Jump = Int where -400 <= it <= 400
