@@ -1,4 +1,4 @@
-import ../river_radar { Config }
+import ../river_radar { Config, Sector }
 import ../scanner { Width }
 import ../simulator { Model, Simulator }
 import ./rig { Rig, small, small_model, turn }
@@ -21,10 +21,10 @@ test "the receiver is found again after the transmitter jumps" {
   expect rig.run(50ms) == [:tuning, :gathering, :filed(0)]
 }
 
-// Returns the number of the last pulse after a jump that files no row. The drift is fastest upward
-// at 0s and 120s, and downward at 60s. `wait` sets where the jump comes in the tuner's round.
-fn pulses_lost(jump: Int, width: Width, start: Duration, wait: Int, seed: Int) -> Int {
-  config = Config { ..small, warm_up: 1ms, cells: 1 }
+// Returns a radar whose frequency has just jumped. The drift is fastest upward at 0s and 120s, and
+// downward at 60s. `wait` sets where the jump comes in the tuner's round.
+fn after_jump(jump: Int, width: Width, start: Duration, wait: Int, seed: Int) -> Rig {
+  config = Config { ..small, warm_up: 1ms, fastest_turn: turn, cells: 1 }
   var rig = Rig(:transmit, config, Model { ..small_model, warm_up: 1ms, seed })
   rig.scanner.pass(start)
   rig.driver.set_width(width)
@@ -32,13 +32,41 @@ fn pulses_lost(jump: Int, width: Width, start: Duration, wait: Int, seed: Int) -
   _ = rig.gaps(130 + wait)
 
   rig.scanner.frequency_shift = jump
-  before = rig.scanner.pulse_count
+  rig
+}
+
+// Returns the number of the last pulse from now that files no row.
+fn Rig.last_lost_pulse(edit self) -> Int {
+  before = @scanner.pulse_count
   var lost = 0
   for _ in 0..400 {
-    if rig.step() is not :filed(_) { lost = rig.scanner.pulse_count - before }
+    if @step() is not :filed(_) { lost = @scanner.pulse_count - before }
   }
 
   lost
+}
+
+fn pulses_lost(jump: Int, width: Width, start: Duration, wait: Int, seed: Int) -> Int {
+  var rig = after_jump(jump, width, start, wait, seed)
+  rig.last_lost_pulse()
+}
+
+// The same, from the end of a sector that starts `lead` pulses after the jump. To the tuner, one
+// that's all round for a time is like one that takes that long to cross.
+fn pulses_lost_after_sector(
+  jump: Int,
+  width: Width,
+  start: Duration,
+  lead: Int,
+  crossing: Duration,
+  seed: Int,
+) -> Int {
+  var rig = after_jump(jump, width, start, 0, seed)
+  _ = rig.gaps(lead)
+  rig.driver.set_quiet_sectors([Sector { first: 0, last: small.bearings - 1 }])
+  expect rig.run(crossing) == [:quiet]
+  rig.driver.set_quiet_sectors([])
+  rig.last_lost_pulse()
 }
 
 // With the drift, these stay inside the band.
@@ -74,6 +102,31 @@ test "the slowest climbs that a long search found are within 200 pulses" {
     (28, 117_562ms, 60, 578_184),
   )
   expect pulses_lost(jump, 1000, start, wait, seed) <= 200
+}
+
+test "a row is filed within 200 pulses of a jump, or of the end of a sector that comes after it" {
+  has_sector = each(true, false)
+  var rig = Rig.full_size(0s, Config {})
+  rig.driver.set_width(1000)
+  if has_sector {
+    rig.driver.set_quiet_sectors([Sector { first: 853, last: 1194 }])
+  }
+
+  _ = rig.run(115s)
+  while rig.step() != :filed(755) {}
+  rig.scanner.frequency_shift = 27
+  while has_sector and rig.scanner.bearing(2048) != 1195 { _ = rig.step() }
+  expect rig.last_lost_pulse() < 200
+}
+
+// A long search found these. The sector comes just after the tuner has passed the transmitter.
+test "rows are filed again within 200 pulses of a wide sector that interrupts a search" {
+  (jump, start, lead, crossing, seed) = each(
+    (-381, 117_425ms, 37, 2200ms, 559_313),
+    (-399, 56_468ms, 39, 2037ms, 647_708),
+    (-434, 117_871ms, 32, 2235ms, 738_141),
+  )
+  expect pulses_lost_after_sector(jump, 1000, start, lead, crossing, seed) <= 200
 }
 
 test "a transmitter outside the band is reported" {
