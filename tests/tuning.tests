@@ -119,6 +119,31 @@ test "a row is filed within 200 pulses of a jump, or of the end of a sector that
   expect rig.last_lost_pulse() < 200
 }
 
+type Lead = Int where 0 <= it <= 200
+type Crossing = Int where 1 <= it <= 2500  // In milliseconds, up to a whole turn.
+
+test "rows are filed again within 200 pulses of any sector, wherever it comes after a jump" (
+  jump: Jump,
+  width: Width,
+  start: u8,
+  lead: Lead,
+  crossing: Crossing,
+  seed: Int,
+) {
+  expect pulses_lost_after_sector(jump, width, 1s * start, lead, 1ms * crossing, seed) <= 200
+}
+
+// Drawn cases are seldom slow ones, which need a wide sector and the fastest drift.
+test "rows are filed again within 200 pulses of a wide sector, at any point in a search" {
+  start = each(58s, 118s)
+  jump = each(-430, -300, 300)
+  for lead in 16..96 by 8 {
+    for crossing in 1800..2500 by 100 {
+      expect pulses_lost_after_sector(jump, 1000, start, lead, 1ms * crossing, 0) <= 200
+    }
+  }
+}
+
 // A long search found these. The sector comes just after the tuner has passed the transmitter.
 test "rows are filed again within 200 pulses of a wide sector that interrupts a search" {
   (jump, start, lead, crossing, seed) = each(
