@@ -11,7 +11,7 @@
 4. An echo is shown only if consecutive pulses agree on its distance, so another boat's radar leaves no streak.
 5. A bearing that wasn't swept is marked stale, and so is a row that went partly unheard on the antenna's latest pass. Old echoes, or a deaf receiver's silence, are never passed off as the river.
 6. With the right bow offset, a barge is shown at its true bearing from the boat's real bow and at its true distance, and its row is finished before the next pulse.
-7. While nothing fails, a caller that keeps within the limits in README.md gets every row, apart from the quiet sectors and their margins.
+7. While nothing fails, a caller that keeps within the limits in README.md gets every row, apart from the quiet sectors, their margins, and those that it takes to catch up with drift within a sector.
 8. No pulse is fired while the antenna points into a quiet sector, at any width and however late the caller is, so long as it never turns faster than `fastest_turn`, the bow offset is at most one bearing out, and its count is right to within `tick_slack`.
 
 ## Other rules
@@ -26,7 +26,7 @@
 - Three pulses have to agree, since with two, a radar whose period equals one of our gaps would get through. Another boat with this driver still leaves about three specks a turn.
 - If several pulses fall on one bearing, each leaves a finished row, with the strongest agreed echo at each distance so far in that pass. So a bearing may be reported several times running.
 - An echo's strength is the weakest of the three pulses', and it's dropped if that's below `min_echo`.
-- The tuner searches the whole band at the start, and again after a round of 16 pulses that are all below `min_tune_level`. No row is filed during a search. A jump that leaves the transmitter barely heard is climbed instead, and a climb that has lost pulses for ten rounds running takes one double step. On the simulated scanner, with its default drift and the default spacing, rows are filed again within 200 pulses of any jump inside the band.
+- The tuner searches the whole band at the start, and again after a round of 16 pulses that are all below `min_tune_level`. No row is filed during a search. One that a quiet sector has interrupted stops as soon as it's past a peak of at least that level. A jump that leaves the transmitter barely heard is climbed instead, and a climb that has lost pulses for ten rounds running takes one double step. On the simulated scanner, with its default drift and the default spacing, rows are filed again within 200 pulses of any jump inside the band, or of the end of the latest sector if that's later.
 - Settings that break a rule in config.stet, such as a `min_tune_level` below 64, are refused where the Config is made. The compiler gives the reason if it can see the value, and otherwise the program panics with "not a valid Config". Others that can't work, such as a `slowest_turn` that's shorter than a real turn, are accepted and give stale rows. The exception is a `min_tune_level` within a scanner's noise, which the user has to avoid.
 
 ### The bow offset

@@ -66,7 +66,7 @@ Two times decide whether the picture is whole.
 - The **gap** between pulses is `spacing`, or the pulse's rest if that's longer. The rest is the width times `window / (pulse_time_limit - 1 µs)`, with the ratio rounded up, and the answer rounded up to a microsecond. By default, the gap is 250 µs for widths up to 247 ns, and grows to 1011 µs at 1000 ns. Staggering adds up to 60 µs.
 - The **delay** is the longest time from a pulse to the next step's reading. It includes the time that `fire` spends listening, as well as your own work.
 
-Once the radar is scanning, and while nothing fails, outside any quiet sectors and their margins every step files a row and every row stays fresh if all of these hold:
+Once the radar is scanning, and while nothing fails, every step files a row and every row stays fresh if all of these limits hold. That leaves out any quiet sectors, their margins, and the rows that it takes to catch up with drift within a sector.
 
 | Limit | If it isn't met |
 |-|-|
@@ -121,9 +121,9 @@ A pulse's **travel** is the ticks that the antenna would cover from the step's r
 - **Allow for the beam's width yourself.** The driver only knows where the middle of the beam points. Widen each side of a sector by at least half of the beam's width, and allow for any side lobes.
 - **The protection assumes** that the bow offset is at most one bearing out, that the antenna only turns clockwise, that it's never faster than `fastest_turn`, even for a moment, and that the count since the latest bow mark is right to within `tick_slack`. False or lost ticks beyond that aren't noticed until a mark is early or overdue, and pulses can go into a sector until then.
 - **The check on speed is only a backstop.** While a sector is set and the latest whole turn took less than `fastest_turn`, steps report `:too_fast` and fire nothing. The turn is timed from the reading before one mark to the reading that shows the next. So that's up to a turn late, and misses a gust within a turn, or an excess that's smaller than those gaps between readings.
-- **Drift isn't followed within a sector,** since the tuner needs pulses. It carries on from its old setting, and if the transmitter has moved too far by then, more rows are lost while steps report `:tuning`.
+- **Drift isn't followed within a sector,** since the tuner needs pulses. It carries on from its old setting, and if the transmitter has moved too far by then, more rows are lost while steps report `:tuning`. That takes at most 200 pulses on the simulated scanner, as a jump in frequency does.
 
-A caller within the limits above loses a sector's own rows, and a margin on each side:
+Apart from that, a caller within the limits above loses a sector's own rows, and a margin on each side:
 - **Before it,** one row, then the rows that `tick_slack` and the travel reach, and the last one that's filed. The travel is longest for a gap + 60 µs.
 - **After it,** one row, then the rows that go by in `tick_slack` ticks, and then in the time to gather three pulses. That's at most `spacing` + `lead_time` + gap + 120 µs + 2 × delay. The first row that's filed is lost too.
 
@@ -171,6 +171,6 @@ The proofs stop at the `Scanner` port. They take its readings as true, and say n
 - That a sector costs no more than its margins, on each row of their table and on the same generated settings, and that a held step keeps the tuning.
 - That a change of offset costs no pulse or tuning, and that the steps in "The bow offset" find the right one.
 - That the bearing which the ticks and the right offset give is where the simulated antenna really points, and that the stale rows are those it really passed.
-- That the tuner finds the transmitter, follows its drift, and accepts a pulse that's in tune. It moves one step in 16 pulses, or about 220 a second by default, and a faster drift costs rows while it searches again. After a jump in frequency, rows are filed again within 200 pulses, on the simulated scanner with its default drift and the default spacing. A second jump during the search can cost a few more.
+- That the tuner finds the transmitter, follows its drift, and accepts a pulse that's in tune. It moves one step in 16 pulses, or about 220 a second by default, and a faster drift costs rows while it searches again. After a jump in frequency, rows are filed again within 200 pulses of the jump, or of the end of the latest sector if that's later. That's on the simulated scanner with its default drift and the default spacing. A second jump during the search can cost a few more.
 
 The simulator also checks the first three rules at run time, and panics if a pulse breaks one. Nothing has been tried on real hardware. Two or more foreign radars, or one that staggers its own pulses, can agree by chance and leave a speck. Even one steady radar can widen a real barge by a pulse or two, if its pulses come at the barge's distance.

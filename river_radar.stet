@@ -450,6 +450,7 @@ fn Driver.fire_or_wait(edit self, reading: Reading) -> Status {
   if not @quiet_sectors.is_empty() {
     if @antenna.is_too_fast(@config.fastest_turn) { return @wait(:too_fast) }
     if quiet.must_hold(@quiet_sectors, @bow_offset, position, at - @now, @config) {
+      @tuner.interrupt()
       return @wait(:quiet)
     }
   }

@@ -16,7 +16,12 @@ const rounds_per_double_step = 10
 type Center = Int where probe_offset <= it <= max_tuning - probe_offset
 
 // It starts half a stride in, so that neither end of the band is further than that from a try.
-data Search { next: Center = search_stride / 2, best: Center = probe_offset, best_level: u8 = 0 }
+data Search {
+  next: Center = search_stride / 2,
+  best: Center = probe_offset,
+  best_level: u8 = 0,
+  is_interrupted: Bool = false,
+}
 
 data Climb {
   center: Center,
@@ -56,11 +61,19 @@ pub fn Tuner.observe(edit self, level: u8, min_level: u8) -> Bool {
   is_tuned
 }
 
+// Notes that a sector has held a pulse. The transmitter may drift so far meanwhile that the climb
+// after a search is slow, and the rest of the search on top of that could lose over 200 pulses. So
+// this search will stop as soon as it's past the peak.
+pub fn Tuner.interrupt(edit self) {
+  if edit @state is :searching(search) { search.is_interrupted = true }
+}
+
 fn Search.after(self, level: u8, min_level: u8) -> State {
   best = if level > @best_level { @next } else { @best }
   best_level = max(level, @best_level)
-  if Center.of(@next + search_stride) is some(next) {
-    :searching(Search { next, best, best_level })
+  stops_early = @is_interrupted and @best_level >= min_level and level <= @best_level
+  if not stops_early and Center.of(@next + search_stride) is some(next) {
+    :searching(Search { ..self, next, best, best_level })
   } else if best_level >= min_level {
     :climbing(Climb { center: best })
   } else {

@@ -55,6 +55,20 @@ test "it keeps searching while the peak is outside the band" {
   }
 }
 
+test "an interrupted search stops once it's past the peak" (peak: Tuning, tries: u8) {
+  var tuner = Tuner(), count = Int(tries % 64)
+  for _ in 0..count { _ = pulse(edit tuner, peak) }
+  tuner.interrupt()
+  expected = min(64, max(count + 1, max(0, peak - 1) / 16 + 2))
+  while tuner.state is :searching(_) {
+    expect not pulse(edit tuner, peak)
+    count += 1
+  }
+
+  expect count == expected
+  expect tuner.state is :climbing(climb) and (climb.center - peak).abs() <= 8
+}
+
 test "a level of exactly the minimum is enough, once the search is over" {
   var tuner = Tuner()
   for _ in 0..64 { expect not tuner.observe(128, 128) }
