@@ -1,14 +1,14 @@
 # Notes
 
 ## Open questions
-- **What becomes of the rows already filed, when the bow offset changes?** The ticket doesn't say. They turn with the offset, and stay as fresh as they were. Left in place, they'd show a barge on a bearing where it isn't, against rules 5 and 6. Made stale, they'd blank the picture at each nudge, against rule 7.
-- **Do quiet sectors go by the boat's bow or the scanner's mark?** The ticket doesn't name them. They go by the bow, like the rows, since a deck doesn't move when the offset is trimmed. So a wrong offset misplaces them by as much as it's wrong, and rule 8 now says that it needs the right one, as it always did of the mark.
+- **May a change of width cost a row?** One that changes the gap costs a step's `:filed`, and a buoy that just three pulses hit could be lost with it. So the rows on each side of that step go stale, by rule 5, and rule 7 is taken to be about a steady width.
+- **Is a row partly unheard if its steps were all late, but still filed?** That takes several steps running that are late by much the same time. The row stays fresh, since only steps that file nothing may cost a row. It's treated as a lower pulse rate, so an echo that's narrower than three of those pulses can be missed.
 
 ## Rules that must always hold
 1. The transmitter never fires while it's cold.
 2. The transmitter never fires while the antenna is stalled.
 3. The total pulse time in any window stays within its limit, wherever the window starts.
-4. An echo is shown only if consecutive pulses agree on its distance, so another boat's radar leaves no streak.
+4. An echo is shown only if consecutive pulses agree on its distance, so another boat's radar leaves no streak, if its pulses are at most 2 µs long.
 5. A bearing that wasn't swept is marked stale, and so is a row that went partly unheard on the antenna's latest pass. Old echoes, or a deaf receiver's silence, are never passed off as the river.
 6. With the right bow offset, a barge is shown at its true bearing from the boat's real bow and at its true distance, and its row is finished before the next pulse.
 7. While nothing fails, a caller that keeps within the limits in README.md gets every row, apart from the quiet sectors, their margins, and those that it takes to catch up with drift within a sector.
@@ -51,3 +51,13 @@
 - The transmitter is taken to stay warm for a gap and 60 µs after its heater fails, which is at most 1.1 ms by default. One that doesn't needs an interlock in `fire`.
 - If pulses are too far apart for the antenna's speed, skipped bearings go stale while `step` still reports `:filed`. Such settings aren't refused.
 - `beam_ticks` is judged at the readings before the pulses. Past README.md's limit, pulses 7 ticks apart can be compared under a setting of 4.
+- An echo that fewer than three pulses hit is shown as open water. At 1000 ns, that can be a buoy two bearings wide.
+- An echo that's fainter than README.md's "Faint echoes" asks for can vanish from fresh rows while the receiver is a little out of tune.
+- Ticks that are gained or lost beyond `tick_slack` put echoes on the wrong bearings, in fresh rows, and pulses into a sector, until a mark is early or overdue.
+- A jammed antenna's rows can stay fresh for up to `slowest_turn`, and until then only the status says `:stalled`.
+- Drift within a wide sector can cost rows beyond its margins. They're stale.
+- A second jump in frequency, during the tuner's search, can cost rows for more than 200 pulses.
+- A foreign radar whose pulses are longer than 2 µs can leave streaks.
+- Two boats that share a serial number can fall into step, and draw a ring.
+- Changing between widths with different gaps on every pulse files almost no rows.
+- A bow mark that bounces stops the firing for a whole turn.

@@ -173,4 +173,4 @@ The proofs stop at the `Scanner` port. They take its readings as true, and say n
 - That the bearing which the ticks and the right offset give is where the simulated antenna really points, and that the stale rows are those it really passed.
 - That the tuner finds the transmitter, follows its drift, and accepts a pulse that's in tune. It moves one step in 16 pulses, or about 220 a second by default, and a faster drift costs rows while it searches again. After a jump in frequency, rows are filed again within 200 pulses of the jump, or of the end of the latest sector if that's later. That's on the simulated scanner with its default drift and the default spacing. A second jump during the search can cost a few more.
 
-The simulator also checks the first three rules at run time, and panics if a pulse breaks one. Nothing has been tried on real hardware. Two or more foreign radars, or one that staggers its own pulses, can agree by chance and leave a speck. Even one steady radar can widen a real barge by a pulse or two, if its pulses come at the barge's distance.
+The simulator also checks the first three rules at run time, and panics if a pulse breaks one. Nothing has been tried on real hardware. A foreign radar whose pulses are longer than 2 µs can leave streaks. Two or more foreign radars, or one that staggers its own pulses, can agree by chance and leave a speck. Even one steady radar can widen a real barge by a pulse or two, if its pulses come at the barge's distance.

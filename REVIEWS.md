@@ -1,4 +1,5 @@
 # Reviews
+These describe the driver as it was at each review. Their bugs have since been fixed, and NOTES.md lists the gaps that remain, as limits that the owner has accepted.
 
 ## 2027-01-08, after the bow offset (fb3df4b)
 One bug was found, which needs rows much wider than the default. Settings are the defaults, on `Simulator()` with serial number 4711, unless a case says otherwise.
