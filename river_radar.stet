@@ -490,6 +490,15 @@ fn Driver.transmit(edit self, pulse: Pulse, position: Position, reading: Reading
     result == :filed(bearing) or @picture.row(swept) == (old @picture).row(swept)
   }
 
+  claim if result is :filed(_) {
+    spec is_same_pass = (old @sweep).this_turn.has(position.bearing)
+    every cell in 0..@config.cells {
+      spec kept = if is_same_pass { (old @picture).row(position.bearing)[cell] } else { 0 }
+      @picture.row(position.bearing)[cell]
+        == max(kept, rules.agreed_echo(@answers, cell, @config.min_echo))
+    }
+  }
+
   // A pulse counts even if it's missed, so the limit doesn't depend on what the scanner reports.
   @duty.spend(pulse, @config)
   @spaced_until = pulse.at + @config.spacing
