@@ -184,11 +184,7 @@ proof fn neighbors_are_clear(
 
   claim not rules.is_quiet(sectors, (beside + offset).floor_mod(config.bearings), config)
 
-  spec from_bow = (beside + offset).floor_mod(config.bearings)
-  spec next_to = rules.turned(from_bow, reached - beside, config)
-  turns_add_up(beside + offset, reached - beside, config)
   turns_add_up(reached + offset, -offset, config)
-  prove rules.is_exposed(next_to, offset, own, count, micros, config)
 }
 
 proof fn turns_add_up(bearing: Int, change: Int, config: Config) {
