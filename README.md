@@ -159,13 +159,13 @@ These hold for any readings, any settings and any order of calls, for one driver
 - **A failed clock stops everything.** Once a reading's time is earlier than the one before, the heater and motor are switched off, nothing more is fired and every row is stale.
 - **The driver's own code doesn't panic,** given valid settings, memory for the picture, a width and a bearing that are in range, and fewer than 2^63 bow marks. A step doesn't allocate, which is checked with the benchmark's scanner.
 
-**A fresh row with no echo isn't proved to be open water.** An echo that fewer than three pulses hit is dropped, and so may a faint one be (see "Faint echoes"). A caller who's late by much the same time on several steps running still files rows, from pulses that are further apart, and so can miss a wider echo. The row that the antenna is on shows only as much as it has swept.
+**A fresh row with no echo isn't proved to be open water.** An echo that fewer than three pulses hit is dropped, and a faint one may be too (see "Faint echoes"). A caller who's late by much the same time on several steps running still files rows, from pulses that are further apart, and so can miss a wider echo. The row that the antenna is on shows only as much as it has swept.
 
 The proofs stop at the `Scanner` port. They take its readings as true, and say nothing of how long the code takes to run. A heater that fails after a step's reading doesn't stop that step's pulse. False or lost ticks put rows on the wrong bearings until a mark is early or overdue, and false ones can hide a stall for up to `slowest_turn`. A Config's settings are checked at run time, when it's made.
 
 ## What's only tested
 - That the radar does start firing, and recovers after faults.
-- That the rule on stale rows is enough: after jumps in frequency, missed pulses, late steps, changes of width and sectors, every fresh row that the antenna has left shows each buoy in it that's three pulses wide.
+- That the rule on stale rows is enough: after jumps in frequency, missed pulses, single late steps, changes of width and sectors, every fresh row that the antenna has left shows each buoy in it that's three pulses wide.
 - That an echo as strong as "Faint echoes" asks for survives a jump in frequency, on the simulated scanner.
 - That the limits in "Getting every row" together give a whole picture. Uneven callers are tried on each row of its table of delays, and on generated settings that only just meet the limits.
 - That a sector costs no more than its margins, on each row of their table and on the same generated settings, and that a held step keeps the tuning.
