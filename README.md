@@ -27,6 +27,12 @@ fn main() {
 }
 ```
 
+It prints:
+
+```text
+to starboard: [0, 0, 0, 196, 0]
+```
+
 | Call | What it does |
 |-|-|
 | `Driver(serial_number, config)` | Makes a driver that's off. Give each boat its own number. config.stet has the settings, whose defaults give 2048 bearings of 1024 cells, at a byte each. **Set the ratings from your scanner's data sheet.** |

@@ -1,4 +1,4 @@
-import ../river_radar { Config }
+import ../river_radar { Config, Status }
 import ../simulator { Model }
 import ./rig { Rig, small, small_model, turn }
 
@@ -106,6 +106,23 @@ test "a false mark isn't taken for the bow" {
   rig.scanner.give_false_mark()
   expect rig.run(turn * 3 / 2) == [:finding_bow]
   expect rig.run(turn) == [:finding_bow, :gathering, :filed(0)]
+}
+
+test "a mark that bounces stops the firing until the next true one" {
+  var rig = Rig.full_size(100s)
+  while rig.step() != :filed(0) {}
+  rig.scanner.give_false_mark()
+  (bounced_at, before) = (rig.scanner.now, rig.scanner.pulse_count)
+  expect rig.step() == :finding_bow and rig.stale_bearings().size == 2048
+
+  var status = Status.finding_bow
+  while status is :finding_bow {
+    expect rig.scanner.pulse_count == before
+    status = rig.step()
+  }
+
+  expect (rig.scanner.now - bounced_at - 2.5s).abs() < 1ms
+  expect [status, rig.step(), rig.step()] == [:gathering, :gathering, :filed(0)]
 }
 
 test "ticks without marks, as from a snapped belt, lose the bow within a turn" {

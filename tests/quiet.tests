@@ -3,7 +3,7 @@ import random
 import ../river_radar { Config, Sector, Status }
 import ../scanner { Width }
 import ../simulator { Model }
-import ./rig { Rig, small, small_model }
+import ./rig { Rig, short_rows, small, small_model }
 
 // The default timing. The short warm-up and short rows only make the tests quicker.
 const full = Config { warm_up: 50ms, cells: 1 }
@@ -261,6 +261,29 @@ test "a sector all round keeps the motor, the warm-up, the bow and the tuning" {
   expect rig.stale_bearings().size == 2048
   rig.driver.set_quiet_sectors([])
   expect List.filled_by(3, _ => rig.step()) is [:gathering, :gathering, :filed(_)]
+}
+
+// Watches a wall for two turns, with bearing 1 quiet. Returns the rows that were filed, and those
+// that ended fresh.
+fn rows_beside_bearing_1(rows: Size) -> (List<Int>, List<Int>) {
+  var rig = Rig.full_size(0s, Config { ..short_rows, bearings: rows }), filed = Set<Int>()
+  rig.scanner.scene = [[200]]
+  rig.driver.set_quiet_sectors([Sector { first: 1, last: 1 }])
+  _ = rig.run(100s)
+  while rig.scanner.now < 105s {
+    status = rig.safe_step()
+    if status is :filed(bearing) { filed.add(bearing) }
+    if rows == 3 { expect status == :quiet }
+  }
+
+  expect every bearing in 0..rows { rig.driver.is_quiet(bearing) == (bearing == 1) }
+  (filed.keys().sorted(), bearings(0, rows - 1).filter(row => rig.driver.row(row) is :fresh(_)))
+}
+
+test rows_beside_bearing_1 {
+  3 => ([], [])
+  4 => ([3], [])
+  6 => ([3, 4, 5], [4])
 }
 
 test "a held pulse earns no rest" {

@@ -45,3 +45,16 @@ test "nine sectors are refused, and eight are accepted" {
   driver.set_quiet_sectors(sectors[..8])
   expect driver.is_quiet(7) and not driver.is_quiet(1050)
 }
+
+// Returns why this many of one sector are refused.
+fn refusal(count: Size, first: Int, last: Int) -> Text {
+  var driver = Driver(4711)
+  driver.set_quiet_sectors(List.filled(count, Sector { first, last })) catch e { return "{e}" }
+  "accepted"
+}
+
+test refusal {
+  9, 5, 6    => "there are 9 quiet sectors, and the most is 8"
+  9, 5, 2048 => "there are 9 quiet sectors, and the most is 8"
+  1, 5, 2048 => "the quiet sector 5 to 2048 has a bearing outside the picture"
+}

@@ -2,6 +2,7 @@
 import sim
 import tasks
 import ../river_radar { Config, Sector }
+import ../simulator { Scene }
 import ./rig { Rig, scene_with, short_rows, small, small_model }
 
 const turn = 2.5s
@@ -24,6 +25,56 @@ test "a jump in frequency as the beam reaches a barge leaves its rows stale for 
   expect rig.stale_bearings() == [32, 33]
   _ = rig.run(turn)
   expect rig.stale_bearings().is_empty() and rig.shows_echo(32) and rig.shows_echo(33)
+}
+
+// Returns a radar that has just filed row 500, for the first time after 100s.
+fn at_row_500(scene: Scene = [[]]) -> Rig {
+  var rig = Rig.full_size(99s)
+  rig.scanner.scene = scene
+  _ = rig.run(100s - rig.scanner.now)
+  while rig.step() != :filed(500) {}
+  rig
+}
+
+test "a change of width that changes the gap costs the row on each side of its lost step" {
+  var rig = at_row_500()
+  rig.driver.set_width(1000)
+  expect List.filled_by(3, _ => rig.step()) == [:filed(500), :gathering, :filed(501)]
+  _ = rig.run(1s)
+  expect rig.stale_bearings() == [500, 501]
+  _ = rig.run(turn)
+  expect rig.stale_bearings().is_empty()
+}
+
+test "a change of width that keeps the gap costs no row" {
+  var rig = at_row_500()
+  rig.driver.set_width(247)
+  for time in [1s, turn] {
+    expect rig.run(time) == [:filed(0)] and rig.stale_bearings().is_empty()
+  }
+}
+
+test "a missed pulse costs two rows, which keep their echoes and turn with the offset" {
+  var rig = at_row_500(scene_with(2048, 490, 21, cell))
+  expect rig.driver.row(500) is :fresh(_)
+  before = rig.scanner.pulse_count
+  rig.scanner.fire_delay = 1ms
+  expect rig.step() == :missed and rig.scanner.pulse_count == before
+  expect rig.driver.row(500) is :stale(_)
+
+  rig.scanner.fire_delay = 0s
+  expect List.filled_by(3, _ => rig.step()) == [:gathering, :gathering, :filed(501)]
+  _ = rig.run(1s)
+  expect rig.stale_bearings() == [500, 501]
+  expect every bearing in 500..=501 {
+    rig.driver.row(bearing) is :stale(echoes) and echoes[cell] > 150
+  }
+
+  rig.driver.set_bow_offset(1547)
+  _ = rig.step()
+  expect rig.stale_bearings() == [0, 2047]
+  _ = rig.run(turn)
+  expect rig.stale_bearings().is_empty()
 }
 
 // Each buoy has a distance of its own, so that one run tries them all.

@@ -78,3 +78,10 @@ test "a clock that goes back shuts the scanner down for good" {
   expect rig.step() fails ClockWentBack {}
   expect not rig.scanner.power.heater
 }
+
+test "a step that fails says that the clock went back" {
+  var rig = Rig.running(), reason = ""
+  rig.scanner = Simulator()
+  _ = rig.step() catch e { reason = "{e}" }
+  expect reason == "the scanner's clock went back, so the driver has shut it down"
+}
