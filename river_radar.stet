@@ -6,10 +6,12 @@ pub module
 // scanner, and the simulator panics on purpose.
 must only panic explicitly
 
+part driver/stepping
+
 import ./config
 import ./parts/agreement { Origin, Traces }
 import ./parts/antenna { Antenna, Position }
-import ./parts/duty { Duty }
+import ./parts/duty { Duty, latest_pulse }
 import ./parts/mounting
 import ./parts/picture { Picture }
 import ./parts/quiet
@@ -137,6 +139,14 @@ spec fn Driver.knows_latest_delay(self) -> Bool {
     }
 }
 
+// If this reading came a lead time before the pulse was due, only the stagger holds the pulse back.
+spec fn Driver.is_only_staggered(self, pulse: Pulse, reading: Reading) -> Bool {
+  spec due = rules.next_due(@duty.pulses, @config)
+  if reading.now.micros() + @config.lead_time.micros() <= due {
+    pulse.at.micros() == due + @stagger.latest_delay().micros()
+  }
+}
+
 // Whether the rule on quiet sectors holds a pulse at this time, after the latest reading.
 spec fn Driver.would_hold(self, at: Duration) -> Bool {
   @sweep.bearing(@config) is some(bearing)
@@ -208,6 +218,33 @@ pub fn Driver.is_quiet(self, bearing: Size) -> Bool {
   claim result == rules.is_quiet(@quiet_sectors, bearing, @config)
 
   @quiet_sectors.any(sector => sector.has(bearing))
+}
+
+// Returns a bearing's row, as of the latest step.
+pub fn Driver.row(self, bearing: Size) -> Row {
+  require bearing < @config.bearings
+
+  // However the ticks run on, an antenna that has stopped going round leaves no live picture.
+  spec is_going_round = rules.was_marked(@readings, @now, @config.slowest_turn)
+  spec from_mark = rules.turned(bearing, -@shown_offset, @config)
+  claim (result is :fresh(_))
+    == (is_going_round
+      and @sweep.has_swept(from_mark, @now, @config)
+      and not @hearing.partly_unheard.has(from_mark))
+
+  swept = mounting.from_mark(bearing, @shown_offset, @config.bearings)
+  echoes = @picture.row(swept)
+  if @is_fresh(swept) { :fresh(echoes) } else { :stale(echoes) }
+}
+
+// The bearing is from the mark. While the bow is lost or overdue, any row could have been filed
+// under the wrong one.
+fn Driver.is_fresh(self, bearing: Size) -> Bool {
+  require bearing < @config.bearings
+
+  @antenna.position(@config) is some(position)
+    and @antenna.has_passed_bow(@now, @config.slowest_turn)
+    and @picture.is_fresh(bearing, position, @now, @config.slowest_turn)
 }
 
 // Reads the scanner, and then either fires one pulse or pauses. Once a step has failed, all later
@@ -395,23 +432,6 @@ pub fn Driver.step(edit self) -> Status fails ClockWentBack uses Scanner {
   status
 }
 
-// Returns a bearing's row, as of the latest step.
-pub fn Driver.row(self, bearing: Size) -> Row {
-  require bearing < @config.bearings
-
-  // However the ticks run on, an antenna that has stopped going round leaves no live picture.
-  spec is_going_round = rules.was_marked(@readings, @now, @config.slowest_turn)
-  spec from_mark = rules.turned(bearing, -@shown_offset, @config)
-  claim (result is :fresh(_))
-    == (is_going_round
-      and @sweep.has_swept(from_mark, @now, @config)
-      and not @hearing.partly_unheard.has(from_mark))
-
-  swept = mounting.from_mark(bearing, @shown_offset, @config.bearings)
-  echoes = @picture.row(swept)
-  if @is_fresh(swept) { :fresh(echoes) } else { :stale(echoes) }
-}
-
 // The echoes that a user reads, whether they're fresh or stale.
 spec fn Driver.shown(self, bearing: Size) -> [u8] {
   opaque
@@ -423,146 +443,3 @@ spec fn Driver.shown(self, bearing: Size) -> [u8] {
     :fresh(echoes) | :stale(echoes) => echoes
   }
 }
-
-// The bearing is from the mark. While the bow is lost or overdue, any row could have been filed
-// under the wrong one.
-fn Driver.is_fresh(self, bearing: Size) -> Bool {
-  require bearing < @config.bearings
-
-  @antenna.position(@config) is some(position)
-    and @antenna.has_passed_bow(@now, @config.slowest_turn)
-    and @picture.is_fresh(bearing, position, @now, @config.slowest_turn)
-}
-
-fn Driver.fire_or_wait(edit self, reading: Reading) -> Status {
-  proved require reading.now == @now
-  proved require if @answers.last() is some(answer) { answer.step < @readings.size }
-
-  if @mode is :off { return @wait(:off) }
-  if not @is_warm() { return @wait(:warming_up) }
-  if @mode is :standby { return @wait(:standby) }
-
-  earliest = max(@now + @config.lead_time, max(@spaced_until, @duty.rested_at))
-  at = earliest + @stagger.next_delay()
-  if not @antenna.is_turning(at, @config.stall_after) { return @wait(:stalled) }
-  if not @antenna.has_passed_bow(at, @config.slowest_turn) { return @wait(:finding_bow) }
-  position = @antenna.position(@config) else return @wait(:finding_bow)
-  if not @quiet_sectors.is_empty() {
-    if @antenna.is_too_fast(@config.fastest_turn) { return @wait(:too_fast) }
-    if quiet.must_hold(@quiet_sectors, @bow_offset, position, at - @now, @config) {
-      @tuner.interrupt()
-      return @wait(:quiet)
-    }
-  }
-
-  @transmit(Pulse { at, width: @width, tuning: @tuner.tuning() }, position, reading)
-}
-
-fn Driver.wait(self, reason: Status) -> Status {
-  Scanner.pause(@config.spacing)
-  reason
-}
-
-fn Driver.transmit(edit self, pulse: Pulse, position: Position, reading: Reading) -> Status {
-  require position.bearing < @config.bearings
-  proved require position.turn == @antenna.turn
-  proved require @antenna.has_passed_bow(@now, @config.slowest_turn)
-  proved require @duty.rested_at <= pulse.at and pulse.at.micros() <= 3 << 58
-  spec due = rules.next_due(old @duty.pulses, old @config)
-  proved require if reading.now.micros() + @config.lead_time.micros() <= due {
-    pulse.at.micros() == due + @stagger.latest_delay().micros()
-  }
-
-  proved require @sweep.bearing(@config) == position.bearing
-  claim if result is :filed(bearing) {
-    @sweep.bearing(@config) == position.bearing
-      and bearing == rules.turned(position.bearing, @bow_offset, @config)
-      and position.bearing == rules.turned(bearing, -@bow_offset, @config)
-  }
-
-  claim if result is :filed(_) {
-    @picture.is_fresh(position.bearing, position, @now, @config.slowest_turn)
-      == not @hearing.partly_unheard.has(position.bearing)
-  }
-
-  claim every bearing in 0..@config.bearings {
-    spec swept = rules.turned(bearing, -@bow_offset, @config)
-    result == :filed(bearing) or @picture.row(swept) == (old @picture).row(swept)
-  }
-
-  claim if result is :filed(_) {
-    spec is_same_pass = (old @sweep).this_turn.has(position.bearing)
-    every cell in 0..@config.cells {
-      spec kept = if is_same_pass { (old @picture).row(position.bearing)[cell] } else { 0 }
-      @picture.row(position.bearing)[cell]
-        == max(kept, rules.agreed_echo(@answers, cell, @config.min_echo))
-    }
-  }
-
-  // A pulse counts even if it's missed, so the limit doesn't depend on what the scanner reports.
-  @duty.spend(pulse, @config)
-  @spaced_until = pulse.at + @config.spacing
-
-  @traces.rotate()
-  outcome = Scanner.fire(pulse, edit @traces.newest_echoes())
-  is_heard = outcome is :fired(level) and @tuner.observe(level, @config.min_tune_level)
-  @answers = proof_only(
-    @answers + [Answer { step: @readings.size, reading, is_heard, echoes: @traces.newest_echoes() }]
-  )
-  if outcome is :missed { return :missed }
-  if not is_heard { return :tuning }
-  @traces.trust_newest(Origin { at: pulse.at, ticks: reading.ticks })
-  if not @traces.can_be_compared(@config) { return :gathering }
-
-  // The antenna was read just after the middle pulse, so the three are centered on this bearing.
-  @file_row(position)
-  :filed(mounting.from_bow(position.bearing, @bow_offset, @config.bearings))
-}
-
-fn Driver.file_row(edit self, position: Position) {
-  require position.bearing < @config.bearings
-  proved require position.turn == @antenna.turn
-  proved require @antenna.has_passed_bow(@now, @config.slowest_turn)
-  proved require @sweep.marks.size > 0
-  claim @picture.is_fresh(position.bearing, position, @now, @config.slowest_turn)
-    == not @hearing.partly_unheard.has(position.bearing)
-  claim every other in 0..@config.bearings {
-    other == position.bearing or @picture.row(other) == (old @picture).row(other)
-  }
-
-  @picture.open_row(position, @now)
-  @traces.add_to_row(@config.min_echo, edit @picture.row(position.bearing))
-  @hearing =
-    proof_only(@hearing.with_row(position.bearing, not @sweep.this_turn.has(position.bearing)))
-  @sweep = proof_only(@sweep.with_row(position.bearing, @now))
-}
-
-fn Driver.break_off(edit self) {
-  @picture.break_off()
-  @hearing = proof_only(@hearing.with_nothing())
-}
-
-fn Driver.observe(edit self, reading: Reading) {
-  proved require reading.now >= @now
-
-  @readings = proof_only(@readings + [reading])
-  @now = reading.now
-
-  // The heater's sensor could be stuck, so it isn't believed while the heater is switched off.
-  if @mode is :off { @warm_up = WarmUp() } else { @warm_up.observe(reading) }
-  @heating = proof_only(if @mode is :off { [] } else { @heating + [reading] })
-  @antenna.observe(reading, @config)
-  @sweep = proof_only(@sweep.after(reading, @config))
-  if not @power().motor { @forget_bow() }
-}
-
-fn Driver.forget_bow(edit self) {
-  @antenna.forget_bow()
-  @sweep = proof_only(Sweep {})
-}
-
-fn Driver.power(self) -> Power {
-  Power { heater: @mode is not :off, motor: @mode is :transmit and @is_warm() }
-}
-
-fn Driver.is_warm(self) -> Bool { @warm_up.is_done(@now, @config.warm_up) }

@@ -7,6 +7,11 @@ import ../config { Config, rest_ratio }
 import ../rules
 import ../scanner { Pulse }
 
+// A Duration is clamped at 2^60 µs, which would cut a rest short. A pulse is within a day of a
+// reading, which is by 2^59 µs, and its rest is at most a day. So halfway between those two limits
+// is after any pulse, and still has room for its rest.
+pub const latest_pulse = ((1 << 59) + (1 << 60)) / 2 * 1us
+
 pub type Duty { pub readonly rested_at: Duration, pub readonly pulses: ProofOnly<List<Pulse>> }
 
 pub fn Duty.new() -> Duty { Duty { rested_at: 0s, pulses: proof_only([]) } }
@@ -22,7 +27,7 @@ pub spec fn Duty.is_sound(self, config: Config) -> Bool {
 }
 
 pub fn Duty.spend(edit self, pulse: Pulse, config: Config) {
-  proved require @rested_at <= pulse.at and pulse.at.micros() <= 3 << 58
+  proved require @rested_at <= pulse.at <= latest_pulse
   proved require @is_sound(config)
   claim @is_sound(config)
   claim @pulses == old @pulses + [pulse]
