@@ -1,4 +1,6 @@
 // A driver for a boat's radar. Provide the Scanner port, and call Driver.step in a loop.
+//
+// This file has what a user calls. driver/ has the work of a step, and the terms of its claims.
 
 pub module
 
@@ -6,7 +8,7 @@ pub module
 // scanner, and the simulator panics on purpose.
 must only panic explicitly
 
-part driver/stepping
+part driver/promises, driver/record, driver/stepping
 
 import ./config
 import ./parts/agreement { Origin, Traces }
@@ -84,19 +86,21 @@ pub unique type Driver {
   tuner: Tuner = Tuner(),
   traces: Traces,
   picture: Picture,
+
+  // The record that the claims are about, which takes no room. See driver/record.stet.
   readings: ProofOnly<List<Reading>> = proof_only([]),
   answers: ProofOnly<List<Answer>> = proof_only([]),
   sweep: ProofOnly<Sweep> = proof_only(Sweep {}),
   hearing: ProofOnly<Hearing> = proof_only(Hearing {}),
-
-  // The readings since the last step that had the heater switched off.
-  heating: ProofOnly<List<Reading>> = proof_only([]),
+  heating: ProofOnly<List<Reading>> = proof_only([]),  // Since the heater was last switched off.
 }
   where picture.bearings == config.bearings,
     picture.cells == config.cells,
     traces.cells() == config.cells
   claim rules.are_in_picture(@quiet_sectors, @config)
   claim @bow_offset < @config.bearings and @shown_offset < @config.bearings
+
+  // Each part of the driver agrees with the record.
   claim @warm_up.follows(@heating) and @antenna.follows(@readings)
   claim @antenna.has_timed(@readings)
   claim @antenna.matches(@sweep, @config) and @picture.matches(@sweep, @antenna.turn)
@@ -127,38 +131,6 @@ pub unique type Driver {
 
   // The rules on pulses are claimed of a step, so no other method that edits may fire one.
   claim every pub method except [step] { Scanner.fire never called }
-
-// If the latest step fired promptly, its pulse was held back by the stagger's delay and no more.
-spec fn Driver.knows_latest_delay(self) -> Bool {
-  spec last = @answers.size - 1
-  (if @answers.last() is some(answer) { answer.step <= @readings.size })
-    and if rules.was_prompt(@answers, @duty.pulses, last, @readings.size, @config) {
-      @duty.pulses is [.., previous, latest]
-        and latest.at.micros()
-          == rules.due_after(previous, @config) + @stagger.latest_delay().micros()
-    }
-}
-
-// If this reading came a lead time before the pulse was due, only the stagger holds the pulse back.
-spec fn Driver.is_only_staggered(self, pulse: Pulse, reading: Reading) -> Bool {
-  spec due = rules.next_due(@duty.pulses, @config)
-  if reading.now.micros() + @config.lead_time.micros() <= due {
-    pulse.at.micros() == due + @stagger.latest_delay().micros()
-  }
-}
-
-// Whether the rule on quiet sectors holds a pulse at this time, after the latest reading.
-spec fn Driver.would_hold(self, at: Duration) -> Bool {
-  @sweep.bearing(@config) is some(bearing)
-    and rules.is_held(
-      @quiet_sectors,
-      @bow_offset,
-      bearing,
-      @sweep.count(),
-      at.micros() - @now.micros(),
-      @config,
-    )
-}
 
 // Returns a driver that's off. The serial number picks its pattern of gaps between pulses, so it
 // should differ from one boat to the next.
@@ -226,11 +198,10 @@ pub fn Driver.row(self, bearing: Size) -> Row {
 
   // However the ticks run on, an antenna that has stopped going round leaves no live picture.
   spec is_going_round = rules.was_marked(@readings, @now, @config.slowest_turn)
-  spec from_mark = rules.turned(bearing, -@shown_offset, @config)
   claim (result is :fresh(_))
     == (is_going_round
-      and @sweep.has_swept(from_mark, @now, @config)
-      and not @hearing.partly_unheard.has(from_mark))
+      and @sweep.has_swept(@from_mark(bearing), @now, @config)
+      and not @hearing.partly_unheard.has(@from_mark(bearing)))
 
   swept = mounting.from_mark(bearing, @shown_offset, @config.bearings)
   echoes = @picture.row(swept)
@@ -250,171 +221,46 @@ fn Driver.is_fresh(self, bearing: Size) -> Bool {
 // Reads the scanner, and then either fires one pulse or pauses. Once a step has failed, all later
 // ones do, so carry on with a new driver.
 pub fn Driver.step(edit self) -> Status fails ClockWentBack uses Scanner {
-  // The record is complete: it has each reading that was accepted, and each pulse.
-  claim Scanner.read.calls.size == 1 and Scanner.fire.calls.size <= 1
-  claim if succeeds {
-    last Scanner.read returned reading and @readings == old @readings + [reading]
+  // The promises on pulses. driver/promises.stet defines their terms, and those below.
+  claim before Scanner.fire(pulse, _) { (old self).is_safe_to_fire(pulse) }
+  claim before Scanner.fire(pulse, _) { (old self).is_on_time(pulse) }
+  claim if Scanner.fire called {
+    @sweep.bearing(@config) is not none and @staggers_prompt_pulses()
   }
 
-  claim if succeeds
-      and last Scanner.read returned reading
-      and last Scanner.switch(power) returned _ {
-    @heating == if power.heater { old @heating + [reading] } else { [] }
-  }
-
-  claim @duty.pulses == old @duty.pulses + Scanner.fire.calls.map(call => call.args.pulse)
-  claim @answers.size == (old @answers).size + Scanner.fire.calls.size
-    and (old @answers).is_prefix_of(@answers)
-  claim every Scanner.fire(_, echoes) returned _ {
-    spec is_heard = succeeds and result is :gathering | :filed(_)
-    @readings.last() is some(reading)
-      and @answers.last() == Answer { step: @readings.size, reading, is_heard, echoes }
-  }
-
-  claim if last Scanner.read returned reading and last Scanner.switch(power) returned _ {
-    spec moved = if power.motor { (old @sweep).after(reading, @config) } else { Sweep {} }
-    @sweep
-      == if succeeds and result is :filed(bearing) {
-        moved.with_row(rules.turned(bearing, -@bow_offset, @config), @now)
-      } else {
-        moved
-      }
-  }
-
-  claim if succeeds and last Scanner.read returned reading {
-    @hearing
-      == if result is :filed(bearing) {
-        spec swept = rules.turned(bearing, -@bow_offset, @config)
-        spec is_new_pass = reading.bow_mark is not none or not (old @sweep).this_turn.has(swept)
-        (old @hearing).with_row(swept, is_new_pass)
-      } else {
-        (old @hearing).with_nothing()
-      }
-  }
-
-  // Every pulse is asked for, warm, sent from a turning antenna, and within the limit.
-  claim before Scanner.fire(pulse, _) {
-    old @mode is :transmit
-      and last Scanner.read returned reading
-      and rules.was_heated(old @heating + [reading], pulse.at, old @config.warm_up)
-      and rules.has_ticked(old @readings + [reading], pulse.at, old @config.stall_after)
-      and rules.was_marked(old @readings + [reading], pulse.at, old @config.slowest_turn)
-      and rules.is_within_limit(
-        old @duty.pulses + [pulse],
-        old @config.window,
-        old @config.pulse_time_limit,
-      )
-  }
-
-  // The scanner always gets its lead time, and only the stagger holds back a pulse that's due.
-  claim before Scanner.fire(pulse, _) {
-    last Scanner.read returned reading
-      and pulse.at - reading.now >= old @config.lead_time
-      and rules.is_on_schedule(pulse, old @duty.pulses, reading.now, old @config)
-      and pulse.width == old @width
-  }
-
-  // No pulse is fired that could go into a quiet sector, and no row is filed in one.
-  claim every Scanner.fire(pulse, _) returned _ {
-    not rules.is_too_fast(@quiet_sectors, @readings, @config) and not @would_hold(pulse.at)
-  }
-
-  claim if succeeds and result is :filed(bearing) {
-    not rules.is_quiet(@quiet_sectors, bearing, @config)
-  }
-
-  // A sector stops a pulse for just those reasons, and only if nothing else would have.
-  claim if succeeds and result is :too_fast | :quiet {
-    spec earliest = max(@now + @config.lead_time, max(@spaced_until, @duty.rested_at))
-    spec at = earliest + @stagger.latest_delay()
-    Scanner.fire never called
-      and rules.has_ticked(@readings, at, @config.stall_after)
-      and rules.was_marked(@readings, at, @config.slowest_turn)
-      and @sweep.bearing(@config) is not none
-      and (result is :too_fast) == rules.is_too_fast(@quiet_sectors, @readings, @config)
-      and (result is :too_fast or @would_hold(at))
-  }
-
-  // A step that doesn't fire takes as long as the spacing.
+  claim every Scanner.fire(pulse, _) returned _ { @is_clear_of_sectors(pulse) }
+  claim if succeeds and result is :too_fast | :quiet { @was_held_for_cause(result) }
   claim if succeeds { Scanner.fire.calls.size + Scanner.pause.calls.size == 1 }
   claim before Scanner.pause(length) { length == old @config.spacing }
 
-  // A pulse counts as heard only if it was in tune. It then files a row, if and only if it's the
-  // last of three that were heard, staggered and sent the same way.
-  claim if succeeds and result is :gathering | :filed(_) {
-    last Scanner.fire returned :fired(level)
-      and level >= @config.min_tune_level
-      and (result is :filed(_))
-        == (rules.ends_staggered(@duty.pulses)
-          and rules.ends_comparable(@answers, @config.beam_ticks))
-  }
-
-  // However uneven a caller is, two prompt steps running at one width give staggered pulses.
-  claim if Scanner.fire called
-      and @duty.pulses is [.., first, second, _]
-      and first.width == second.width {
-    spec last = @answers.size - 1
-    if rules.was_prompt(@answers, @duty.pulses, last - 1, @readings.size - 1, @config)
-        and rules.was_prompt(@answers, @duty.pulses, last, @readings.size, @config) {
-      rules.ends_staggered(@duty.pulses)
-    }
-  }
-
-  // That row gains what the three agree on, and keeps nothing from an earlier turn.
-  claim if succeeds and result is :filed(bearing) {
-    last Scanner.read returned reading and every cell in 0..@config.cells {
-      spec is_same_pass = reading.bow_mark is none
-        and (old @sweep).this_turn.has(rules.turned(bearing, -@bow_offset, @config))
-      spec was_at = rules.before_change(bearing, old @shown_offset, @bow_offset, @config)
-      spec kept = if is_same_pass { (old self).shown(was_at)[cell] } else { 0 }
-      @shown(bearing)[cell] == max(kept, rules.agreed_echo(@answers, cell, @config.min_echo))
-    }
-  }
-
-  // No other row's echoes change, but the whole picture turns by any change in the offset.
-  claim @shown_offset == @bow_offset
+  // The promises on rows. Only the filed one changes, but all turn by any change in the offset.
+  claim if succeeds and result is :gathering | :filed(_) { @files_when_comparable(result) }
+  claim if succeeds and result is :filed(bearing) { @is_right_row(bearing) }
+  claim if succeeds and result is :filed(bearing) { @has_agreed_echoes(bearing, old self) }
+  claim if succeeds and result is :filed(bearing) { @is_fresh_unless_unheard(bearing) }
   claim every bearing in 0..@config.bearings {
-    spec was_at = rules.before_change(bearing, old @shown_offset, @bow_offset, @config)
-    (succeeds and result == :filed(bearing)) or @shown(bearing) == (old self).shown(was_at)
+    (succeeds and result == :filed(bearing))
+      or @shown(bearing) == (old self).shown_turned(bearing, @bow_offset)
   }
 
-  // Nothing is fired until the bow is found, and a row goes where the ticks and the offset say.
-  claim Scanner.fire never called or @sweep.bearing(@config) is not none
-  claim if succeeds and result is :filed(bearing) {
-    @sweep.bearing(@config) is some(swept) and bearing == rules.turned(swept, @bow_offset, @config)
-  }
-
-  // The row that a step reports is fresh by then, unless it went partly unheard. A driver that has
-  // shut down has no fresh row.
-  claim if succeeds and result is :filed(bearing) {
-    bearing < @config.bearings
-      and (@row(bearing) is :fresh(_))
-        == not @hearing.partly_unheard.has(rules.turned(bearing, -@bow_offset, @config))
-  }
-
-  claim if fails {
-    every bearing in 0..@config.bearings { @row(bearing) is :stale(_) }
-  }
-
-  // Only the caller chooses these.
+  // The promises on power. Whatever stopped the motor, the picture mustn't go on looking live.
   claim @mode == old @mode and @width == old @width
+  claim last Scanner.switch(power) returned _ and @is_right_power(power)
+  claim last Scanner.switch(power) returned _ and (power.motor or @is_all_stale())
 
-  // The heater runs when it's asked for, and the motor once the transmitter is warm too.
-  claim Scanner.switch.calls.size == 1
-  claim last Scanner.switch(power) returned _
-    and power.heater == (succeeds and @mode is not :off)
-    and power.motor
-      == (succeeds and @mode is :transmit and rules.was_heated(@heating, @now, @config.warm_up))
-
-  // Whatever stopped the motor, the picture mustn't go on looking live.
-  claim last Scanner.switch(power) returned _
-    and (power.motor or every bearing in 0..@config.bearings { @row(bearing) is :stale(_) })
-
-  // A clock that has gone back can't be trusted to time a window.
+  // The promises on the clock. One that has gone back can't be trusted to time a window.
   claim last Scanner.read returned reading
     and fails == (old @has_clock_failed or reading.now < old @now)
-  claim fails == @has_clock_failed
-  claim if fails { Scanner.fire never called }
+  claim if fails { Scanner.fire never called and @is_all_stale() }
+
+  // The rest is bookkeeping for the proofs, which driver/record.stet explains.
+  claim Scanner.read.calls.size == 1, Scanner.switch.calls.size == 1, Scanner.fire.calls.size <= 1
+  claim fails == @has_clock_failed and @shown_offset == @bow_offset
+  claim if succeeds { @has_recorded_reading(old self) }
+  claim @has_recorded_pulses(old self)
+  claim @has_recorded_answer(succeeds and result is :gathering | :filed(_))
+  claim @has_recorded_sweep(if succeeds { some(result) } else { none }, old self)
+  claim if succeeds { @has_recorded_hearing(result, old self) }
 
   @shown_offset = @bow_offset
   reading = Scanner.read()
@@ -430,16 +276,4 @@ pub fn Driver.step(edit self) -> Status fails ClockWentBack uses Scanner {
   status = @fire_or_wait(reading)
   if status is not :filed(_) { @break_off() }
   status
-}
-
-// The echoes that a user reads, whether they're fresh or stale.
-spec fn Driver.shown(self, bearing: Size) -> [u8] {
-  opaque
-
-  require bearing < @config.bearings
-  claim result == @picture.row(rules.turned(bearing, -@shown_offset, @config))
-
-  match @row(bearing) {
-    :fresh(echoes) | :stale(echoes) => echoes
-  }
 }

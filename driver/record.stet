@@ -1,0 +1,74 @@
+// The bookkeeping for the proofs. The promises are stated in terms of a record of all that has
+// passed between the driver and the scanner, which is kept in its ProofOnly fields. These say that
+// a step adds to that record just what happened. `before` is the driver before the step.
+part of river_radar
+
+// The record gains the reading, and the heater's part of it starts again if that's switched off.
+spec fn Driver.has_recorded_reading(self, before: Driver) -> Bool {
+  last Scanner.read returned reading
+    and @readings == before.readings + [reading]
+    and if last Scanner.switch(power) returned _ {
+      @heating == if power.heater { before.heating + [reading] } else { [] }
+    }
+}
+
+// It gains any pulse, with one answer for each.
+spec fn Driver.has_recorded_pulses(self, before: Driver) -> Bool {
+  @duty.pulses == before.duty.pulses + Scanner.fire.calls.map(call => call.args.pulse)
+    and @answers.size == before.answers.size + Scanner.fire.calls.size
+    and before.answers.is_prefix_of(@answers)
+}
+
+// That answer has the step's reading, and the echoes that the scanner gave.
+spec fn Driver.has_recorded_answer(self, is_heard: Bool) -> Bool {
+  every Scanner.fire(_, echoes) returned _ {
+    @readings.last() is some(reading)
+      and @answers.last() == Answer { step: @readings.size, reading, is_heard, echoes }
+  }
+}
+
+// The sweep follows the reading, or loses the bow if the motor is off, and gains any row.
+spec fn Driver.has_recorded_sweep(self, status: Status?, before: Driver) -> Bool {
+  if last Scanner.read returned reading and last Scanner.switch(power) returned _ {
+    spec moved = if power.motor { before.sweep.after(reading, @config) } else { Sweep {} }
+    @sweep
+      == if status is some(:filed(bearing)) {
+        moved.with_row(@from_mark(bearing), @now)
+      } else {
+        moved
+      }
+  }
+}
+
+// A step that files nothing costs the rows on each side of it.
+spec fn Driver.has_recorded_hearing(self, status: Status, before: Driver) -> Bool {
+  if last Scanner.read returned reading {
+    @hearing
+      == if status is :filed(bearing) {
+        spec swept = @from_mark(bearing)
+        spec is_new_pass = reading.bow_mark is not none or not before.sweep.this_turn.has(swept)
+        before.hearing.with_row(swept, is_new_pass)
+      } else {
+        before.hearing.with_nothing()
+      }
+  }
+}
+
+// If the latest step fired promptly, its pulse was held back by the stagger's delay and no more.
+spec fn Driver.knows_latest_delay(self) -> Bool {
+  spec last = @answers.size - 1
+  (if @answers.last() is some(answer) { answer.step <= @readings.size })
+    and if rules.was_prompt(@answers, @duty.pulses, last, @readings.size, @config) {
+      @duty.pulses is [.., previous, latest]
+        and latest.at.micros()
+          == rules.due_after(previous, @config) + @stagger.latest_delay().micros()
+    }
+}
+
+// The same, of a pulse that's about to be fired after this reading.
+spec fn Driver.is_only_staggered(self, pulse: Pulse, reading: Reading) -> Bool {
+  spec due = rules.next_due(@duty.pulses, @config)
+  if reading.now.micros() + @config.lead_time.micros() <= due {
+    pulse.at.micros() == due + @stagger.latest_delay().micros()
+  }
+}
