@@ -22,7 +22,7 @@ import ./parts/tuner { Tuner }
 import ./parts/warm_up { WarmUp }
 import ./rules { Answer }
 import ./scanner { Power, Pulse, Reading, Scanner, Uptime, Width }
-import ./sweep { Hearing, Sweep }
+import ./sweep { Sweep }
 
 // The settings, and the types of their fields. config.stet describes each one.
 pub type Config = config.Config
@@ -91,7 +91,6 @@ pub unique type Driver {
   readings: ProofOnly<List<Reading>> = proof_only([]),
   answers: ProofOnly<List<Answer>> = proof_only([]),
   sweep: ProofOnly<Sweep> = proof_only(Sweep {}),
-  hearing: ProofOnly<Hearing> = proof_only(Hearing {}),
   heating: ProofOnly<List<Reading>> = proof_only([]),  // Since the heater was last switched off.
 }
   where picture.bearings == config.bearings,
@@ -104,10 +103,9 @@ pub unique type Driver {
   claim @warm_up.follows(@heating) and @antenna.follows(@readings)
   claim @antenna.has_timed(@readings)
   claim @antenna.matches(@sweep, @config) and @picture.matches(@sweep, @antenna.turn)
-  claim @picture.has_heard(@hearing)
   claim if @antenna.marked_after is some(marked) { marked <= @now }
-  claim every _, time in @sweep.this_turn {
-    @antenna.marked_after is some(marked) and marked <= time
+  claim every _, pass in @sweep.this_turn {
+    @antenna.marked_after is some(marked) and marked <= pass.started
   }
   claim if @readings.last() is some(last) { last.now == @now }
   claim if @heating.last() is some(last) { last.now == @now }
@@ -199,9 +197,7 @@ pub fn Driver.row(self, bearing: Size) -> Row {
   // However the ticks run on, an antenna that has stopped going round leaves no live picture.
   spec is_going_round = rules.was_marked(@readings, @now, @config.slowest_turn)
   claim (result is :fresh(_))
-    == (is_going_round
-      and @sweep.has_swept(@from_mark(bearing), @now, @config)
-      and not @hearing.partly_unheard.has(@from_mark(bearing)))
+    == (is_going_round and @sweep.has_swept(@from_mark(bearing), @now, @config))
 
   swept = mounting.from_mark(bearing, @shown_offset, @config.bearings)
   echoes = @picture.row(swept)
@@ -224,10 +220,8 @@ pub fn Driver.step(edit self) -> Status fails ClockWentBack uses Scanner {
   // The promises on pulses. driver/promises.stet defines their terms, and those below.
   claim before Scanner.fire(pulse, _) { (old self).is_safe_to_fire(pulse) }
   claim before Scanner.fire(pulse, _) { (old self).is_on_time(pulse) }
-  claim if Scanner.fire called {
-    @sweep.bearing(@config) is not none and @staggers_prompt_pulses()
-  }
-
+  claim Scanner.fire never called or @sweep.bearing(@config) is not none
+  claim if Scanner.fire called { @staggers_prompt_pulses() }
   claim every Scanner.fire(pulse, _) returned _ { @is_clear_of_sectors(pulse) }
   claim if succeeds and result is :too_fast | :quiet { @was_held_for_cause(result) }
   claim if succeeds { Scanner.fire.calls.size + Scanner.pause.calls.size == 1 }
@@ -260,7 +254,6 @@ pub fn Driver.step(edit self) -> Status fails ClockWentBack uses Scanner {
   claim @has_recorded_pulses(old self)
   claim @has_recorded_answer(succeeds and result is :gathering | :filed(_))
   claim @has_recorded_sweep(if succeeds { some(result) } else { none }, old self)
-  claim if succeeds { @has_recorded_hearing(result, old self) }
 
   @shown_offset = @bow_offset
   reading = Scanner.read()

@@ -87,8 +87,7 @@ spec fn Driver.has_agreed_echoes(self, bearing: Size, before: Driver) -> Bool {
     and before.config == @config
     and last Scanner.read returned reading
     and every cell in 0..@config.cells {
-      spec is_same_pass =
-        reading.bow_mark is none and before.sweep.this_turn.has(@from_mark(bearing))
+      spec is_same_pass = before.sweep.after(reading, @config).is_same_pass(@from_mark(bearing))
       spec kept = if is_same_pass { before.shown_turned(bearing, @bow_offset)[cell] } else { 0 }
       @shown(bearing)[cell] == max(kept, rules.agreed_echo(@answers, cell, @config.min_echo))
     }
@@ -97,7 +96,7 @@ spec fn Driver.has_agreed_echoes(self, bearing: Size, before: Driver) -> Bool {
 // The row that a step reports is fresh by then, unless it went partly unheard.
 spec fn Driver.is_fresh_unless_unheard(self, bearing: Size) -> Bool {
   bearing < @config.bearings
-    and (@row(bearing) is :fresh(_)) == not @hearing.partly_unheard.has(@from_mark(bearing))
+    and (@row(bearing) is :fresh(_)) == @sweep.is_unbroken(@from_mark(bearing))
 }
 
 // The heater runs when it's asked for, and the motor once the transmitter is warm too. Neither runs

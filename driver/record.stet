@@ -27,30 +27,21 @@ spec fn Driver.has_recorded_answer(self, is_heard: Bool) -> Bool {
   }
 }
 
-// The sweep follows the reading, or loses the bow if the motor is off, and gains any row.
+// The sweep follows the reading, or loses the bow if the motor is off. It then learns whether a row
+// was filed, unless the step failed and so has no status.
 spec fn Driver.has_recorded_sweep(self, status: Status?, before: Driver) -> Bool {
   if last Scanner.read returned reading and last Scanner.switch(power) returned _ {
-    spec moved = if power.motor { before.sweep.after(reading, @config) } else { Sweep {} }
-    @sweep
-      == if status is some(:filed(bearing)) {
-        moved.with_row(@from_mark(bearing), @now)
-      } else {
-        moved
-      }
-  }
-}
+    spec moved = if power.motor {
+      before.sweep.after(reading, @config)
+    } else {
+      before.sweep.without_bow()
+    }
 
-// A step that files nothing costs the rows on each side of it.
-spec fn Driver.has_recorded_hearing(self, status: Status, before: Driver) -> Bool {
-  if last Scanner.read returned reading {
-    @hearing
-      == if status is :filed(bearing) {
-        spec swept = @from_mark(bearing)
-        spec is_new_pass = reading.bow_mark is not none or not before.sweep.this_turn.has(swept)
-        before.hearing.with_row(swept, is_new_pass)
-      } else {
-        before.hearing.with_nothing()
-      }
+    @sweep == match status {
+      some(:filed(bearing)) => moved.with_row(@from_mark(bearing), @now)
+      some(_) => moved.with_nothing()
+      none => moved
+    }
   }
 }
 

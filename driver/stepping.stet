@@ -63,13 +63,13 @@ fn Driver.file_row(edit self, position: Position) {
   proved require @antenna.has_passed_bow(@now, @config.slowest_turn)
   proved require @sweep.marks.size > 0 and @traces.can_be_compared(@config)
   claim @picture.is_fresh(position.bearing, position, @now, @config.slowest_turn)
-    == not @hearing.partly_unheard.has(position.bearing)
+    == @sweep.is_unbroken(position.bearing)
   claim every other in 0..@config.bearings {
     other == position.bearing or @picture.row(other) == (old @picture).row(other)
   }
 
   claim every cell in 0..@config.cells {
-    spec is_same_pass = (old @sweep).this_turn.has(position.bearing)
+    spec is_same_pass = (old @sweep).is_same_pass(position.bearing)
     spec kept = if is_same_pass { (old @picture).row(position.bearing)[cell] } else { 0 }
     @picture.row(position.bearing)[cell]
       == max(kept, rules.agreed_echo(@answers, cell, @config.min_echo))
@@ -77,14 +77,12 @@ fn Driver.file_row(edit self, position: Position) {
 
   @picture.open_row(position, @now)
   @traces.add_to_row(@config.min_echo, edit @picture.row(position.bearing))
-  @hearing =
-    proof_only(@hearing.with_row(position.bearing, not @sweep.this_turn.has(position.bearing)))
   @sweep = proof_only(@sweep.with_row(position.bearing, @now))
 }
 
 fn Driver.break_off(edit self) {
   @picture.break_off()
-  @hearing = proof_only(@hearing.with_nothing())
+  @sweep = proof_only(@sweep.with_nothing())
 }
 
 fn Driver.observe(edit self, reading: Reading) {
@@ -103,7 +101,7 @@ fn Driver.observe(edit self, reading: Reading) {
 
 fn Driver.forget_bow(edit self) {
   @antenna.forget_bow()
-  @sweep = proof_only(Sweep {})
+  @sweep = proof_only(@sweep.without_bow())
 }
 
 fn Driver.power(self) -> Power {

@@ -1,7 +1,7 @@
 // A row of echoes for each bearing from the mark, with a record of when it was swept.
 import ../config { Divisions, Span }
 import ../scanner { Uptime }
-import ../sweep { Hearing, Sweep }
+import ../sweep { Pass, Sweep }
 import ./antenna { Position }
 
 // When a row was started, in which turn of the antenna, and whether that pass has had no break.
@@ -28,31 +28,22 @@ pub fn Picture.new(bearings: Divisions, cells: Divisions) -> Picture {
   }
 }
 
-// Whether the stamps of this turn and the last are the sweep's, as far back as it has marks.
+// Whether the stamps of this turn and the last are the sweep's passes, as far back as it has marks.
 pub spec fn Picture.matches(self, sweep: Sweep, turn: Int) -> Bool {
   opaque
-  every bearing in 0..@bearings {
+  @just_filed == sweep.just_filed and every bearing in 0..@bearings {
     spec stamp = @stamps[bearing]
     (if stamp is some(known) { known.turn <= turn })
-      and (if sweep.marks.size >= 1 { sweep.this_turn.get(bearing) == time_in(turn, stamp) })
+      and (if sweep.marks.size >= 1 { sweep.this_turn.get(bearing) == pass_in(turn, stamp) })
       and (if sweep.marks.size >= 2 and not sweep.this_turn.has(bearing) {
-        sweep.last_turn.get(bearing) == time_in(turn - 1, stamp)
+        sweep.last_turn.get(bearing) == pass_in(turn - 1, stamp)
       })
   }
 }
 
-// Whether the rows with a break are those that went partly unheard.
-pub spec fn Picture.has_heard(self, hearing: Hearing) -> Bool {
-  opaque
-  @just_filed == hearing.just_filed and every bearing in 0..@bearings {
-    if @stamps[bearing] is some(stamp) {
-      stamp.is_unbroken == not hearing.partly_unheard.has(bearing)
-    }
-  }
-}
-
-spec fn time_in(turn: Int, stamp: Stamp?) -> Duration? {
-  if stamp is some(known) and known.turn == turn { known.at } else { none }
+spec fn pass_in(turn: Int, stamp: Stamp?) -> Pass? {
+  known = stamp else return none
+  if known.turn == turn { Pass { started: known.at, is_unbroken: known.is_unbroken } } else { none }
 }
 
 pub fn Picture.row(self, bearing: Size) -> edit [u8] {
@@ -88,11 +79,6 @@ pub fn Picture.open_row(edit self, position: Position, now: Uptime) {
     }
   }
 
-  claim every hearing: Hearing {
-    spec is_new_pass = (old @stamps)[position.bearing]?.turn != position.turn
-    if (old self).has_heard(hearing) { @has_heard(hearing.with_row(position.bearing, is_new_pass)) }
-  }
-
   follows_a_row = @just_filed is not none
   @just_filed = position.bearing
   if edit @stamps[position.bearing] is some(stamp) and stamp.turn == position.turn {
@@ -108,11 +94,7 @@ pub fn Picture.open_row(edit self, position: Position, now: Uptime) {
 // row that was filed, and on into the next, so neither can be trusted for this pass.
 pub fn Picture.break_off(edit self) {
   claim every sweep: Sweep, turn: Int {
-    if (old self).matches(sweep, turn) { @matches(sweep, turn) }
-  }
-
-  claim every hearing: Hearing {
-    if (old self).has_heard(hearing) { @has_heard(hearing.with_nothing()) }
+    if (old self).matches(sweep, turn) { @matches(sweep.with_nothing(), turn) }
   }
 
   bearing = @just_filed.take() else return
