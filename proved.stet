@@ -9,7 +9,7 @@ import ./sweep { Sweep, ticks_between }
 pub data SteadyRadar { start: Int, period: Int, width: Int }
 
 // Whether that radar's pulse of this number is arriving, `delay` nanoseconds after one of ours.
-spec fn is_heard(radar: SteadyRadar, number: Int, ours: Uptime, delay: Int) -> Bool {
+spec fn is_arriving(radar: SteadyRadar, number: Int, ours: Uptime, delay: Int) -> Bool {
   0 <= ours.micros() * 1000 + delay - (radar.start + number * radar.period) < radar.width
 }
 
@@ -24,9 +24,9 @@ pub proof fn steady_radar_never_lines_up(
   require radar.period >= 64_000, radar.width <= 2000
   require rules.is_staggered(ours[0], ours[1], ours[2])
 
-  claim not (is_heard(radar, theirs[0], ours[0], delay)
-    and is_heard(radar, theirs[1], ours[1], delay)
-    and is_heard(radar, theirs[2], ours[2], delay))
+  claim not (is_arriving(radar, theirs[0], ours[0], delay)
+    and is_arriving(radar, theirs[1], ours[1], delay)
+    and is_arriving(radar, theirs[2], ours[2], delay))
 }
 
 // Whatever the settings, a false mark in a true turn loses the bow, at once or at the next mark.

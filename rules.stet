@@ -79,16 +79,16 @@ pub spec fn ends_staggered(pulses: [Pulse]) -> Bool {
 pub spec data Answer {
   step: Int,         // How many readings there had been.
   reading: Reading,  // The one just before the pulse.
-  is_heard: Bool,    // It was fired, and the receiver was in tune.
+  is_tuned: Bool,    // It was fired, and the receiver was in tune.
   echoes: List<u8>,
 }
 
-// The last three pulses were all heard, with the antenna pointing much the same way.
+// The last three pulses were all in tune, with the antenna pointing much the same way.
 pub spec fn ends_comparable(answers: [Answer], beam_ticks: Int) -> Bool {
   [.., first, second, third] = answers else return false
-  first.is_heard
-    and second.is_heard
-    and third.is_heard
+  first.is_tuned
+    and second.is_tuned
+    and third.is_tuned
     and ticks_between(first.reading.ticks, third.reading.ticks) <= beam_ticks
 }
 

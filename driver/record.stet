@@ -20,10 +20,10 @@ spec fn Driver.has_recorded_pulses(self, before: Driver) -> Bool {
 }
 
 // That answer has the step's reading, and the echoes that the scanner gave.
-spec fn Driver.has_recorded_answer(self, is_heard: Bool) -> Bool {
+spec fn Driver.has_recorded_answer(self, is_tuned: Bool) -> Bool {
   every Scanner.fire(_, echoes) returned _ {
     @readings.last() is some(reading)
-      and @answers.last() == Answer { step: @readings.size, reading, is_heard, echoes }
+      and @answers.last() == Answer { step: @readings.size, reading, is_tuned, echoes }
   }
 }
 

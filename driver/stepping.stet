@@ -46,12 +46,12 @@ fn Driver.transmit(edit self, pulse: Pulse, reading: Reading) -> Status? {
 
   @traces.rotate()
   outcome = Scanner.fire(pulse, edit @traces.newest_echoes())
-  is_heard = outcome is :fired(level) and @tuner.observe(level, @config.min_tune_level)
+  is_tuned = outcome is :fired(level) and @tuner.observe(level, @config.min_tune_level)
   @answers = proof_only(
-    @answers + [Answer { step: @readings.size, reading, is_heard, echoes: @traces.newest_echoes() }]
+    @answers + [Answer { step: @readings.size, reading, is_tuned, echoes: @traces.newest_echoes() }]
   )
   if outcome is :missed { return :missed }
-  if not is_heard { return :tuning }
+  if not is_tuned { return :tuning }
   @traces.trust_newest(Origin { at: pulse.at, ticks: reading.ticks })
   if @traces.can_be_compared(@config) { none } else { :gathering }
 }

@@ -29,15 +29,15 @@ spec fn Trace.is_from(self, pulses: [Pulse], ago: Int) -> Bool {
   }
 }
 
-// Whether the traces are trusted just if the last three pulses were heard, and have their echoes.
+// Whether the traces are trusted just if the last three pulses were in tune, and have their echoes.
 pub spec fn Traces.matches(self, answers: [Answer]) -> Bool {
   @oldest.holds(answers, 3) and @middle.holds(answers, 2) and @newest.holds(answers, 1)
 }
 
 spec fn Trace.holds(self, answers: [Answer], ago: Int) -> Bool {
   answer = answers.get(answers.size - ago) else return @origin is none
-  origin = @origin else return not answer.is_heard
-  answer.is_heard and answer.echoes == @echoes and answer.reading.ticks == origin.ticks
+  origin = @origin else return not answer.is_tuned
+  answer.is_tuned and answer.echoes == @echoes and answer.reading.ticks == origin.ticks
 }
 
 pub fn Traces.cells(self) -> Size { @newest.echoes.size }
@@ -76,11 +76,11 @@ pub fn Traces.add_to_row(self, min_echo: u8, edit row: [u8]) {
 simd fn keep_agreed(first: [u8], second: [u8], third: [u8], min_echo: u8, edit row: [u8]) {
   require first.size == row.size, second.size == row.size, third.size == row.size
 
-  // No echo is stronger than any of the pulses heard it, and none that they all heard is lost.
+  // No echo is stronger than it was for any of the pulses, and none that they all had is lost.
   claim every cell in 0..row.size {
-    spec heard = [first[cell], second[cell], third[cell]]
-    if heard.all(echo => echo >= min_echo and echo > (old row)[cell]) {
-      heard.has(row[cell]) and heard.all(echo => echo >= row[cell])
+    spec echoes = [first[cell], second[cell], third[cell]]
+    if echoes.all(echo => echo >= min_echo and echo > (old row)[cell]) {
+      echoes.has(row[cell]) and echoes.all(echo => echo >= row[cell])
     } else {
       row[cell] == (old row)[cell]
     }

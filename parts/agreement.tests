@@ -1,7 +1,7 @@
 // The plain version asks how strong an echo all the pulses would vouch for.
-fn plain_echo(heard: [u8], min_echo: u8) -> u8 {
+fn plain_echo(echoes: [u8], min_echo: u8) -> u8 {
   for strength in reverse Int(min_echo)..256 {
-    if heard.all(echo => echo >= strength) { return u8(strength) }
+    if echoes.all(echo => echo >= strength) { return u8(strength) }
   }
 
   0
@@ -11,11 +11,11 @@ test "a row matches the plain version" (cells: List<[u8; 3]>, min_echo: u8, had:
   var traces = Traces(cells.size), row = List.filled(cells.size, had)
   for pulse in 0..3 {
     traces.rotate()
-    traces.newest_echoes().copy_from(cells.map(heard => heard[pulse]))
+    traces.newest_echoes().copy_from(cells.map(echoes => echoes[pulse]))
   }
 
   traces.add_to_row(min_echo, edit row)
-  expect row == cells.map(heard => max(had, plain_echo(heard, min_echo)))
+  expect row == cells.map(echoes => max(had, plain_echo(echoes, min_echo)))
 }
 
 // Each pulse is its time in microseconds and its tick count, or none if it isn't trusted.

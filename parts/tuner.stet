@@ -26,10 +26,10 @@ data Search {
 data Climb {
   center: Center,
   pulses: Size = 0,
-  lean: Int = 0,  // The total of the levels above the center, less those below it.
-  has_heard: Bool = false,
-  has_lost: Bool = false,
-  lossy_rounds: Size = 0,  // How many came just before this round, since any double step.
+  lean: Int = 0,             // The total of the levels above the center, less those below it.
+  has_strong: Bool = false,  // Whether any pulse in this round has reached the least level.
+  has_weak: Bool = false,    // Whether any has fallen short of it.
+  lossy_rounds: Size = 0,    // How many came just before this round, since any double step.
 }
   where pulses < pulses_per_move,
     -255 * pulses <= lean <= 255 * pulses,
@@ -87,12 +87,12 @@ fn Climb.side(self) -> Int {
 
 fn Climb.after(self, level: u8, min_level: u8) -> State {
   lean = @lean + @side() * level
-  has_heard = @has_heard or level >= min_level
-  has_lost = @has_lost or level < min_level
+  has_strong = @has_strong or level >= min_level
+  has_weak = @has_weak or level < min_level
   if @pulses + 1 < pulses_per_move {
-    :climbing(Climb { ..self, pulses: @pulses + 1, lean, has_heard, has_lost })
-  } else if has_heard {
-    rounds = if has_lost { @lossy_rounds + 1 } else { 0 }
+    :climbing(Climb { ..self, pulses: @pulses + 1, lean, has_strong, has_weak })
+  } else if has_strong {
+    rounds = if has_weak { @lossy_rounds + 1 } else { 0 }
     steps = if rounds == rounds_per_double_step { 2 } else { 1 }
 
     // At the end of the band, it stays where it is.
