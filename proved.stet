@@ -188,7 +188,7 @@ proof fn neighbors_are_clear(
 }
 
 proof fn turns_add_up(bearing: Int, change: Int, config: Config) {
-  claim rules.turned(bearing.floor_mod(config.bearings), change, config)
+  claim rules.turned(bearing.floor_mod(config.bearings), change, config.bearings)
     == (bearing + change).floor_mod(config.bearings)
 }
 

@@ -1,6 +1,6 @@
 // The safety rules, in terms of all that has passed between the driver and the scanner. The claims
 // use these definitions, which are never compiled, and which share nothing with the driver's code.
-import ./config { Config }
+import ./config { Config, Divisions }
 import ./parts/quiet { Sector }
 import ./scanner { Pulse, Reading }
 import ./sweep { ticks_between }
@@ -116,16 +116,16 @@ pub spec fn was_prompt(
 }
 
 // The bearing that's this many clockwise from another, round the bow.
-pub spec fn turned(bearing: Int, change: Int, config: Config) -> Size {
+pub spec fn turned(bearing: Int, change: Int, bearings: Divisions) -> Size {
   opaque
 
   spec sum = bearing + change
-  claim result < config.bearings
-  claim if 0 <= sum < config.bearings { result == sum }
-  claim if -config.bearings <= sum < 0 { result == sum + config.bearings }
-  claim if config.bearings <= sum < 2 * config.bearings { result == sum - config.bearings }
+  claim result < bearings
+  claim if 0 <= sum < bearings { result == sum }
+  claim if -bearings <= sum < 0 { result == sum + bearings }
+  claim if bearings <= sum < 2 * bearings { result == sum - bearings }
 
-  (bearing + change).floor_mod(config.bearings)
+  (bearing + change).floor_mod(bearings)
 }
 
 // Where a row was, before the offset changed from one value to another.
@@ -133,9 +133,10 @@ pub spec fn before_change(bearing: Int, from: Int, to: Int, config: Config) -> S
   opaque
 
   require 0 <= bearing < config.bearings, 0 <= from < config.bearings, 0 <= to < config.bearings
-  claim result < config.bearings and turned(result, -from, config) == turned(bearing, -to, config)
+  claim result < config.bearings
+    and turned(result, -from, config.bearings) == turned(bearing, -to, config.bearings)
 
-  turned(bearing, from - to, config)
+  turned(bearing, from - to, config.bearings)
 }
 
 pub spec fn are_in_picture(sectors: [Sector], config: Config) -> Bool {
@@ -198,9 +199,9 @@ pub spec fn is_held(
   opaque
   any bearing in 0..config.bearings {
     is_quiet(sectors, bearing, config)
-      and (is_exposed(turned(bearing, -1, config), offset, own, count, micros, config)
+      and (is_exposed(turned(bearing, -1, config.bearings), offset, own, count, micros, config)
         or is_exposed(bearing, offset, own, count, micros, config)
-        or is_exposed(turned(bearing, 1, config), offset, own, count, micros, config))
+        or is_exposed(turned(bearing, 1, config.bearings), offset, own, count, micros, config))
   }
 }
 
@@ -213,8 +214,8 @@ pub spec fn is_exposed(
   micros: Int,
   config: Config,
 ) -> Bool {
-  bearing == turned(own, offset, config)
-    or could_reach(count, micros, turned(bearing, -offset, config), config)
+  bearing == turned(own, offset, config.bearings)
+    or could_reach(count, micros, turned(bearing, -offset, config.bearings), config)
 }
 
 // The microsecond of the reading before the one that showed the latest mark.

@@ -77,7 +77,7 @@ spec fn Driver.files_when_comparable(self, status: Status) -> Bool {
 // A row goes where the ticks and the offset say, and never in a quiet sector.
 spec fn Driver.is_right_row(self, bearing: Size) -> Bool {
   @sweep.bearing(@config) is some(swept)
-    and bearing == rules.turned(swept, @bow_offset, @config)
+    and bearing == rules.turned(swept, @bow_offset, @config.bearings)
     and not rules.is_quiet(@quiet_sectors, bearing, @config)
 }
 
@@ -115,7 +115,7 @@ spec fn Driver.is_all_stale(self) -> Bool {
 
 // A user's bearings are from the bow, and those of the picture and the sweep are from the mark.
 spec fn Driver.from_mark(self, bearing: Size) -> Size {
-  rules.turned(bearing, -@shown_offset, @config)
+  rules.turned(bearing, -@shown_offset, @config.bearings)
 }
 
 // The echoes that a user reads, whether they're fresh or stale.

@@ -5,9 +5,11 @@ part quiet_proofs
 import ../config { Config, Divisions }
 import ../rules
 import ./antenna { Position }
+import ./arc { Arc, is_between }
 import ./mounting { from_bow }
 
 // It runs clockwise, with both ends included, so it crosses the bow if `last` is less than `first`.
+// It's as the user gave it, so it may be outside the picture until `check` has accepted it.
 pub data Sector { first: Int, last: Int }
 
 pub const max_sectors = 8
@@ -33,9 +35,7 @@ pub fn check(sectors: [Sector], bearings: Size) fails BadSectors {
   }
 }
 
-pub fn Sector.has(self, bearing: Int) -> Bool {
-  if @first <= @last { @first <= bearing <= @last } else { bearing >= @first or bearing <= @last }
-}
+pub fn Sector.has(self, bearing: Int) -> Bool { is_between(bearing, @first, @last) }
 
 // Whether to hold a pulse that would come `time` after the antenna was read at this position.
 pub fn must_hold(
@@ -51,61 +51,27 @@ pub fn must_hold(
   claim result
     == rules.is_held(sectors, offset, position.bearing, position.ticks, time.micros(), config)
   claim result
-    or not rules.is_quiet(sectors, rules.turned(position.bearing, offset, config), config)
+    or not rules.is_quiet(sectors, rules.turned(position.bearing, offset, config.bearings), config)
 
   if sectors.is_empty() { return false }
 
   // The offset may be a bearing out. Widening these two comes to the same as widening each sector.
   bearing = from_bow(position.bearing, offset, config.bearings)
-  own = Sector { first: bearing, last: bearing }.widened(config)
-  arc = reach(position.ticks, time, config).turned(offset, config).widened(config)
+  own = Arc { first: bearing, last: bearing, bearings: config.bearings }.widened()
+  reached = reach(position.ticks, time, config).turned(offset).widened()
   proof overlap_is_a_shared_bearing(sectors, own, config)
-  proof overlap_is_a_shared_bearing(sectors, arc, config)
-  sectors.any(sector => sector.overlaps(own) or sector.overlaps(arc))
+  proof overlap_is_a_shared_bearing(sectors, reached, config)
+  sectors.any(sector => sector.overlaps(own) or sector.overlaps(reached))
 }
 
 // Two arcs of a circle overlap just if one of them starts inside the other.
-fn Sector.overlaps(self, other: Sector) -> Bool { @has(other.first) or other.has(@first) }
-
-// Adds one bearing on each side.
-fn Sector.widened(self, config: Config) -> Sector {
-  require 0 <= @first < config.bearings, 0 <= @last < config.bearings
-  claim 0 <= result.first < config.bearings and 0 <= result.last < config.bearings
-  claim every bearing in 0..config.bearings {
-    result.has(bearing)
-      == (@has(rules.turned(bearing, -1, config))
-        or @has(bearing)
-        or @has(rules.turned(bearing, 1, config)))
-  }
-
-  end = config.bearings - 1
-  before = if @first == 0 { end } else { @first - 1 }
-  after = if @last == end { 0 } else { @last + 1 }
-
-  // With no room for both, the ends would pass each other.
-  if before == after or @has(after) { return Sector { first: 0, last: end } }
-  Sector { first: before, last: after }
-}
-
-// Turns an arc from the mark into one from the bow.
-fn Sector.turned(self, offset: Size, config: Config) -> Sector {
-  require 0 <= @first < config.bearings, 0 <= @last < config.bearings, offset < config.bearings
-  claim 0 <= result.first < config.bearings and 0 <= result.last < config.bearings
-  claim every bearing in 0..config.bearings {
-    result.has(bearing) == @has(rules.turned(bearing, -offset, config))
-  }
-
-  Sector {
-    first: from_bow(@first, offset, config.bearings),
-    last: from_bow(@last, offset, config.bearings),
-  }
-}
+fn Sector.overlaps(self, arc: Arc) -> Bool { @has(arc.first) or arc.has(@first) }
 
 // Returns the bearings from the mark that a pulse could go to, `time` after a reading of this
 // count.
-fn reach(ticks: u32, time: Duration, config: Config) -> Sector {
+fn reach(ticks: u32, time: Duration, config: Config) -> Arc {
   require time >= 0s
-  claim 0 <= result.first < config.bearings and 0 <= result.last < config.bearings
+  claim result.bearings == config.bearings
   claim every bearing in 0..config.bearings {
     result.has(bearing) == rules.could_reach(ticks, time.micros(), bearing, config)
   }
@@ -114,18 +80,18 @@ fn reach(ticks: u32, time: Duration, config: Config) -> Sector {
   spec to = Int(ticks) + config.tick_slack + rules.travel(time.micros(), config)
   proof ticks_cover_an_arc(from, to, config)
 
-  all_round = Sector { first: 0, last: config.bearings - 1 }
-  if time >= config.fastest_turn { return all_round }
+  bearings = config.bearings
+  if time >= config.fastest_turn { return Arc.all_round(bearings) }
 
   travel = (time.micros() * config.ticks_per_turn).ceil_div(config.fastest_turn.micros())
 
   // A tick can straddle two bearings, so this runs to the very end of the last one.
   start = Int(ticks) - config.tick_slack
   end = Int(ticks) + config.tick_slack + travel + 1
-  first = (start * config.bearings).floor_div(config.ticks_per_turn)
-  last = (end * config.bearings - 1).floor_div(config.ticks_per_turn)
+  first = (start * bearings).floor_div(config.ticks_per_turn)
+  last = (end * bearings - 1).floor_div(config.ticks_per_turn)
   prove first == first_bearing(from, config) and last == last_bearing(to, config)
-  if last - first >= config.bearings { return all_round }
-  proof wrapping_keeps_an_arc(first, last, config.bearings)
-  Sector { first: first.floor_mod(config.bearings), last: last.floor_mod(config.bearings) }
+  if last - first >= bearings { return Arc.all_round(bearings) }
+  proof wrapping_keeps_an_arc(first, last, bearings)
+  Arc { first: first.floor_mod(bearings), last: last.floor_mod(bearings), bearings }
 }

@@ -87,15 +87,14 @@ proof fn wraps_to(number: Int, turns: Int, rest: Int, size: Int) {
 proof fn wrapping_keeps_an_arc(first: Int, last: Int, bearings: Divisions) {
   require 0 <= last - first < bearings
 
-  spec arc = Sector { first: first.floor_mod(bearings), last: last.floor_mod(bearings) }
+  spec arc = Arc { first: first.floor_mod(bearings), last: last.floor_mod(bearings), bearings }
   claim every bearing in 0..bearings {
     arc.has(bearing) == is_in_arc(first, last, bearing, bearings)
   }
 }
 
-proof fn overlap_is_a_shared_bearing(sectors: [Sector], arc: Sector, config: Config) {
-  require rules.are_in_picture(sectors, config)
-  require 0 <= arc.first < config.bearings, 0 <= arc.last < config.bearings
+proof fn overlap_is_a_shared_bearing(sectors: [Sector], arc: Arc, config: Config) {
+  require rules.are_in_picture(sectors, config), arc.bearings == config.bearings
   claim (any sector in sectors { sector.overlaps(arc) }) == any bearing in 0..config.bearings {
     rules.is_quiet(sectors, bearing, config) and arc.has(bearing)
   }
