@@ -20,7 +20,7 @@ import ./parts/quiet
 import ./parts/stagger { Stagger }
 import ./parts/tuner { Tuner }
 import ./parts/warm_up { WarmUp }
-import ./rules { Answer }
+import ./rules { Aim, Answer }
 import ./scanner { Power, Pulse, Reading, Scanner, Uptime, Width }
 import ./sweep { Sweep }
 

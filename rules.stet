@@ -186,36 +186,59 @@ pub spec fn could_reach(count: Int, micros: Int, bearing: Int, config: Config) -
   )
 }
 
-// Whether to hold that pulse, where `own` is the reading's bearing from the mark. Each sector
-// counts as one bearing wider on each side.
-pub spec fn is_held(
-  sectors: [Sector],
-  offset: Int,
-  own: Int,
-  count: Int,
-  micros: Int,
-  config: Config,
-) -> Bool {
+// What the driver knows of where a pulse would go.
+pub spec data Aim {
+  offset: Int,  // The bow offset.
+  own: Int,     // The reading's bearing from the mark.
+  count: Int,   // The reading's ticks since the mark.
+  micros: Int,  // The time from the reading to the pulse.
+}
+
+// Whether to hold a pulse. Each sector counts as one bearing wider on each side.
+pub spec fn is_held(sectors: [Sector], aim: Aim, config: Config) -> Bool {
   opaque
   any bearing in 0..config.bearings {
-    is_quiet(sectors, bearing, config)
-      and (is_exposed(turned(bearing, -1, config.bearings), offset, own, count, micros, config)
-        or is_exposed(bearing, offset, own, count, micros, config)
-        or is_exposed(turned(bearing, 1, config.bearings), offset, own, count, micros, config))
+    is_quiet(sectors, bearing, config) and is_nearly_exposed(bearing, aim, config)
   }
 }
 
+pub spec fn is_nearly_exposed(bearing: Int, aim: Aim, config: Config) -> Bool {
+  is_exposed(turned(bearing, -1, config.bearings), aim, config)
+    or is_exposed(bearing, aim, config)
+    or is_exposed(turned(bearing, 1, config.bearings), aim, config)
+}
+
 // Whether a bearing from the bow is the reading's own, or one that the pulse could go to.
-pub spec fn is_exposed(
-  bearing: Int,
-  offset: Int,
-  own: Int,
-  count: Int,
-  micros: Int,
-  config: Config,
-) -> Bool {
-  bearing == turned(own, offset, config.bearings)
-    or could_reach(count, micros, turned(bearing, -offset, config.bearings), config)
+pub spec fn is_exposed(bearing: Int, aim: Aim, config: Config) -> Bool {
+  bearing == turned(aim.own, aim.offset, config.bearings)
+    or could_reach(aim.count, aim.micros, turned(bearing, -aim.offset, config.bearings), config)
+}
+
+// Where the antenna really points, which the driver can't know. The angles are from the mark, in as
+// many `parts` of a tick as you like.
+pub spec data Truth {
+  parts: Int,
+  at_reading: Int,
+  at_pulse: Int,
+  error: Int,  // How far the mark really is past the bow offset, in the units of `one_bearing`.
+} where parts > 0
+
+pub spec fn Truth.one_bearing(self, config: Config) -> Int { config.ticks_per_turn * @parts }
+
+// The offset is up to a whole bearing out, either way. The count is right to within the slack, and
+// the antenna goes forward, no faster than it may.
+pub spec fn Truth.is_as_assumed(self, aim: Aim, config: Config) -> Bool {
+  @error.abs() <= @one_bearing(config)
+    and (@at_reading.floor_div(@parts) - aim.count).abs() <= config.tick_slack
+    and 0
+      <= (@at_pulse - @at_reading) * config.fastest_turn.micros()
+      <= aim.micros * config.ticks_per_turn * @parts
+}
+
+// The bearing from the real bow that the pulse goes to.
+pub spec fn Truth.bearing_of_pulse(self, offset: Int, config: Config) -> Int {
+  spec past_offset = (@at_pulse * config.bearings + @error).floor_div(@one_bearing(config))
+  (past_offset + offset).floor_mod(config.bearings)
 }
 
 // The microsecond of the reading before the one that showed the latest mark.

@@ -53,15 +53,10 @@ spec fn Driver.was_held_for_cause(self, status: Status) -> Bool {
 
 // Whether the rule on quiet sectors holds a pulse at this time, after the latest reading.
 spec fn Driver.would_hold(self, at: Duration) -> Bool {
-  @sweep.bearing(@config) is some(bearing)
-    and rules.is_held(
-      @quiet_sectors,
-      @bow_offset,
-      bearing,
-      @sweep.count(),
-      at.micros() - @now.micros(),
-      @config,
-    )
+  own = @sweep.bearing(@config) else return false
+  spec micros = at.micros() - @now.micros()
+  spec aim = Aim { offset: @bow_offset, own, count: @sweep.count(), micros }
+  rules.is_held(@quiet_sectors, aim, @config)
 }
 
 // A pulse's echoes are used only if it was in tune. It then files a row, if and only if it's the

@@ -3,7 +3,7 @@
 part quiet_proofs
 
 import ../config { Config, Divisions }
-import ../rules
+import ../rules { Aim, Truth }
 import ./antenna { Position }
 import ./arc { Arc, is_between }
 import ./mounting { from_bow }
@@ -48,8 +48,8 @@ pub fn must_hold(
   require time >= 0s
   proved require rules.are_in_picture(sectors, config)
   proved require offset < config.bearings and position.bearing < config.bearings
-  claim result
-    == rules.is_held(sectors, offset, position.bearing, position.ticks, time.micros(), config)
+  spec aim = Aim { offset, own: position.bearing, count: position.ticks, micros: time.micros() }
+  claim result == rules.is_held(sectors, aim, config)
   claim result
     or not rules.is_quiet(sectors, rules.turned(position.bearing, offset, config.bearings), config)
 
