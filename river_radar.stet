@@ -102,16 +102,15 @@ pub unique type Driver {
   // Each part of the driver agrees with the record.
   claim @warm_up.follows(@heating) and @antenna.follows(@readings)
   claim @antenna.has_timed(@readings)
-  claim @antenna.matches(@sweep, @config) and @picture.matches(@sweep, @antenna.turn)
+  claim @antenna.matches(@sweep, @config)
+  claim @picture.matches(@sweep, @antenna.turn)
+  claim @sweep.has_started_since(@antenna.marked_after)
   claim if @antenna.marked_after is some(marked) { marked <= @now }
-  claim every _, pass in @sweep.this_turn {
-    @antenna.marked_after is some(marked) and marked <= pass.started
-  }
   claim if @readings.last() is some(last) { last.now == @now }
   claim if @heating.last() is some(last) { last.now == @now }
   claim @duty.is_sound(@config) and @traces.follows(@duty.pulses) and @traces.matches(@answers)
   claim max(@spaced_until, @duty.rested_at).micros() == rules.next_due(@duty.pulses, @config)
-  claim @answers.size == @duty.pulses.size and @knows_latest_delay()
+  claim @answers.size == @duty.pulses.size and @knows_delay_of(@readings.size)
 
   // Only a step changes the picture or the record, and nothing changes the ratings.
   claim every pub method except [step] {

@@ -66,6 +66,14 @@ pub spec fn Sweep.count(self) -> Int {
   ticks_between(mark, @ticks)
 }
 
+// Whether each pass of this turn started at or after this time. With no time, there can be none.
+pub spec fn Sweep.has_started_since(self, time: Uptime?) -> Bool {
+  opaque
+  every bearing: Size {
+    if @this_turn.get(bearing) is some(pass) { time is some(since) and since <= pass.started }
+  }
+}
+
 // Whether filing this bearing now would carry on a pass that has already filed it.
 pub spec fn Sweep.is_same_pass(self, bearing: Size) -> Bool { @this_turn.has(bearing) }
 
@@ -82,6 +90,9 @@ pub spec fn Sweep.with_row(self, bearing: Size, now: Uptime) -> Sweep {
 // since.
 pub spec fn Sweep.with_nothing(self) -> Sweep {
   claim every config: Config { result.bearing(config) == @bearing(config) }
+  claim every time: Uptime? {
+    if @has_started_since(time) { result.has_started_since(time) }
+  }
 
   bearing = @just_filed else return self
   Sweep {

@@ -45,21 +45,42 @@ spec fn Driver.has_recorded_sweep(self, status: Status?, before: Driver) -> Bool
   }
 }
 
-// If the latest step fired promptly, its pulse was held back by the stagger's delay and no more.
-spec fn Driver.knows_latest_delay(self) -> Bool {
+// The rest are terms for Driver's own claims, and for those in stepping.stet.
+
+// No pulse has been fired since this step. If it fired promptly, its pulse was held back by the
+// stagger's latest delay and no more.
+spec fn Driver.knows_delay_of(self, step: Int) -> Bool {
   spec last = @answers.size - 1
-  (if @answers.last() is some(answer) { answer.step <= @readings.size })
-    and if rules.was_prompt(@answers, @duty.pulses, last, @readings.size, @config) {
+  (if @answers.last() is some(answer) { answer.step <= step })
+    and if rules.was_prompt(@answers, @duty.pulses, last, step, @config) {
       @duty.pulses is [.., previous, latest]
         and latest.at.micros()
           == rules.due_after(previous, @config) + @stagger.latest_delay().micros()
     }
 }
 
-// The same, of a pulse that's about to be fired after this reading.
+// If this reading came a lead time before the next pulse was due, only the stagger holds it back.
 spec fn Driver.is_only_staggered(self, pulse: Pulse, reading: Reading) -> Bool {
   spec due = rules.next_due(@duty.pulses, @config)
   if reading.now.micros() + @config.lead_time.micros() <= due {
     pulse.at.micros() == due + @stagger.latest_delay().micros()
   }
+}
+
+// Whether the row at this bearing from the bow has the echoes that it had in an earlier picture.
+spec fn Driver.keeps_row(self, bearing: Size, earlier: Picture) -> Bool {
+  spec swept = @from_mark(bearing)
+  swept < earlier.bearings and @picture.row(swept) == earlier.row(swept)
+}
+
+// Whether that row has been filed, in the sweep and in the picture. Here `before` is the driver
+// once it has taken in the step's reading.
+spec fn Driver.adds_to_row(self, bearing: Size, before: Driver) -> Bool {
+  spec swept = @from_mark(bearing)
+  before.config == @config
+    and @sweep == before.sweep.with_row(swept, @now)
+    and every cell in 0..@config.cells {
+      spec kept = if before.sweep.is_same_pass(swept) { before.picture.row(swept)[cell] } else { 0 }
+      @picture.row(swept)[cell] == max(kept, rules.agreed_echo(@answers, cell, @config.min_echo))
+    }
 }
