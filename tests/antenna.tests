@@ -1,12 +1,12 @@
 import ../river_radar { Config, Status }
 import ../simulator { Model }
-import ./rig { Rig, small, small_model, turn }
+import ./rig { Rig, full_turn, small, small_model, small_turn }
 
 test "the motor starts after the warm-up, and the bow takes two marks to find" {
   var rig = Rig(:transmit)
   expect rig.run(50ms) == [:warming_up]
   expect not rig.scanner.power.motor
-  expect rig.run(turn * 3 / 2) == [:stalled, :finding_bow]
+  expect rig.run(small_turn * 3 / 2) == [:stalled, :finding_bow]
   expect rig.step() == :tuning
 }
 
@@ -33,7 +33,7 @@ test "a short jam is noticed, and the bearing survives it" {
   _ = rig.run(small.stall_after)
   expect rig.run(10ms) == [:stalled]
   rig.scanner.is_jammed = false
-  expect rig.run(turn) == [:stalled, :gathering, :filed(0)]
+  expect rig.run(small_turn) == [:stalled, :gathering, :filed(0)]
 }
 
 test "after a long jam, firing waits for the bow mark" {
@@ -41,7 +41,7 @@ test "after a long jam, firing waits for the bow mark" {
   rig.scanner.is_jammed = true
   expect rig.run(1s) == [:filed(0), :stalled]
   rig.scanner.is_jammed = false
-  expect rig.run(turn) == [:stalled, :finding_bow, :gathering, :filed(0)]
+  expect rig.run(small_turn) == [:stalled, :finding_bow, :gathering, :filed(0)]
 }
 
 test "a sensor that chatters on a jammed antenna doesn't keep the transmitter firing" {
@@ -64,8 +64,8 @@ test "a tick count that rocks to and fro on a jammed antenna doesn't count as tu
   }
 
   rig.scanner.is_jammed = false
-  expect rig.run(turn * 3 / 2) == [:finding_bow]
-  expect rig.run(turn) == [:finding_bow, :gathering, :filed(0)]
+  expect rig.run(small_turn * 3 / 2) == [:finding_bow]
+  expect rig.run(small_turn) == [:finding_bow, :gathering, :filed(0)]
 }
 
 test "ticks from early in a long gap between readings don't count as turning" {
@@ -80,7 +80,7 @@ test "a mark may be a little early or late" {
   var rig = Rig.running()
   rig.miscount(each(-4, 4))
   _ = rig.gaps(2)  // The wait for lost ticks spoils the stagger.
-  expect rig.run(turn * 2) == [:filed(0)]
+  expect rig.run(small_turn * 2) == [:filed(0)]
 }
 
 test "echoes go to the last row while a mark is late, until the slack has run out" {
@@ -98,14 +98,14 @@ test "a turn with too many or too few ticks loses the bow, until it's found agai
   var rig = Rig.running()
   rig.miscount(each(-5, 5))
   _ = rig.gaps(2)
-  expect rig.run(turn * 2) == [:filed(0), :finding_bow, :gathering, :filed(0)]
+  expect rig.run(small_turn * 2) == [:filed(0), :finding_bow, :gathering, :filed(0)]
 }
 
 test "a false mark isn't taken for the bow" {
   var rig = Rig.running()
   rig.scanner.give_false_mark()
-  expect rig.run(turn * 3 / 2) == [:finding_bow]
-  expect rig.run(turn) == [:finding_bow, :gathering, :filed(0)]
+  expect rig.run(small_turn * 3 / 2) == [:finding_bow]
+  expect rig.run(small_turn) == [:finding_bow, :gathering, :filed(0)]
 }
 
 test "a mark that bounces stops the firing until the next true one" {
@@ -121,15 +121,15 @@ test "a mark that bounces stops the firing until the next true one" {
     status = rig.step()
   }
 
-  expect (rig.scanner.now - bounced_at - 2.5s).abs() < 1ms
+  expect (rig.scanner.now - bounced_at - full_turn).abs() < 1ms
   expect [status, rig.step(), rig.step()] == [:gathering, :gathering, :filed(0)]
 }
 
 test "ticks without marks, as from a snapped belt, lose the bow within a turn" {
   var rig = Rig.running()
   rig.scanner.is_bow_sensor_broken = true
-  expect rig.run(turn) == [:filed(0), :finding_bow]
-  expect rig.run(turn * 3) == [:finding_bow]
+  expect rig.run(small_turn) == [:filed(0), :finding_bow]
+  expect rig.run(small_turn * 3) == [:finding_bow]
 }
 
 test "standby stops the motor and forgets the bow" {
@@ -138,5 +138,5 @@ test "standby stops the motor and forgets the bow" {
   expect rig.run(30ms) == [:standby]
   expect not rig.scanner.power.motor
   rig.driver.set_mode(:transmit)
-  expect rig.run(turn * 2) == [:stalled, :finding_bow, :gathering, :filed(0)]
+  expect rig.run(small_turn * 2) == [:stalled, :finding_bow, :gathering, :filed(0)]
 }

@@ -3,29 +3,16 @@ import random
 import ../river_radar { Config, Mode, Status }
 import ../scanner { Pulse, Scanner }
 import ../simulator { Model }
-import ./rig { Rig, small, small_model }
-
-// The default timing. The short warm-up and short rows only make the tests quicker.
-const full = Config { warm_up: 50ms, cells: 4 }
-const full_model = Model { warm_up: 50ms }
-const turn = 2.5s
-const barge_cell = 2
-
-// They run clockwise, and are returned in the picture's order.
-fn bearings(first: Int, last: Int) -> List<Int> {
-  List.filled_by((last - first).floor_mod(2048) + 1, at => (first + at) % 2048).sorted()
+import ./rig {
+  Rig, bearings, full, full_model, full_turn, scene_with, small, small_model, small_turn,
 }
 
-// Returns a radar that has just been switched on, with a barge on these true bearings.
-fn askew(mark_bearing: Size, barge: [Int]) -> Rig {
-  var rig = Rig(:transmit, full, Model { ..full_model, mark_bearing })
-  rig.scanner.scene = List.filled_by(2048, bearing => {
-    List.filled_by(
-      full.cells,
-      cell => u8(if cell == barge_cell and barge.has(bearing) { 200 } else { 0 }),
-    )
-  })
+const barge_cell = 2
 
+// Returns a radar that has just been switched on, with a barge on these true bearings.
+fn askew(mark_bearing: Size, first: Size, last: Size) -> Rig {
+  var rig = Rig(:transmit, full, Model { ..full_model, mark_bearing })
+  rig.scanner.scene = scene_with(2048, first, bearings(first, last).size, barge_cell)
   rig
 }
 
@@ -51,37 +38,37 @@ fn Rig.barge_rows(self) -> List<Int> {
 // Waits for the first row, and then each step has to file one.
 fn Rig.scan_two_turns(edit self) -> List<Int> {
   @start()
-  expect @run(turn * 2) == [:filed(0)]
+  expect @run(full_turn * 2) == [:filed(0)]
   @barge_rows()
 }
 
 test "a mark to starboard draws a barge too far to port, unless the offset is set" {
   (offset, first, last) = each((0, 466, 486), (34, 500, 520))
-  var rig = askew(34, bearings(500, 520))
+  var rig = askew(34, 500, 520)
   rig.driver.set_bow_offset(offset)
   expect rig.scan_two_turns() == bearings(first, last)
 }
 
 test "a mark to port draws a barge across the bow to starboard, unless the offset is set" {
   (offset, first, last) = each((0, 3, 21), (2037, 2040, 10))
-  var rig = askew(2037, bearings(2040, 10))
+  var rig = askew(2037, 2040, 10)
   rig.driver.set_bow_offset(offset)
   expect rig.scan_two_turns() == bearings(first, last)
 }
 
 test "an offset that's set under way applies to the next step, and restarts nothing" {
-  var rig = askew(34, bearings(500, 520))
+  var rig = askew(34, 500, 520)
   _ = rig.scan_two_turns()
   while rig.step() != :filed(1000) {}
   rig.driver.set_bow_offset(34)
   before = rig.scanner.pulse_count
   expect rig.step() is :filed(1034 | 1035) and rig.scanner.pulse_count == before + 1
-  expect rig.run(turn * 2) == [:filed(0)]
+  expect rig.run(full_turn * 2) == [:filed(0)]
   expect rig.barge_rows() == bearings(500, 520)
 }
 
 test "the next step turns the whole picture, so the barge is never drawn by an old offset" {
-  var rig = askew(34, bearings(500, 520))
+  var rig = askew(34, 500, 520)
   var drawn = rig.scan_two_turns()
   for (offset, first, last) in [(34, 500, 520), (35, 501, 521), (1572, 2038, 10), (0, 466, 486)] {
     rig.driver.set_bow_offset(offset)
@@ -93,7 +80,7 @@ test "the next step turns the whole picture, so the barge is never drawn by an o
 }
 
 test "the offset outlasts standby, switching off, a stall and a false mark" {
-  var rig = askew(34, bearings(500, 520))
+  var rig = askew(34, 500, 520)
   rig.driver.set_bow_offset(34)
   rig.start()
   for mode in [Mode.standby, Mode.off] {
@@ -136,7 +123,7 @@ test "an offset changes no pulse, and only moves each row round" {
   var plain = Rig(:transmit, config, full_model), rig = Rig(:transmit, config, full_model)
   rig.driver.set_bow_offset(999)
   var rows = Set<Int>()
-  while plain.scanner.now < config.warm_up + turn * 5 {
+  while plain.scanner.now < config.warm_up + full_turn * 5 {
     (status, fired) = plain.recorded_step()
     expect rig.recorded_step()
       == (
@@ -178,7 +165,7 @@ test "with the right offset, any step files the bearing of the antenna's tick" (
 // This is README.md's way to find the offset.
 test "taking a landmark's row from the offset draws it dead ahead" {
   (mark_bearing, guess) = each((34, 0), (2037, 0), (34, 50))
-  var rig = askew(mark_bearing, [0])
+  var rig = askew(mark_bearing, 0, 0)
   rig.driver.set_bow_offset(guess)
   [drawn_at] = rig.scan_two_turns() else panic("the landmark is in one row")
 
@@ -191,7 +178,7 @@ test "taking a landmark's row from the offset draws it dead ahead" {
 
 test "a new offset before every step costs no row" (seed: Int) {
   var rig = Rig.running(), rng = random.new(seed)
-  _ = rig.run(small_model.turn_time)
+  _ = rig.run(small_turn)
   for _ in 0..600 {
     offset = rng.below(64)
     rig.driver.set_bow_offset(offset)

@@ -1,7 +1,7 @@
 import ../river_radar { Config }
 import ../scanner { Pulse, Scanner }
 import ../simulator { ForeignRadar, cell_time }
-import ./rig { Rig, scene_with, small, turn }
+import ./rig { Rig, scene_with, small, small_turn }
 
 // The bearing and the cell of each echo in the picture.
 fn echoes(rig: Rig) -> List<(Int, Int)> {
@@ -18,17 +18,17 @@ fn echoes(rig: Rig) -> List<(Int, Int)> {
 test "a barge is shown where it is, and is gone from there once it has moved" {
   var rig = Rig.running()
   rig.scanner.scene = scene_with(64, 0, 2, 0)
-  _ = rig.run(turn)
+  _ = rig.run(small_turn)
   expect echoes(rig) == [(0, 0), (1, 0)]
   rig.scanner.scene = scene_with(64, 63, 1, 31)
-  _ = rig.run(turn)
+  _ = rig.run(small_turn)
   expect echoes(rig) == [(63, 31)]
 }
 
 test "a buoy that fills only half of a bearing is still shown" {
   var rig = Rig.running()
   rig.scanner.scene = scene_with(128, each(40, 41), 1, 7)
-  _ = rig.run(turn)
+  _ = rig.run(small_turn)
   expect echoes(rig) == [(20, 7)]
 }
 
@@ -92,7 +92,7 @@ fn barge_bearings(period: Period, start: u32) -> List<Int> {
   var rig = Rig.running(), hits_running = 0, bearings = List<Int>()
   rig.scanner.foreign_radars = [ForeignRadar { period, start, width: 2000 }]
   rig.scanner.scene = scene_with(64, 9, 1, 12)
-  end = rig.scanner.now + turn
+  end = rig.scanner.now + small_turn
   while rig.scanner.now < end {
     :filed(bearing) = rig.step() else panic("each pulse files a row")
     phase = (rig.scanner.now.micros() * 1000 + 12 * cell_time - start).floor_mod(period)

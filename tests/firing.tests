@@ -3,7 +3,7 @@ import tasks
 import ../river_radar { Config, Driver, Mode }
 import ../scanner { Width }
 import ../simulator { Model, Simulator }
-import ./rig { Rig, small, small_model, turn }
+import ./rig { Rig, small, small_model, small_turn }
 
 test "narrow pulses come at the spacing, and wide ones use nearly all of the limit" {
   (width, shortest_gap) = each((100, 250us), (600, 607us), (1000, 1011us))
@@ -41,7 +41,7 @@ test "firing stops at the first reading after the heater fails" {
   var rig = Rig.running()
   before = rig.scanner.pulse_count
   rig.scanner.is_heater_broken = true
-  expect rig.run(turn) == [:warming_up]
+  expect rig.run(small_turn) == [:warming_up]
   expect rig.scanner.pulse_count == before
 }
 
@@ -88,9 +88,9 @@ fn fire_until_jammed(model: Model) {
   var rig = Rig(:transmit)
   rig.scanner = Simulator(model)
   rig.driver.set_width(1000)
-  _ = rig.run(turn * 4)
+  _ = rig.run(small_turn * 4)
   rig.scanner.is_jammed = true
-  _ = rig.run(turn)
+  _ = rig.run(small_turn)
 }
 
 type Millis = Int where 0 <= it <= 300
@@ -142,11 +142,11 @@ fn recover_from(events: [Event]) {
   rig.scanner.is_jammed = false
   rig.scanner.is_bow_sensor_broken = false
   rig.scanner.fire_delay = 0s
-  _ = rig.run(small.warm_up + turn * 3)
+  _ = rig.run(small.warm_up + small_turn * 3)
 
   // After a jump to the edge of its hearing, the tuner climbs back within 200 pulses, which
   // tuning.tests holds it to.
-  if events.any(event => event is :shift_frequency(_)) { _ = rig.run(turn) }
+  if events.any(event => event is :shift_frequency(_)) { _ = rig.run(small_turn) }
   expect rig.run(10ms) == [:filed(0)]
 }
 

@@ -3,7 +3,7 @@ import random
 import ../river_radar { Config, Sector, Status }
 import ../scanner { Width }
 import ../simulator { Model }
-import ./rig { Rig, small, small_model, turn }
+import ./rig { Rig, full, full_model, small, small_model, small_turn }
 
 // A program that takes up to `delay` between steps.
 unique type Caller { rig: Rig, delay: Duration, rng: random.Rng }
@@ -47,7 +47,6 @@ fn Caller.run_turn(edit self) -> Losses {
 
 type Outcome = every_row | loses_pulses | skips_bearings
 
-// One turn with the default timing. The short warm-up and short rows only make the test quicker.
 fn full_size_turn(
   spacing: Duration,
   bearings: Size,
@@ -55,8 +54,8 @@ fn full_size_turn(
   turn_time: Duration,
   delay: Duration,
 ) -> Outcome {
-  config = Config { spacing, bearings, warm_up: 50ms, cells: 1 }
-  var caller = Caller(config, Model { turn_time, warm_up: 50ms }, width, delay)
+  config = Config { ..full, spacing, bearings }
+  var caller = Caller(config, Model { ..full_model, turn_time }, width, delay)
   losses = caller.run_turn()
   if losses.unfiled_steps > 0 { return :loses_pulses }
   if losses.stale_rows > 0 { :skips_bearings } else { :every_row }
@@ -183,8 +182,7 @@ test "any caller within the limits gets every row beyond a sector's margins" (
 // Returns the most rows that are lost before a sector and after one, over eight sectors and four
 // turns.
 fn rows_lost(width: Width, turn_time: Duration, delay: Duration) -> (Int, Int) {
-  var caller =
-    Caller(Config { warm_up: 50ms, cells: 1 }, Model { turn_time, warm_up: 50ms }, width, delay)
+  var caller = Caller(full, Model { ..full_model, turn_time }, width, delay)
   caller.rig.driver.set_quiet_sectors(List.filled_by(8, at => Sector {
     first: at * 256 + 100,
     last: at * 256 + 150,
@@ -212,8 +210,8 @@ test rows_lost {
 // Two gaps take about 7 ticks here. The readings span fewer if the first is late and the last
 // prompt.
 test "past the limit on beam_ticks, an uneven caller has some wider spreads compared" {
-  config = Config { bearings: 512, beam_ticks: 4, warm_up: 50ms, cells: 1 }
-  var caller = Caller(config, Model { turn_time: 1.25s, warm_up: 50ms }, 1000, 990us)
+  config = Config { ..full, bearings: 512, beam_ticks: 4 }
+  var caller = Caller(config, Model { ..full_model, turn_time: 1.25s }, 1000, 990us)
   var angles = List<Int>(), widest = 0
   for _ in 0..1000 {
     status = caller.step()
@@ -236,8 +234,8 @@ test "a change of width that changes the gap costs one pulse" {
 
 test "a mark that's early by a whole bearing leaves the last row stale" {
   var rig = Rig.running()
-  _ = rig.run(turn)
+  _ = rig.run(small_turn)
   rig.miscount(-4)
-  _ = rig.run(turn)
+  _ = rig.run(small_turn)
   expect rig.stale_bearings() == [63]
 }

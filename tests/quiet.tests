@@ -3,34 +3,34 @@ import random
 import ../river_radar { Config, Sector, Status }
 import ../scanner { Width }
 import ../simulator { Model }
-import ./rig { Rig, short_rows, small, small_model }
+import ./rig { Rig, bearings, full, full_model, full_turn, small, small_model, small_turn }
 
-// The default timing. The short warm-up and short rows only make the tests quicker.
-const full = Config { warm_up: 50ms, cells: 1 }
-const full_model = Model { warm_up: 50ms, drift: 0 }
-const turn = 2.5s
+// The transmitter doesn't drift, so that a sector costs no rows beyond its margins.
+const steady_model = Model { ..full_model, drift: 0 }
 const deck = Sector { first: 1000, last: 1100 }
 
-fn scanning(sectors: [Sector], config: Config = full, turn_time: Duration = turn) -> Rig {
-  var rig = Rig.running(config, Model { ..full_model, turn_time })
+fn scanning(sectors: [Sector], config: Config = full, turn_time: Duration = full_turn) -> Rig {
+  var rig = Rig.running(config, Model { ..steady_model, turn_time })
   rig.driver.set_quiet_sectors(sectors)
   rig
-}
-
-fn bearings(first: Int, last: Int) -> List<Int> {
-  List.filled_by(last + 1 - first, at => first + at)
 }
 
 // Takes a step, and checks any pulse against where the antenna really points.
 fn Rig.safe_step(edit self) -> Status {
   before = @scanner.pulse_count
   status = @step()
-  if @scanner.pulse_count > before {
-    expect not @driver.is_quiet(@scanner.bearing(@driver.config.bearings))
-  }
-
-  if status is :filed(bearing) { expect not @driver.is_quiet(bearing) }
+  if @scanner.pulse_count > before { @expect_not_quiet(@scanner.bearing(@driver.config.bearings)) }
+  if status is :filed(bearing) { @expect_not_quiet(bearing) }
   status
+}
+
+// This goes by the sectors themselves, as well as by the driver's word.
+fn Rig.expect_not_quiet(self, bearing: Size) {
+  rows = @driver.config.bearings
+  expect not @driver.is_quiet(bearing)
+  for sector in @driver.quiet_sectors {
+    expect (bearing - sector.first).floor_mod(rows) > (sector.last - sector.first).floor_mod(rows)
+  }
 }
 
 fn Rig.run_to(edit self, bearing: Size) {
@@ -40,7 +40,7 @@ fn Rig.run_to(edit self, bearing: Size) {
 test "a sector costs its own rows and its margins, and so do two that overlap" {
   halves: List<Sector> = [Sector { first: 1000, last: 1060 }, Sector { first: 1040, last: 1100 }]
   var rig = scanning(each([deck], halves))
-  _ = rig.run(turn * 2)
+  _ = rig.run(full_turn * 2)
   expect rig.stale_bearings().filter(bearing => bearing != 995) == bearings(996, 1104)
   expect [999, 1000, 1100, 1101].map(bearing => rig.driver.is_quiet(bearing))
     == [false, true, true, false]
@@ -49,7 +49,7 @@ test "a sector costs its own rows and its margins, and so do two that overlap" {
 test "a sector may cross the bow, or be the bow alone" {
   (first, last, either) = each((2040, 10, 2035), (0, 0, 2043))
   var rig = scanning([Sector { first, last }])
-  expect rig.run(turn * 2).all(status => status is :quiet | :gathering | :filed(_))
+  expect rig.run(full_turn * 2).all(status => status is :quiet | :gathering | :filed(_))
   expect rig.stale_bearings().filter(bearing => bearing != either)
     == bearings(0, last + 4) + bearings(either + 1, 2047)
 }
@@ -57,19 +57,18 @@ test "a sector may cross the bow, or be the bow alone" {
 // Of the last three, one ends at the mark, one starts just after it, and one spans it and the bow.
 test "with the right offset, a sector stays on the boat's own bearings" {
   (mark_bearing, first, last) = each((34, 1000, 1100), (34, 10, 33), (34, 35, 60), (2037, 2030, 10))
-  var rig = Rig.running(full, Model { ..full_model, mark_bearing })
+  var rig = Rig.running(full, Model { ..steady_model, mark_bearing })
   rig.driver.set_quiet_sectors([Sector { first, last }])
   rig.driver.set_bow_offset(mark_bearing)
-  end = rig.scanner.now + turn * 2
+  end = rig.scanner.now + full_turn * 2
   while rig.scanner.now < end { expect rig.safe_step() is :quiet | :gathering | :filed(_) }
 
-  lost =
-    bearings(first - 4, first + (last - first).floor_mod(2048) + 4).map(bearing => bearing % 2048)
-  expect rig.stale_bearings().filter(bearing => bearing != first - 5) == lost.sorted()
+  expect rig.stale_bearings().filter(bearing => bearing != first - 5)
+    == bearings(first - 4, last + 4)
 }
 
 test "an offset that puts the antenna in a sector holds the very next pulse" {
-  var rig = Rig.running(full, Model { ..full_model, mark_bearing: 34 })
+  var rig = Rig.running(full, Model { ..steady_model, mark_bearing: 34 })
   rig.driver.set_quiet_sectors([deck])
   while rig.step() != :filed(980) {}
   rig.driver.set_bow_offset(34)
@@ -106,7 +105,7 @@ test "setting or clearing a sector changes no row by itself" {
   expect List.filled_by(3, _ => rig.step()) == [:gathering, :gathering, :filed(1080)]
   expect rig.scanner.pulse_count == cleared_at + 3
   while rig.step() != :filed(1020) { expect rig.driver.row(1020) is :stale(_) }
-  expect rig.fresh_row(1020) == [0]
+  expect rig.fresh_row(1020) == [0, 0, 0, 0]
 }
 
 test "no pulse enters a sector from the fastest antenna, with wide pulses and a late caller" {
@@ -160,13 +159,7 @@ fn scan_safely(
   offset: Size = 0,
   error: Eighths = 0,
 ) {
-  config = Config {
-    ..small,
-    bearings: rows,
-    tick_slack,
-    cells: 1,
-    fastest_turn: small_model.turn_time,
-  }
+  config = Config { ..small, bearings: rows, tick_slack, cells: 1, fastest_turn: small_turn }
 
   mark_bearing = (offset * 8 + error).floor_mod(rows * 8)
   var rig = Rig.running(config, Model { ..small_model, mark_bearing, bearings: rows * 8 })
@@ -186,30 +179,9 @@ fn scan_safely(
   expect rig.scanner.pulse_count > before + 500
 }
 
-test "no pulse enters a sector, whatever the rows, slack, width and delay" (
-  rows: Bearings,
-  tick_slack: Slack,
-  width: Width,
-  start: u8,
-  delay: u8,
-  seed: Int,
-) {
-  scan_safely(rows, tick_slack, width, start, 20us * delay, seed)
-}
-
-test "no pulse enters a sector from a scanner that's askew, with the right offset" (
-  rows: Bearings,
-  tick_slack: Slack,
-  width: Width,
-  start: u8,
-  delay: u8,
-  seed: Int,
-  mark: u8,
-) {
-  scan_safely(rows, tick_slack, width, start, 20us * delay, seed, Int(mark) * rows / 256)
-}
-
-test "no pulse enters a sector with an offset that's up to a bearing out" (
+// Each input is tried with a scanner that's straight, one that's askew by just the offset, and one
+// whose offset is up to a bearing out.
+test "no pulse enters a sector, whatever the rows, slack, width, delay and mounting" (
   rows: Bearings,
   tick_slack: Slack,
   width: Width,
@@ -219,7 +191,10 @@ test "no pulse enters a sector with an offset that's up to a bearing out" (
   mark: u8,
   error: Eighths,
 ) {
-  scan_safely(rows, tick_slack, width, start, 20us * delay, seed, Int(mark) * rows / 256, error)
+  askew = Int(mark) * rows / 256
+  for (offset, eighths) in [(0, 0), (askew, 0), (askew, Int(error))] {
+    scan_safely(rows, tick_slack, width, start, 20us * delay, seed, offset, eighths)
+  }
 }
 
 // Bearing 25 of 101 starts a third of the way through tick 63.
@@ -227,36 +202,29 @@ test "no pulse enters a sector that starts partway through a tick" {
   scan_safely(101, 0, 400, 64, 100us, each(0..8))
 }
 
-// Returns how many pulses in ten turns really went into the sector. The mark is out of 2048.
-fn pulses_into(rows: Size, first: Int, last: Int, mark_bearing: Size, offset: Size) -> Int {
-  var rig = Rig.running(Config { ..full, bearings: rows }, Model { ..full_model, mark_bearing })
-  rig.driver.set_quiet_sectors([Sector { first, last }])
+// The mark is out of 2048 bearings, however many rows there are.
+fn scan_ten_turns_safely(rows: Size, sector: Sector, mark_bearing: Size, offset: Size) {
+  var rig = Rig.running(Config { ..full, bearings: rows }, Model { ..steady_model, mark_bearing })
+  rig.driver.set_quiet_sectors([sector])
   rig.driver.set_bow_offset(offset)
-  (start, end) = (rig.scanner.pulse_count, rig.scanner.now + turn * 10)
-  var strays = 0
-  while rig.scanner.now < end {
-    before = rig.scanner.pulse_count
-    _ = rig.step()
-    strays += Int(rig.scanner.pulse_count > before and first <= rig.scanner.bearing(rows) <= last)
-  }
-
-  expect rig.scanner.pulse_count > start + 60_000
-  strays
+  (start, end) = (rig.scanner.pulse_count, rig.scanner.now + full_turn * 10)
+  while rig.scanner.now < end { _ = rig.safe_step() }
+  expect rig.scanner.pulse_count > start + 60_000 and rig.driver.quiet_sectors == [sector]
 }
 
 test "no pulse enters a sector when the mark comes partway through a wide bearing" {
-  expect pulses_into(360, 150, 210, 41, each(8, 7)) == 0
+  scan_ten_turns_safely(360, Sector { first: 150, last: 210 }, 41, each(8, 7))
 }
 
 test "no pulse enters a sector wherever the mark comes between two offsets" {
-  expect pulses_into(128, 53, 74, each(32..=48), each(2, 3)) == 0
+  scan_ten_turns_safely(128, Sector { first: 53, last: 74 }, each(32..=48), each(2, 3))
 }
 
 test "a sector all round keeps the motor, the warm-up, the bow and the tuning" {
   var rig = scanning([Sector { first: 0, last: 2047 }])
   before = rig.scanner.pulse_count
   expect rig.gaps(10).all(gap => gap == full.spacing)
-  expect rig.run(turn * 2) == [:quiet]
+  expect rig.run(full_turn * 2) == [:quiet]
   expect rig.scanner.power.motor and rig.scanner.pulse_count == before
   expect rig.stale_bearings().size == 2048
   rig.driver.set_quiet_sectors([])
@@ -266,10 +234,10 @@ test "a sector all round keeps the motor, the warm-up, the bow and the tuning" {
 // Watches a wall for two turns, with bearing 1 quiet. Returns the rows that were filed, and those
 // that ended fresh.
 fn rows_beside_bearing_1(rows: Size) -> (List<Int>, List<Int>) {
-  var rig = Rig.full_size(0s, Config { ..short_rows, bearings: rows }), filed = Set<Int>()
+  var rig = Rig.full_size(90s, Config { ..full, bearings: rows }), filed = Set<Int>()
   rig.scanner.scene = [[200]]
   rig.driver.set_quiet_sectors([Sector { first: 1, last: 1 }])
-  _ = rig.run(100s)
+  rig.run_until(100s)
   while rig.scanner.now < 105s {
     status = rig.safe_step()
     if status is :filed(bearing) { filed.add(bearing) }
@@ -296,7 +264,7 @@ test "a held pulse earns no rest" {
 
 // The tuner's first search starts at the bow, so the second sector is in the middle of it.
 test "sectors hold from a cold start, and outlast a stall and switching off" {
-  var rig = Rig(:off, full, full_model)
+  var rig = Rig(:off, full, steady_model)
   sectors = [deck, Sector { first: 8, last: 20 }]
   rig.driver.set_quiet_sectors(sectors[..each(1, 2)])
   expect rig.step() == :off
@@ -319,11 +287,11 @@ test "sectors hold from a cold start, and outlast a stall and switching off" {
 test "standby and a lost bow come before quiet, and the sectors outlast them" {
   var rig = scanning([Sector { first: 0, last: 2047 }])
   rig.scanner.give_false_mark()
-  expect rig.run(turn * 2) == [:finding_bow, :quiet]
+  expect rig.run(full_turn * 2) == [:finding_bow, :quiet]
   rig.driver.set_mode(:standby)
   expect rig.run(30ms) == [:standby]
   rig.driver.set_mode(:transmit)
-  expect rig.run(turn * 2) == [:stalled, :finding_bow, :quiet]
+  expect rig.run(full_turn * 2) == [:stalled, :finding_bow, :quiet]
 }
 
 test "an antenna that's too fast stops the firing only while a sector is set" {
@@ -350,7 +318,8 @@ test "that antenna isn't too fast once the setting allows for it" {
 // With every step a pause, readings are 250us apart, and a turn is timed as that much longer.
 test "a turn is timed from the reading before one mark to the reading that shows the next" {
   (fastest_turn, status) = each((900_250us, Status.quiet), (900_251us, Status.too_fast))
-  var rig = Rig(:transmit, Config { ..full, fastest_turn }, Model { ..full_model, turn_time: 0.9s })
+  var rig =
+    Rig(:transmit, Config { ..full, fastest_turn }, Model { ..steady_model, turn_time: 0.9s })
   rig.driver.set_quiet_sectors([Sector { first: 0, last: 2047 }])
   expect rig.run(4s) == [:warming_up, :stalled, :finding_bow, status]
 }

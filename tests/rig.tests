@@ -1,7 +1,7 @@
 // A driver that's connected to a simulated scanner, for the other tests.
 import ../river_radar { Config, Driver, Mode, Status }
 import ../scanner { Scanner }
-import ../simulator { Model, Simulator }
+import ../simulator { Model, Scene, Simulator }
 
 // A small, quick radar, which takes 2ms to cross each bearing.
 pub const small = Config {
@@ -12,32 +12,46 @@ pub const small = Config {
   cells: 32,
 }
 
-pub const turn = 128ms
+pub const small_turn = 128ms
 
 pub const small_model = Model {
   warm_up: 50ms,
   slowest_turn: 200ms,
-  turn_time: turn,
+  turn_time: small_turn,
   ticks_per_turn: 256,
 }
 
-pub const short_rows = Config { cells: 4 }
+// The full-size radar, with the default timing and drift. The short warm-up and short rows only
+// make the tests quicker.
+pub const full = Config { warm_up: 50ms, cells: 4 }
+pub const full_turn = 2.5s
+pub const full_model = Model { warm_up: 50ms, turn_time: full_turn }
 
-// Returns a scene with one thing in it, on a few of `rows` bearings and at one distance.
-pub fn scene_with(rows: Size, first: Size, count: Size, cell: Size) -> List<List<u8>> {
+// The full-size radar's bearings from `first` clockwise to `last`, which may cross the bow. They're
+// returned in the picture's order.
+pub fn bearings(first: Int, last: Int) -> List<Int> {
+  count = (last - first).floor_mod(full.bearings) + 1
+  List.filled_by(count, at => (first + at).floor_mod(full.bearings)).sorted()
+}
+
+// Returns a scene with one thing in it, on a few of `rows` bearings and at one distance. It may
+// cross the bow.
+pub fn scene_with(rows: Size, first: Size, count: Size, cell: Size) -> Scene {
   List.filled_by(rows, row => {
-    List.filled_by(cell + 1, at => if at == cell and first <= row < first + count {
-      u8(200)
-    } else {
-      0
-    })
+    is_there = (row - first).floor_mod(rows) < count
+    List.filled_by(cell + 1, at => u8(if is_there and at == cell { 200 } else { 0 }))
   })
 }
 
 pub unique data Rig { driver: Driver, scanner: Simulator }
 
-pub fn Rig.new(mode: Mode, config: Config = small, model: Model = small_model) -> Rig {
-  var driver = Driver.new(1, config)
+pub fn Rig.new(
+  mode: Mode,
+  config: Config = small,
+  model: Model = small_model,
+  serial_number: Int = 1,
+) -> Rig {
+  var driver = Driver(serial_number, config)
   driver.set_mode(mode)
   Rig { driver, scanner: Simulator(model) }
 }
@@ -49,13 +63,23 @@ pub fn Rig.running(config: Config = small, model: Model = small_model) -> Rig {
   rig
 }
 
-// Returns a radar that has been transmitting from the start until this time, on the default
-// scanner. Short rows only make the tests quicker.
-pub fn Rig.full_size(time: Duration, config: Config = short_rows, model: Model = Model {}) -> Rig {
-  var rig = Rig { driver: Driver.new(4711, config), scanner: Simulator(model) }
-  rig.driver.set_mode(:transmit)
-  _ = rig.run(time)
+// Returns the full-size radar at this time, with README.md's serial number. It's switched on late,
+// so that its short warm-up ends at 90s as the default one does.
+pub fn Rig.full_size(time: Duration, config: Config = full) -> Rig {
+  var rig = Rig(:transmit, config, full_model, 4711)
+  rig.scanner.pass(90s - config.warm_up)
+  rig.run_until(time)
   rig
+}
+
+test "once it's warm, the full-size radar is just like one with the default warm-up" {
+  var rig = Rig.full_size(90s)
+  var usual = Rig(:transmit, Config { cells: full.cells }, Model {}, 4711)
+  usual.run_until(90s)
+  while usual.scanner.now < 100s {
+    expect rig.step() == usual.step() and rig.scanner.now == usual.scanner.now
+    expect rig.scanner.tuning_error == usual.scanner.tuning_error
+  }
 }
 
 pub fn Rig.step(edit self) -> Status {
@@ -74,6 +98,10 @@ pub fn Rig.run(edit self, time: Duration) -> List<Status> {
 
   statuses.dedup()
   statuses
+}
+
+pub fn Rig.run_until(edit self, time: Duration) {
+  while @scanner.now < time { _ = @step() }
 }
 
 // Takes this many steps, and returns how long each took.

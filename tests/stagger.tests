@@ -1,5 +1,4 @@
-import ../river_radar { Driver }
-import ./rig { Rig, small, turn }
+import ./rig { Rig, small_turn }
 
 test "no gap is like the one before, at any width" {
   (width, shortest) = each((100, 250us), (1000, 1011us))
@@ -14,10 +13,8 @@ test "no gap is like the one before, at any width" {
 
 test "two boats with different serial numbers don't keep step" {
   [ours, theirs] = [1001, 1002].map(serial_number => {
-    var rig = Rig(:transmit)
-    rig.driver = Driver(serial_number, small)
-    rig.driver.set_mode(:transmit)
-    _ = rig.run(turn * 3)
+    var rig = Rig(:transmit, serial_number: serial_number)
+    _ = rig.run(small_turn * 3)
     rig.gaps(1000)
   }) else panic("there are two")
 

@@ -1,12 +1,12 @@
 import ../river_radar { ClockWentBack, Sector }
 import ../scanner { Width }
 import ../simulator { Model, Simulator }
-import ./rig { Rig, small, small_model, turn }
+import ./rig { Rig, small, small_model, small_turn }
 
 // Returns a radar with a whole fresh picture, whose antenna has just reached this bearing.
 fn swept_to(bearing: Size) -> Rig {
   var rig = Rig.running()
-  _ = rig.run(turn)
+  _ = rig.run(small_turn)
   while rig.step() != :filed((bearing + 63) % 64) {}
   while rig.step() != :filed(bearing) {}
   expect rig.stale_bearings().is_empty()
@@ -35,7 +35,7 @@ test "bearings that go by while the program is busy are stale until the next tur
   rig.scanner.pass(10ms)
   _ = rig.run(4ms)
   expect rig.stale_bearings() == [0, 1, 2, 61, 62, 63]
-  _ = rig.run(turn - 20ms)
+  _ = rig.run(small_turn - 20ms)
   expect rig.stale_bearings() == [0, 1, 2, 61, 62, 63]
   _ = rig.run(20ms)
   expect rig.stale_bearings().is_empty()
@@ -46,7 +46,7 @@ test "a deaf receiver gives stale rows, and not open water" {
   rig.scanner.frequency_shift = 1000
   _ = rig.run(9ms)
   expect rig.stale_bearings() == [10, 11, 12, 13]
-  _ = rig.run(turn)
+  _ = rig.run(small_turn)
   expect rig.stale_bearings().size == 64
 }
 
@@ -54,9 +54,9 @@ test "a deaf receiver gives stale rows, and not open water" {
 test "rows age while the antenna is jammed, the oldest first" {
   var rig = swept_to(10)
   rig.scanner.is_jammed = true
-  _ = rig.run(small.slowest_turn - turn + 7ms)
+  _ = rig.run(small.slowest_turn - small_turn + 7ms)
   expect rig.stale_bearings() == [10, 11, 12, 13]
-  _ = rig.run(turn)
+  _ = rig.run(small_turn)
   expect rig.stale_bearings().size == 64
 }
 
@@ -94,7 +94,7 @@ test "a tick count that goes back doesn't make unswept rows fresh again" {
 test "standby makes everything stale at once, and keeps the echoes" {
   var rig = swept_to(10)
   rig.scanner.scene = [[200]]
-  _ = rig.run(turn)
+  _ = rig.run(small_turn)
   rig.driver.set_mode(:standby)
   _ = rig.step()
   expect rig.stale_bearings().size == 64
@@ -119,7 +119,7 @@ test "any stop of the motor makes everything stale, until two more marks have co
   rig.driver.set_mode(:transmit)
   rig.scanner.is_heater_broken = false
   while not rig.scanner.power.motor { _ = rig.step() }
-  expect rig.run(turn).all(status => status is :stalled | :finding_bow)
+  expect rig.run(small_turn).all(status => status is :stalled | :finding_bow)
   rig.expect_stale_until_second_row()
 }
 
@@ -204,7 +204,7 @@ test "the stale bearings are those that a plain model marks" (
     first_filed: List<Duration?>.filled(64, none),
   }
 
-  while rig.scanner.now < turn * 3 { marks.step(edit rig) }
+  while rig.scanner.now < small_turn * 3 { marks.step(edit rig) }
   for event in events {
     match event {
       :run(ms) => for _ in 0..ms * 4 { marks.step(edit rig) }

@@ -1,14 +1,13 @@
 import ../river_radar { Config, Sector }
 import ../scanner { Width }
-import ../simulator { Model, Simulator }
-import ./rig { Rig, small, small_model, turn }
+import ../simulator { Model }
+import ./rig { Rig, full, small, small_model, small_turn }
 
 test "the receiver follows a drifting transmitter, through a noisy tune level" (seed: u8) {
-  var rig = Rig(:transmit)
-  rig.scanner = Simulator(Model { ..small_model, drift: 100, drift_period: 6s, seed })
-  expect rig.run(small.warm_up + turn * 2)
+  var rig = Rig(:transmit, small, Model { ..small_model, drift: 100, drift_period: 6s, seed })
+  expect rig.run(small.warm_up + small_turn * 2)
     == [:warming_up, :stalled, :finding_bow, :tuning, :gathering, :filed(0)]
-  _ = rig.run(turn)
+  _ = rig.run(small_turn)
   for _ in 0..100 {
     expect rig.run(30ms) == [:filed(0)]
     expect rig.scanner.tuning_error.abs() <= 10
@@ -24,7 +23,7 @@ test "the receiver is found again after the transmitter jumps" {
 // Returns a radar whose frequency has just jumped. The drift is fastest upward at 0s and 120s, and
 // downward at 60s. `wait` sets where the jump comes in the tuner's round.
 fn after_jump(jump: Int, width: Width, start: Duration, wait: Int, seed: Int) -> Rig {
-  config = Config { ..small, warm_up: 1ms, fastest_turn: turn, cells: 1 }
+  config = Config { ..small, warm_up: 1ms, fastest_turn: small_turn, cells: 1 }
   var rig = Rig(:transmit, config, Model { ..small_model, warm_up: 1ms, seed })
   rig.scanner.pass(start)
   rig.driver.set_width(width)
@@ -106,13 +105,13 @@ test "the slowest climbs that a long search found are within 200 pulses" {
 
 test "a row is filed within 200 pulses of a jump, or of the end of a sector that comes after it" {
   has_sector = each(true, false)
-  var rig = Rig.full_size(0s, Config {})
+  var rig = Rig.full_size(90s, Config { ..full, cells: 1024 })
   rig.driver.set_width(1000)
   if has_sector {
     rig.driver.set_quiet_sectors([Sector { first: 853, last: 1194 }])
   }
 
-  _ = rig.run(115s)
+  rig.run_until(115s)
   while rig.step() != :filed(755) {}
   rig.scanner.frequency_shift = 27
   while has_sector and rig.scanner.bearing(2048) != 1195 { _ = rig.step() }
@@ -157,7 +156,7 @@ test "rows are filed again within 200 pulses of a wide sector that interrupts a 
 test "a transmitter outside the band is reported" {
   var rig = Rig.running()
   rig.scanner.frequency_shift = 1000
-  expect rig.run(turn) == [:tuning]
+  expect rig.run(small_turn) == [:tuning]
 }
 
 // At 32 steps past the end of the band, the simulator's tune level is between 68 and 101.
@@ -165,6 +164,6 @@ test "a weak signal is used only if min_tune_level allows it" {
   min_tune_level: u8 = each(64, 110)
   var rig = Rig.running(Config { ..small, min_tune_level }, Model { ..small_model, drift: 0 })
   rig.scanner.frequency_shift = 511 + 32
-  _ = rig.run(turn)
-  expect rig.run(turn) == [if min_tune_level == 64 { :filed(0) } else { :tuning }]
+  _ = rig.run(small_turn)
+  expect rig.run(small_turn) == [if min_tune_level == 64 { :filed(0) } else { :tuning }]
 }

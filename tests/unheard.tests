@@ -3,9 +3,8 @@ import sim
 import tasks
 import ../river_radar { Config, Sector }
 import ../simulator { Scene }
-import ./rig { Rig, scene_with, short_rows, small, small_model }
+import ./rig { Rig, full, full_turn, scene_with, small, small_turn }
 
-const turn = 2.5s
 const cell = 3
 
 fn Rig.shows_echo(self, bearing: Size) -> Bool {
@@ -17,13 +16,13 @@ fn Rig.shows_open_water(self, bearing: Size) -> Bool {
 }
 
 test "a jump in frequency as the beam reaches a barge leaves its rows stale for a turn" {
-  var rig = Rig.full_size(100s, Config { ..short_rows, bearings: 128 })
+  var rig = Rig.full_size(100s, Config { ..full, bearings: 128 })
   rig.scanner.scene = scene_with(2048, 513, 18, cell)
   while rig.step() != :filed(32) {}
   rig.scanner.frequency_shift = 150
   _ = rig.run(1s)
   expect rig.stale_bearings() == [32, 33]
-  _ = rig.run(turn)
+  _ = rig.run(full_turn)
   expect rig.stale_bearings().is_empty() and rig.shows_echo(32) and rig.shows_echo(33)
 }
 
@@ -31,7 +30,7 @@ test "a jump in frequency as the beam reaches a barge leaves its rows stale for 
 fn at_row_500(scene: Scene = [[]]) -> Rig {
   var rig = Rig.full_size(99s)
   rig.scanner.scene = scene
-  _ = rig.run(100s - rig.scanner.now)
+  rig.run_until(100s)
   while rig.step() != :filed(500) {}
   rig
 }
@@ -42,14 +41,14 @@ test "a change of width that changes the gap costs the row on each side of its l
   expect List.filled_by(3, _ => rig.step()) == [:filed(500), :gathering, :filed(501)]
   _ = rig.run(1s)
   expect rig.stale_bearings() == [500, 501]
-  _ = rig.run(turn)
+  _ = rig.run(full_turn)
   expect rig.stale_bearings().is_empty()
 }
 
 test "a change of width that keeps the gap costs no row" {
   var rig = at_row_500()
   rig.driver.set_width(247)
-  for time in [1s, turn] {
+  for time in [1s, full_turn] {
     expect rig.run(time) == [:filed(0)] and rig.stale_bearings().is_empty()
   }
 }
@@ -73,18 +72,18 @@ test "a missed pulse costs two rows, which keep their echoes and turn with the o
   rig.driver.set_bow_offset(1547)
   _ = rig.step()
   expect rig.stale_bearings() == [0, 2047]
-  _ = rig.run(turn)
+  _ = rig.run(full_turn)
   expect rig.stale_bearings().is_empty()
 }
 
 // Each buoy has a distance of its own, so that one run tries them all.
 test "a buoy beside a sector is shown, or its row is stale" {
   buoys = List.filled_by(8, at => 845 + at) + List.filled_by(8, at => 1195 + at)
-  var rig = Rig.full_size(95s, Config { cells: buoys.size })
+  var rig = Rig.full_size(95s, Config { ..full, cells: buoys.size })
   rig.scanner.scene = List.filled_by(2048, row => buoys.map(buoy => u8(200 * Int(buoy == row))))
   rig.driver.set_quiet_sectors([Sector { first: 853, last: 1194 }])
   for turns in 0..50 {
-    _ = rig.run(100s + turn * turns - rig.scanner.now)
+    rig.run_until(100s + full_turn * turns)
     for at, buoy in buoys {
       if rig.driver.row(buoy) is :fresh(echoes) { expect echoes[at] > 0 }
     }
@@ -107,15 +106,15 @@ test "a late step doesn't hide a buoy, and one within the limit costs no row" {
 }
 
 test "a wide row that a sector's margin cuts into is stale, though it isn't quiet" {
-  var rig = Rig.full_size(95s, Config { ..short_rows, bearings: 360 })
+  var rig = Rig.full_size(95s, Config { ..full, bearings: 360 })
   rig.scanner.scene = scene_with(3600, 1495, 5, cell)
-  _ = rig.run(turn)
+  _ = rig.run(full_turn)
   expect rig.shows_echo(149)
 
   rig.driver.set_quiet_sectors([Sector { first: 150, last: 210 }])
   expect every bearing in 149..=211 { rig.driver.is_quiet(bearing) == (150 <= bearing <= 210) }
   for _ in 0..50 {
-    _ = rig.run(turn)
+    _ = rig.run(full_turn)
     stale = rig.stale_bearings()
     expect stale.has(149) and stale.all(bearing => 148 <= bearing <= 212)
   }
@@ -138,7 +137,7 @@ fn Rig.expect_wall_after_jump(edit self, strength: u8, jump: Int, turns: Int) {
 }
 
 // Returns a radar that will have had a wall in view for a whole turn at 100s.
-fn before_the_wall(config: Config) -> Rig { Rig.full_size(100s - turn * 9 / 8, config) }
+fn before_the_wall(config: Config) -> Rig { Rig.full_size(100s - full_turn * 9 / 8, config) }
 
 // test/refused_level.sh checks the reason.
 test "a min_tune_level below 64 is refused" {
@@ -148,12 +147,12 @@ test "a min_tune_level below 64 is refused" {
 }
 
 test "with the lowest min_tune_level, a jump doesn't show a wall as open water" {
-  var rig = before_the_wall(Config { ..short_rows, min_tune_level: 64 })
+  var rig = before_the_wall(Config { ..full, min_tune_level: 64 })
   rig.expect_wall_after_jump(200, each(70, 300), 4)
 }
 
 test "with the defaults, a wall of strength 60 outlasts a jump" {
-  var rig = before_the_wall(short_rows)
+  var rig = before_the_wall(full)
   rig.expect_wall_after_jump(60, each(15, 20, 300), 4)
 }
 
@@ -225,7 +224,7 @@ test "whatever upsets the radar, no buoy is missing from a fresh row" (
   rows = 64 >> halvings
   var rig = Rig(:transmit, Config { ..small, bearings: rows, cells: 64 })
   rig.scanner.scene = List.filled_by(64, buoy => scene_with(1, 0, 1, buoy)[0])
-  while rig.scanner.now < small_model.turn_time * 4 { rig.step_among_buoys() }
+  while rig.scanner.now < small_turn * 4 { rig.step_among_buoys() }
   expect rig.stale_bearings().is_empty()
 
   for (upset, steps) in upsets {

@@ -1,7 +1,7 @@
 import ../river_radar { ClockWentBack, Config, Status }
 import ../scanner { Reading, Scanner }
 import ../simulator { Model, Simulator }
-import ./rig { Rig, small, small_model, turn }
+import ./rig { Rig, small, small_model, small_turn }
 
 test "the heater stays off until it's asked for" {
   var rig = Rig(:off)
@@ -64,9 +64,11 @@ test "time with the heater switched off isn't warm-up, whatever its sensor says"
   while rig.scanner.now < 4s { expect step_with_stuck_sensor(edit rig) == :off }
 
   rig.driver.set_mode(:transmit)
-  while step_with_stuck_sensor(edit rig) is not :filed(_) { expect rig.scanner.now < 5s + turn * 2 }
+  while step_with_stuck_sensor(edit rig) is not :filed(_) {
+    expect rig.scanner.now < 5s + small_turn * 2
+  }
 
-  expect rig.scanner.now > 5s + turn
+  expect rig.scanner.now > 5s + small_turn
 }
 
 test "a clock that goes back shuts the scanner down for good" {
