@@ -4,9 +4,9 @@ import ./rig { Rig, full_turn, small, small_model, small_turn }
 
 test "the motor starts after the warm-up, and the bow takes two marks to find" {
   var rig = Rig(:transmit)
-  expect rig.run(50ms) == [:warming_up]
+  expect rig.watch(50ms) == [:warming_up]
   expect not rig.scanner.power.motor
-  expect rig.run(small_turn * 3 / 2) == [:stalled, :finding_bow]
+  expect rig.watch(small_turn * 3 / 2) == [:stalled, :finding_bow]
   expect rig.step() == :tuning
 }
 
@@ -30,18 +30,18 @@ test "the bearing is true to a tick when rows are uneven, and as the tick count 
 test "a short jam is noticed, and the bearing survives it" {
   var rig = Rig.running()
   rig.scanner.is_jammed = true
-  _ = rig.run(small.stall_after)
-  expect rig.run(10ms) == [:stalled]
+  rig.run(small.stall_after)
+  expect rig.watch(10ms) == [:stalled]
   rig.scanner.is_jammed = false
-  expect rig.run(small_turn) == [:stalled, :gathering, :filed(0)]
+  expect rig.watch(small_turn) == [:stalled, :gathering, :filing]
 }
 
 test "after a long jam, firing waits for the bow mark" {
   var rig = Rig.running()
   rig.scanner.is_jammed = true
-  expect rig.run(1s) == [:filed(0), :stalled]
+  expect rig.watch(1s) == [:filing, :stalled]
   rig.scanner.is_jammed = false
-  expect rig.run(small_turn) == [:stalled, :finding_bow, :gathering, :filed(0)]
+  expect rig.watch(small_turn) == [:stalled, :finding_bow, :gathering, :filing]
 }
 
 test "a sensor that chatters on a jammed antenna doesn't keep the transmitter firing" {
@@ -49,8 +49,8 @@ test "a sensor that chatters on a jammed antenna doesn't keep the transmitter fi
   rig.scanner.is_jammed = true
   for chatter in 0..100 {
     rig.scanner.miscount(1)
-    statuses = rig.run(6ms)
-    if chatter * 6ms >= small.slowest_turn { expect statuses == [:finding_bow] }
+    activities = rig.watch(6ms)
+    if chatter * 6ms >= small.slowest_turn { expect activities == [:finding_bow] }
   }
 }
 
@@ -59,13 +59,13 @@ test "a tick count that rocks to and fro on a jammed antenna doesn't count as tu
   rig.scanner.is_jammed = true
   for rock in 0..20 {
     rig.scanner.miscount(if rock % 2 == 0 { 1 } else { -1 })
-    statuses = rig.run(6ms)
-    if rock > 0 { expect statuses == [:finding_bow] }
+    activities = rig.watch(6ms)
+    if rock > 0 { expect activities == [:finding_bow] }
   }
 
   rig.scanner.is_jammed = false
-  expect rig.run(small_turn * 3 / 2) == [:finding_bow]
-  expect rig.run(small_turn) == [:finding_bow, :gathering, :filed(0)]
+  expect rig.watch(small_turn * 3 / 2) == [:finding_bow]
+  expect rig.watch(small_turn) == [:finding_bow, :gathering, :filing]
 }
 
 test "ticks from early in a long gap between readings don't count as turning" {
@@ -79,8 +79,8 @@ test "ticks from early in a long gap between readings don't count as turning" {
 test "a mark may be a little early or late" {
   var rig = Rig.running()
   rig.miscount(each(-4, 4))
-  _ = rig.gaps(2)  // The wait for lost ticks spoils the stagger.
-  expect rig.run(small_turn * 2) == [:filed(0)]
+  _ = rig.steps(2)  // The wait for lost ticks spoils the stagger.
+  expect rig.watch(small_turn * 2) == [:filing]
 }
 
 test "echoes go to the last row while a mark is late, until the slack has run out" {
@@ -97,15 +97,15 @@ test "echoes go to the last row while a mark is late, until the slack has run ou
 test "a turn with too many or too few ticks loses the bow, until it's found again" {
   var rig = Rig.running()
   rig.miscount(each(-5, 5))
-  _ = rig.gaps(2)
-  expect rig.run(small_turn * 2) == [:filed(0), :finding_bow, :gathering, :filed(0)]
+  _ = rig.steps(2)
+  expect rig.watch(small_turn * 2) == [:filing, :finding_bow, :gathering, :filing]
 }
 
 test "a false mark isn't taken for the bow" {
   var rig = Rig.running()
   rig.scanner.give_false_mark()
-  expect rig.run(small_turn * 3 / 2) == [:finding_bow]
-  expect rig.run(small_turn) == [:finding_bow, :gathering, :filed(0)]
+  expect rig.watch(small_turn * 3 / 2) == [:finding_bow]
+  expect rig.watch(small_turn) == [:finding_bow, :gathering, :filing]
 }
 
 test "a mark that bounces stops the firing until the next true one" {
@@ -128,15 +128,15 @@ test "a mark that bounces stops the firing until the next true one" {
 test "ticks without marks, as from a snapped belt, lose the bow within a turn" {
   var rig = Rig.running()
   rig.scanner.is_bow_sensor_broken = true
-  expect rig.run(small_turn) == [:filed(0), :finding_bow]
-  expect rig.run(small_turn * 3) == [:finding_bow]
+  expect rig.watch(small_turn) == [:filing, :finding_bow]
+  expect rig.watch(small_turn * 3) == [:finding_bow]
 }
 
 test "standby stops the motor and forgets the bow" {
   var rig = Rig.running()
   rig.driver.set_mode(:standby)
-  expect rig.run(30ms) == [:standby]
+  expect rig.watch(30ms) == [:standby]
   expect not rig.scanner.power.motor
   rig.driver.set_mode(:transmit)
-  expect rig.run(small_turn * 2) == [:stalled, :finding_bow, :gathering, :filed(0)]
+  expect rig.watch(small_turn * 2) == [:stalled, :finding_bow, :gathering, :filing]
 }

@@ -38,7 +38,7 @@ fn Rig.barge_rows(self) -> List<Int> {
 // Waits for the first row, and then each step has to file one.
 fn Rig.scan_two_turns(edit self) -> List<Int> {
   @start()
-  expect @run(full_turn * 2) == [:filed(0)]
+  expect @watch(full_turn * 2) == [:filing]
   @barge_rows()
 }
 
@@ -63,7 +63,7 @@ test "an offset that's set under way applies to the next step, and restarts noth
   rig.driver.set_bow_offset(34)
   before = rig.scanner.pulse_count
   expect rig.step() is :filed(1034 | 1035) and rig.scanner.pulse_count == before + 1
-  expect rig.run(full_turn * 2) == [:filed(0)]
+  expect rig.watch(full_turn * 2) == [:filing]
   expect rig.barge_rows() == bearings(500, 520)
 }
 
@@ -91,7 +91,7 @@ test "the offset outlasts standby, switching off, a stall and a false mark" {
   }
 
   rig.scanner.is_jammed = true
-  expect rig.run(100ms) == [:filed(0), :stalled]
+  expect rig.watch(100ms) == [:filing, :stalled]
   rig.scanner.is_jammed = false
   expect rig.scan_two_turns() == bearings(500, 520) and rig.driver.bow_offset == 34
 
@@ -178,7 +178,7 @@ test "taking a landmark's row from the offset draws it dead ahead" {
 
 test "a new offset before every step costs no row" (seed: Int) {
   var rig = Rig.running(), rng = random.new(seed)
-  _ = rig.run(small_turn)
+  rig.run(small_turn)
   for _ in 0..600 {
     offset = rng.below(64)
     rig.driver.set_bow_offset(offset)

@@ -18,17 +18,17 @@ fn echoes(rig: Rig) -> List<(Int, Int)> {
 test "a barge is shown where it is, and is gone from there once it has moved" {
   var rig = Rig.running()
   rig.scanner.scene = scene_with(64, 0, 2, 0)
-  _ = rig.run(small_turn)
+  rig.run(small_turn)
   expect echoes(rig) == [(0, 0), (1, 0)]
   rig.scanner.scene = scene_with(64, 63, 1, 31)
-  _ = rig.run(small_turn)
+  rig.run(small_turn)
   expect echoes(rig) == [(63, 31)]
 }
 
 test "a buoy that fills only half of a bearing is still shown" {
   var rig = Rig.running()
   rig.scanner.scene = scene_with(128, each(40, 41), 1, 7)
-  _ = rig.run(small_turn)
+  rig.run(small_turn)
   expect echoes(rig) == [(20, 7)]
 }
 

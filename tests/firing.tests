@@ -19,7 +19,7 @@ test "a pulse that's asked for too late isn't fired" {
   var rig = Rig.running()
   before = rig.scanner.pulse_count
   rig.scanner.fire_delay = 1ms
-  expect rig.run(10ms) == [:missed]
+  expect rig.watch(10ms) == [:missed]
   expect rig.scanner.pulse_count == before
 }
 
@@ -41,7 +41,7 @@ test "firing stops at the first reading after the heater fails" {
   var rig = Rig.running()
   before = rig.scanner.pulse_count
   rig.scanner.is_heater_broken = true
-  expect rig.run(small_turn) == [:warming_up]
+  expect rig.watch(small_turn) == [:warming_up]
   expect rig.scanner.pulse_count == before
 }
 
@@ -88,9 +88,9 @@ fn fire_until_jammed(model: Model) {
   var rig = Rig(:transmit)
   rig.scanner = Simulator(model)
   rig.driver.set_width(1000)
-  _ = rig.run(small_turn * 4)
+  rig.run(small_turn * 4)
   rig.scanner.is_jammed = true
-  _ = rig.run(small_turn)
+  rig.run(small_turn)
 }
 
 type Millis = Int where 0 <= it <= 300
@@ -116,7 +116,7 @@ fn recover_from(events: [Event]) {
   var rig = Rig.running()
   for event in events {
     match event {
-      :run(ms) => _ = rig.run(ms * 1ms)
+      :run(ms) => rig.run(ms * 1ms)
       :be_busy(ms) => rig.scanner.pass(ms * 1ms)
       :set_mode(mode) => rig.driver.set_mode(mode)
       :set_width(width) => rig.driver.set_width(width)
@@ -134,7 +134,7 @@ fn recover_from(events: [Event]) {
       }
     }
 
-    _ = rig.run(5ms)
+    rig.run(5ms)
   }
 
   rig.driver.set_mode(:transmit)
@@ -142,12 +142,12 @@ fn recover_from(events: [Event]) {
   rig.scanner.is_jammed = false
   rig.scanner.is_bow_sensor_broken = false
   rig.scanner.fire_delay = 0s
-  _ = rig.run(small.warm_up + small_turn * 3)
+  rig.run(small.warm_up + small_turn * 3)
 
   // After a jump to the edge of its hearing, the tuner climbs back within 200 pulses, which
   // tuning.tests holds it to.
-  if events.any(event => event is :shift_frequency(_)) { _ = rig.run(small_turn) }
-  expect rig.run(10ms) == [:filed(0)]
+  if events.any(event => event is :shift_frequency(_)) { rig.run(small_turn) }
+  expect rig.watch(10ms) == [:filing]
 }
 
 test "no run of faults draws an unsafe pulse, and the radar recovers afterward" (events: Events) {

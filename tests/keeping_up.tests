@@ -228,14 +228,14 @@ test "a change of width that changes the gap costs one pulse" {
   var rig = Rig.running()
   for width in [1000, 100] {
     rig.driver.set_width(width)
-    expect List.filled_by(10, _ => rig.step()).count(status => status is not :filed(_)) == 1
+    expect rig.steps(10).count(status => status is not :filed(_)) == 1
   }
 }
 
 test "a mark that's early by a whole bearing leaves the last row stale" {
   var rig = Rig.running()
-  _ = rig.run(small_turn)
+  rig.run(small_turn)
   rig.miscount(-4)
-  _ = rig.run(small_turn)
+  rig.run(small_turn)
   expect rig.stale_bearings() == [63]
 }

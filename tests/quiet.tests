@@ -3,7 +3,9 @@ import random
 import ../river_radar { Config, Sector, Status }
 import ../scanner { Width }
 import ../simulator { Model }
-import ./rig { Rig, bearings, full, full_model, full_turn, small, small_model, small_turn }
+import ./rig {
+  Activity, Rig, bearings, full, full_model, full_turn, small, small_model, small_turn,
+}
 
 // The transmitter doesn't drift, so that a sector costs no rows beyond its margins.
 const steady_model = Model { ..full_model, drift: 0 }
@@ -40,7 +42,7 @@ fn Rig.run_to(edit self, bearing: Size) {
 test "a sector costs its own rows and its margins, and so do two that overlap" {
   halves: List<Sector> = [Sector { first: 1000, last: 1060 }, Sector { first: 1040, last: 1100 }]
   var rig = scanning(each([deck], halves))
-  _ = rig.run(full_turn * 2)
+  rig.run(full_turn * 2)
   expect rig.stale_bearings().filter(bearing => bearing != 995) == bearings(996, 1104)
   expect [999, 1000, 1100, 1101].map(bearing => rig.driver.is_quiet(bearing))
     == [false, true, true, false]
@@ -49,7 +51,7 @@ test "a sector costs its own rows and its margins, and so do two that overlap" {
 test "a sector may cross the bow, or be the bow alone" {
   (first, last, either) = each((2040, 10, 2035), (0, 0, 2043))
   var rig = scanning([Sector { first, last }])
-  expect rig.run(full_turn * 2).all(status => status is :quiet | :gathering | :filed(_))
+  expect rig.watch(full_turn * 2).all(activity => activity is :quiet | :gathering | :filing)
   expect rig.stale_bearings().filter(bearing => bearing != either)
     == bearings(0, last + 4) + bearings(either + 1, 2047)
 }
@@ -73,7 +75,7 @@ test "an offset that puts the antenna in a sector holds the very next pulse" {
   while rig.step() != :filed(980) {}
   rig.driver.set_bow_offset(34)
   before = rig.scanner.pulse_count
-  expect rig.run(5ms) == [:quiet] and rig.scanner.pulse_count == before
+  expect rig.watch(5ms) == [:quiet] and rig.scanner.pulse_count == before
   expect rig.driver.quiet_sectors == [deck]
 
   rig.driver.set_bow_offset(0)
@@ -102,7 +104,7 @@ test "setting or clearing a sector changes no row by itself" {
   rig.run_to(1080)
   rig.driver.set_quiet_sectors([])
   cleared_at = rig.scanner.pulse_count
-  expect List.filled_by(3, _ => rig.step()) == [:gathering, :gathering, :filed(1080)]
+  expect rig.steps(3) == [:gathering, :gathering, :filed(1080)]
   expect rig.scanner.pulse_count == cleared_at + 3
   while rig.step() != :filed(1020) { expect rig.driver.row(1020) is :stale(_) }
   expect rig.fresh_row(1020) == [0, 0, 0, 0]
@@ -224,11 +226,11 @@ test "a sector all round keeps the motor, the warm-up, the bow and the tuning" {
   var rig = scanning([Sector { first: 0, last: 2047 }])
   before = rig.scanner.pulse_count
   expect rig.gaps(10).all(gap => gap == full.spacing)
-  expect rig.run(full_turn * 2) == [:quiet]
+  expect rig.watch(full_turn * 2) == [:quiet]
   expect rig.scanner.power.motor and rig.scanner.pulse_count == before
   expect rig.stale_bearings().size == 2048
   rig.driver.set_quiet_sectors([])
-  expect List.filled_by(3, _ => rig.step()) is [:gathering, :gathering, :filed(_)]
+  expect rig.steps(3) is [:gathering, :gathering, :filed(_)]
 }
 
 // Watches a wall for two turns, with bearing 1 quiet. Returns the rows that were filed, and those
@@ -257,7 +259,7 @@ test rows_beside_bearing_1 {
 test "a held pulse earns no rest" {
   var rig = scanning([Sector { first: 0, last: 2047 }])
   rig.driver.set_width(1000)
-  expect rig.run(1ms) == [:quiet]
+  expect rig.watch(1ms) == [:quiet]
   rig.driver.set_quiet_sectors([])
   expect rig.gaps(1)[0] <= full.lead_time + 60us
 }
@@ -276,8 +278,8 @@ test "sectors hold from a cold start, and outlast a stall and switching off" {
     expect rig.step() == :quiet
 
     rig.scanner.is_jammed = true
-    _ = rig.run(20ms)
-    expect rig.run(100ms) == [:stalled]
+    rig.run(20ms)
+    expect rig.watch(100ms) == [:stalled]
     rig.scanner.is_jammed = false
     rig.driver.set_mode(:off)
     expect rig.step() == :off
@@ -287,21 +289,21 @@ test "sectors hold from a cold start, and outlast a stall and switching off" {
 test "standby and a lost bow come before quiet, and the sectors outlast them" {
   var rig = scanning([Sector { first: 0, last: 2047 }])
   rig.scanner.give_false_mark()
-  expect rig.run(full_turn * 2) == [:finding_bow, :quiet]
+  expect rig.watch(full_turn * 2) == [:finding_bow, :quiet]
   rig.driver.set_mode(:standby)
-  expect rig.run(30ms) == [:standby]
+  expect rig.watch(30ms) == [:standby]
   rig.driver.set_mode(:transmit)
-  expect rig.run(full_turn * 2) == [:stalled, :finding_bow, :quiet]
+  expect rig.watch(full_turn * 2) == [:stalled, :finding_bow, :quiet]
 }
 
 test "an antenna that's too fast stops the firing only while a sector is set" {
   var rig = scanning([], turn_time: 0.9s)
-  expect rig.run(0.9s) == [:filed(0)] and rig.stale_bearings().is_empty()
+  expect rig.watch(0.9s) == [:filing] and rig.stale_bearings().is_empty()
 
   rig.driver.set_quiet_sectors([deck])
   before = rig.scanner.pulse_count
   expect rig.gaps(10).all(gap => gap == full.spacing)
-  expect rig.run(1.8s) == [:too_fast]
+  expect rig.watch(1.8s) == [:too_fast]
   expect rig.scanner.power.motor and rig.scanner.pulse_count == before
   expect rig.stale_bearings().size == 2048
 
@@ -311,28 +313,28 @@ test "an antenna that's too fast stops the firing only while a sector is set" {
 
 test "that antenna isn't too fast once the setting allows for it" {
   var rig = scanning([deck], Config { ..full, fastest_turn: 0.8s }, 0.9s)
-  statuses = rig.run(1.8s)
-  expect statuses.has(:quiet) and statuses.has(:filed(0)) and not statuses.has(:too_fast)
+  activities = rig.watch(1.8s)
+  expect activities.has(:quiet) and activities.has(:filing) and not activities.has(:too_fast)
 }
 
 // With every step a pause, readings are 250us apart, and a turn is timed as that much longer.
 test "a turn is timed from the reading before one mark to the reading that shows the next" {
-  (fastest_turn, status) = each((900_250us, Status.quiet), (900_251us, Status.too_fast))
+  (fastest_turn, last) = each((900_250us, Activity.quiet), (900_251us, Activity.too_fast))
   var rig =
     Rig(:transmit, Config { ..full, fastest_turn }, Model { ..steady_model, turn_time: 0.9s })
   rig.driver.set_quiet_sectors([Sector { first: 0, last: 2047 }])
-  expect rig.run(4s) == [:warming_up, :stalled, :finding_bow, status]
+  expect rig.watch(4s) == [:warming_up, :stalled, :finding_bow, last]
 }
 
 test "only the latest turn counts, and every other reason comes before too fast" {
   var rig = scanning([Sector { first: 0, last: 2047 }], turn_time: 0.9s)
   rig.scanner.is_jammed = true
-  expect rig.run(150ms) == [:too_fast, :stalled]
+  expect rig.watch(150ms) == [:too_fast, :stalled]
   rig.scanner.is_jammed = false
-  expect rig.run(1.8s) == [:stalled, :too_fast, :quiet, :too_fast]
+  expect rig.watch(1.8s) == [:stalled, :too_fast, :quiet, :too_fast]
 
   rig.scanner.give_false_mark()
-  expect rig.run(1.8s) == [:finding_bow, :too_fast]
+  expect rig.watch(1.8s) == [:finding_bow, :too_fast]
   rig.driver.set_mode(:standby)
   expect rig.step() == :standby
   rig.driver.set_mode(:off)

@@ -59,7 +59,7 @@ pub fn Rig.new(
 // Returns a radar that has finished starting, with its antenna pointing to starboard.
 pub fn Rig.running(config: Config = small, model: Model = small_model) -> Rig {
   var rig = Rig(:transmit, config, model)
-  _ = rig.run(config.warm_up + model.turn_time * 11 / 4)
+  rig.run(config.warm_up + model.turn_time * 11 / 4)
   rig
 }
 
@@ -86,19 +86,47 @@ pub fn Rig.step(edit self) -> Status {
   with Scanner = edit @scanner { @driver.step() }
 }
 
-// Steps for this long, and returns the statuses in order, without repeats. Every bearing is
-// reported as 0.
-pub fn Rig.run(edit self, time: Duration) -> List<Status> {
-  end = @scanner.now + time
-  var statuses = List<Status>()
-  while @scanner.now < end {
-    status = @step()
-    statuses.push(if status is :filed(_) { :filed(0) } else { status })
-  }
+// Takes this many steps, and returns their statuses.
+pub fn Rig.steps(edit self, count: Size) -> List<Status> { List.filled_by(count, _ => @step()) }
 
-  statuses.dedup()
-  statuses
+// A Status, without the bearing of a row that was filed.
+pub type Activity =
+  | off
+  | warming_up
+  | standby
+  | stalled
+  | finding_bow
+  | too_fast
+  | quiet
+  | missed
+  | tuning
+  | gathering
+  | filing
+
+table activity(status: Status) -> Activity {
+  :off         => :off
+  :warming_up  => :warming_up
+  :standby     => :standby
+  :stalled     => :stalled
+  :finding_bow => :finding_bow
+  :too_fast    => :too_fast
+  :quiet       => :quiet
+  :missed      => :missed
+  :tuning      => :tuning
+  :gathering   => :gathering
+  :filed(_)    => :filing
 }
+
+// Steps for this long, and returns what the driver did, in order and without repeats.
+pub fn Rig.watch(edit self, time: Duration) -> List<Activity> {
+  end = @scanner.now + time
+  var activities = List<Activity>()
+  while @scanner.now < end { activities.push(activity(@step())) }
+  activities.dedup()
+  activities
+}
+
+pub fn Rig.run(edit self, time: Duration) { @run_until(@scanner.now + time) }
 
 pub fn Rig.run_until(edit self, time: Duration) {
   while @scanner.now < time { _ = @step() }

@@ -14,7 +14,7 @@ test "no gap is like the one before, at any width" {
 test "two boats with different serial numbers don't keep step" {
   [ours, theirs] = [1001, 1002].map(serial_number => {
     var rig = Rig(:transmit, serial_number: serial_number)
-    _ = rig.run(small_turn * 3)
+    rig.run(small_turn * 3)
     rig.gaps(1000)
   }) else panic("there are two")
 

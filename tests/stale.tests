@@ -6,7 +6,7 @@ import ./rig { Rig, small, small_model, small_turn }
 // Returns a radar with a whole fresh picture, whose antenna has just reached this bearing.
 fn swept_to(bearing: Size) -> Rig {
   var rig = Rig.running()
-  _ = rig.run(small_turn)
+  rig.run(small_turn)
   while rig.step() != :filed((bearing + 63) % 64) {}
   while rig.step() != :filed(bearing) {}
   expect rig.stale_bearings().is_empty()
@@ -33,20 +33,20 @@ test "everything is stale until it has been swept" {
 test "bearings that go by while the program is busy are stale until the next turn" {
   var rig = swept_to(61)
   rig.scanner.pass(10ms)
-  _ = rig.run(4ms)
+  rig.run(4ms)
   expect rig.stale_bearings() == [0, 1, 2, 61, 62, 63]
-  _ = rig.run(small_turn - 20ms)
+  rig.run(small_turn - 20ms)
   expect rig.stale_bearings() == [0, 1, 2, 61, 62, 63]
-  _ = rig.run(20ms)
+  rig.run(20ms)
   expect rig.stale_bearings().is_empty()
 }
 
 test "a deaf receiver gives stale rows, and not open water" {
   var rig = swept_to(10)
   rig.scanner.frequency_shift = 1000
-  _ = rig.run(9ms)
+  rig.run(9ms)
   expect rig.stale_bearings() == [10, 11, 12, 13]
-  _ = rig.run(small_turn)
+  rig.run(small_turn)
   expect rig.stale_bearings().size == 64
 }
 
@@ -54,9 +54,9 @@ test "a deaf receiver gives stale rows, and not open water" {
 test "rows age while the antenna is jammed, the oldest first" {
   var rig = swept_to(10)
   rig.scanner.is_jammed = true
-  _ = rig.run(small.slowest_turn - small_turn + 7ms)
+  rig.run(small.slowest_turn - small_turn + 7ms)
   expect rig.stale_bearings() == [10, 11, 12, 13]
-  _ = rig.run(small_turn)
+  rig.run(small_turn)
   expect rig.stale_bearings().size == 64
 }
 
@@ -66,7 +66,7 @@ test "rows filed from a jammed antenna's false ticks are stale once the mark is 
   rig.scanner.is_jammed = true
   while rig.scanner.now < overdue_at {
     rig.scanner.miscount(1)
-    _ = rig.run(2ms)
+    rig.run(2ms)
   }
 
   expect rig.step() == :finding_bow
@@ -84,7 +84,7 @@ test "rows from a miscounted turn don't come back when the bow is found" {
 test "a tick count that goes back doesn't make unswept rows fresh again" {
   var rig = swept_to(10)
   rig.scanner.frequency_shift = 1000
-  _ = rig.run(9ms)
+  rig.run(9ms)
   expect rig.stale_bearings() == [10, 11, 12, 13]
   rig.scanner.miscount(each(-4, -20))
   _ = rig.step()
@@ -94,7 +94,7 @@ test "a tick count that goes back doesn't make unswept rows fresh again" {
 test "standby makes everything stale at once, and keeps the echoes" {
   var rig = swept_to(10)
   rig.scanner.scene = [[200]]
-  _ = rig.run(small_turn)
+  rig.run(small_turn)
   rig.driver.set_mode(:standby)
   _ = rig.step()
   expect rig.stale_bearings().size == 64
@@ -119,7 +119,7 @@ test "any stop of the motor makes everything stale, until two more marks have co
   rig.driver.set_mode(:transmit)
   rig.scanner.is_heater_broken = false
   while not rig.scanner.power.motor { _ = rig.step() }
-  expect rig.run(small_turn).all(status => status is :stalled | :finding_bow)
+  expect rig.watch(small_turn).all(activity => activity is :stalled | :finding_bow)
   rig.expect_stale_until_second_row()
 }
 

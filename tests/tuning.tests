@@ -5,11 +5,11 @@ import ./rig { Rig, full, small, small_model, small_turn }
 
 test "the receiver follows a drifting transmitter, through a noisy tune level" (seed: u8) {
   var rig = Rig(:transmit, small, Model { ..small_model, drift: 100, drift_period: 6s, seed })
-  expect rig.run(small.warm_up + small_turn * 2)
-    == [:warming_up, :stalled, :finding_bow, :tuning, :gathering, :filed(0)]
-  _ = rig.run(small_turn)
+  expect rig.watch(small.warm_up + small_turn * 2)
+    == [:warming_up, :stalled, :finding_bow, :tuning, :gathering, :filing]
+  rig.run(small_turn)
   for _ in 0..100 {
-    expect rig.run(30ms) == [:filed(0)]
+    expect rig.watch(30ms) == [:filing]
     expect rig.scanner.tuning_error.abs() <= 10
   }
 }
@@ -17,7 +17,7 @@ test "the receiver follows a drifting transmitter, through a noisy tune level" (
 test "the receiver is found again after the transmitter jumps" {
   var rig = Rig.running()
   rig.scanner.frequency_shift = each(-400, 300)
-  expect rig.run(50ms) == [:tuning, :gathering, :filed(0)]
+  expect rig.watch(50ms) == [:tuning, :gathering, :filing]
 }
 
 // Returns a radar whose frequency has just jumped. The drift is fastest upward at 0s and 120s, and
@@ -28,7 +28,7 @@ fn after_jump(jump: Int, width: Width, start: Duration, wait: Int, seed: Int) ->
   rig.scanner.pass(start)
   rig.driver.set_width(width)
   while rig.step() is not :filed(_) {}
-  _ = rig.gaps(130 + wait)
+  _ = rig.steps(130 + wait)
 
   rig.scanner.frequency_shift = jump
   rig
@@ -61,9 +61,9 @@ fn pulses_lost_after_sector(
   seed: Int,
 ) -> Int {
   var rig = after_jump(jump, width, start, 0, seed)
-  _ = rig.gaps(lead)
+  _ = rig.steps(lead)
   rig.driver.set_quiet_sectors([Sector { first: 0, last: small.bearings - 1 }])
-  expect rig.run(crossing) == [:quiet]
+  expect rig.watch(crossing) == [:quiet]
   rig.driver.set_quiet_sectors([])
   rig.last_lost_pulse()
 }
@@ -156,7 +156,7 @@ test "rows are filed again within 200 pulses of a wide sector that interrupts a 
 test "a transmitter outside the band is reported" {
   var rig = Rig.running()
   rig.scanner.frequency_shift = 1000
-  expect rig.run(small_turn) == [:tuning]
+  expect rig.watch(small_turn) == [:tuning]
 }
 
 // At 32 steps past the end of the band, the simulator's tune level is between 68 and 101.
@@ -164,6 +164,6 @@ test "a weak signal is used only if min_tune_level allows it" {
   min_tune_level: u8 = each(64, 110)
   var rig = Rig.running(Config { ..small, min_tune_level }, Model { ..small_model, drift: 0 })
   rig.scanner.frequency_shift = 511 + 32
-  _ = rig.run(small_turn)
-  expect rig.run(small_turn) == [if min_tune_level == 64 { :filed(0) } else { :tuning }]
+  rig.run(small_turn)
+  expect rig.watch(small_turn) == [if min_tune_level == 64 { :filing } else { :tuning }]
 }

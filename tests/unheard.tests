@@ -20,9 +20,9 @@ test "a jump in frequency as the beam reaches a barge leaves its rows stale for 
   rig.scanner.scene = scene_with(2048, 513, 18, cell)
   while rig.step() != :filed(32) {}
   rig.scanner.frequency_shift = 150
-  _ = rig.run(1s)
+  rig.run(1s)
   expect rig.stale_bearings() == [32, 33]
-  _ = rig.run(full_turn)
+  rig.run(full_turn)
   expect rig.stale_bearings().is_empty() and rig.shows_echo(32) and rig.shows_echo(33)
 }
 
@@ -38,10 +38,10 @@ fn at_row_500(scene: Scene = [[]]) -> Rig {
 test "a change of width that changes the gap costs the row on each side of its lost step" {
   var rig = at_row_500()
   rig.driver.set_width(1000)
-  expect List.filled_by(3, _ => rig.step()) == [:filed(500), :gathering, :filed(501)]
-  _ = rig.run(1s)
+  expect rig.steps(3) == [:filed(500), :gathering, :filed(501)]
+  rig.run(1s)
   expect rig.stale_bearings() == [500, 501]
-  _ = rig.run(full_turn)
+  rig.run(full_turn)
   expect rig.stale_bearings().is_empty()
 }
 
@@ -49,7 +49,7 @@ test "a change of width that keeps the gap costs no row" {
   var rig = at_row_500()
   rig.driver.set_width(247)
   for time in [1s, full_turn] {
-    expect rig.run(time) == [:filed(0)] and rig.stale_bearings().is_empty()
+    expect rig.watch(time) == [:filing] and rig.stale_bearings().is_empty()
   }
 }
 
@@ -62,8 +62,8 @@ test "a missed pulse costs two rows, which keep their echoes and turn with the o
   expect rig.driver.row(500) is :stale(_)
 
   rig.scanner.fire_delay = 0s
-  expect List.filled_by(3, _ => rig.step()) == [:gathering, :gathering, :filed(501)]
-  _ = rig.run(1s)
+  expect rig.steps(3) == [:gathering, :gathering, :filed(501)]
+  rig.run(1s)
   expect rig.stale_bearings() == [500, 501]
   expect every bearing in 500..=501 {
     rig.driver.row(bearing) is :stale(echoes) and echoes[cell] > 150
@@ -72,7 +72,7 @@ test "a missed pulse costs two rows, which keep their echoes and turn with the o
   rig.driver.set_bow_offset(1547)
   _ = rig.step()
   expect rig.stale_bearings() == [0, 2047]
-  _ = rig.run(full_turn)
+  rig.run(full_turn)
   expect rig.stale_bearings().is_empty()
 }
 
@@ -99,7 +99,7 @@ test "a late step doesn't hide a buoy, and one within the limit costs no row" {
   for _ in 0..50 {
     while rig.step() != :filed(500) {}
     rig.scanner.pass(delay)
-    _ = rig.run(1s)
+    rig.run(1s)
     expect not rig.shows_open_water(500)
     expect rig.stale_bearings().all(bearing => delay == 500us and bearing is 500 | 501)
   }
@@ -108,13 +108,13 @@ test "a late step doesn't hide a buoy, and one within the limit costs no row" {
 test "a wide row that a sector's margin cuts into is stale, though it isn't quiet" {
   var rig = Rig.full_size(95s, Config { ..full, bearings: 360 })
   rig.scanner.scene = scene_with(3600, 1495, 5, cell)
-  _ = rig.run(full_turn)
+  rig.run(full_turn)
   expect rig.shows_echo(149)
 
   rig.driver.set_quiet_sectors([Sector { first: 150, last: 210 }])
   expect every bearing in 149..=211 { rig.driver.is_quiet(bearing) == (150 <= bearing <= 210) }
   for _ in 0..50 {
-    _ = rig.run(full_turn)
+    rig.run(full_turn)
     stale = rig.stale_bearings()
     expect stale.has(149) and stale.all(bearing => 148 <= bearing <= 212)
   }
@@ -124,7 +124,7 @@ test "a wide row that a sector's margin cuts into is stale, though it isn't quie
 fn Rig.expect_wall_after_jump(edit self, strength: u8, jump: Int, turns: Int) {
   bearings = @driver.config.bearings
   @scanner.scene = [[0, 0, 0, strength]]
-  _ = @run(@scanner.model.turn_time * 9 / 8)
+  @run(@scanner.model.turn_time * 9 / 8)
   expect every bearing in 0..bearings { @shows_echo(bearing) }
 
   @scanner.frequency_shift = jump

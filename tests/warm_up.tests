@@ -5,7 +5,7 @@ import ./rig { Rig, small, small_model, small_turn }
 
 test "the heater stays off until it's asked for" {
   var rig = Rig(:off)
-  expect rig.run(100ms) == [:off]
+  expect rig.watch(100ms) == [:off]
   expect not rig.scanner.power.heater
 }
 
@@ -20,27 +20,27 @@ test "the default warm-up takes 90 seconds exactly" {
 
 test "a break between two readings starts the warm-up again" {
   var rig = Rig(:standby)
-  expect rig.run(60ms) == [:warming_up, :standby]
+  expect rig.watch(60ms) == [:warming_up, :standby]
   rig.scanner.is_heater_broken = true
   rig.scanner.pass(1us)
   rig.scanner.is_heater_broken = false
-  expect rig.run(50ms) == [:warming_up]
+  expect rig.watch(50ms) == [:warming_up]
   expect rig.step() == :standby
 }
 
 test "a broken heater never warms up" {
   var rig = Rig(:standby)
   rig.scanner.is_heater_broken = true
-  expect rig.run(200ms) == [:warming_up]
+  expect rig.watch(200ms) == [:warming_up]
 }
 
 test "switching off and on again takes a whole warm-up" {
   var rig = Rig(:standby)
-  _ = rig.run(60ms)
+  rig.run(60ms)
   rig.driver.set_mode(:off)
   expect rig.step() == :off
   rig.driver.set_mode(:standby)
-  expect rig.run(50ms) == [:warming_up]
+  expect rig.watch(50ms) == [:warming_up]
   expect rig.step() == :standby
 }
 
@@ -59,7 +59,7 @@ fn step_with_stuck_sensor(edit rig: Rig) -> Status {
 
 test "time with the heater switched off isn't warm-up, whatever its sensor says" {
   var rig = Rig(:standby, Config { ..small, warm_up: 1s }, Model { ..small_model, warm_up: 1s })
-  _ = rig.run(each(0s, 2s))
+  rig.run(each(0s, 2s))
   rig.driver.set_mode(:off)
   while rig.scanner.now < 4s { expect step_with_stuck_sensor(edit rig) == :off }
 
@@ -73,7 +73,7 @@ test "time with the heater switched off isn't warm-up, whatever its sensor says"
 
 test "a clock that goes back shuts the scanner down for good" {
   var rig = Rig(:standby)
-  _ = rig.run(60ms)
+  rig.run(60ms)
   rig.scanner = Simulator.new()
   expect rig.step() fails ClockWentBack {}
   rig.scanner.pass(1s)
