@@ -1,3 +1,4 @@
+// Finding the bow, following the antenna, and noticing when it stalls or miscounts.
 import ../river_radar { Config, Status }
 import ../simulator { Model }
 import ./rig { Rig, full_turn, small, small_model, small_turn }

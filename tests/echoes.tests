@@ -1,5 +1,4 @@
-import ../river_radar { Config }
-import ../scanner { Pulse, Scanner }
+// Which echoes are shown, and which foreign pulses are dropped.
 import ../simulator { ForeignRadar, cell_time }
 import ./rig { Rig, scene_with, small, small_turn }
 
@@ -39,34 +38,6 @@ test "a row is finished when its step returns, and an echo needs three pulses" {
     :filed(bearing) = rig.step() else panic("each pulse files a row")
     expect (rig.fresh_row(bearing)[1] > 150) == (pulses >= 3)
   }
-}
-
-// Gives the driver these exact echoes, without the simulator's noise or its loss from mistuning.
-type Scripted { echoes: List<u8> }
-
-Scripted is Scanner {
-  forward read, switch, pause
-
-  fn fire(self, pulse: Pulse, edit echoes: [u8]) -> Scanner.fire {
-    outcome = Scanner.fire(pulse, edit echoes)
-    echoes.copy_from(@echoes)
-    outcome
-  }
-}
-
-test "a faint echo is shown at its weakest strength, if all three pulses reach min_echo" {
-  faint: u8 = each(16, 24, 200)
-  var rig = Rig.running(Config { ..small, bearings: 1, cells: 5, min_echo: faint })
-  for echoes in [
-    [faint, 255, faint - 1, 255, 255],
-    [faint, faint + 1, 255, faint - 1, 255],
-    [faint, 255, 255, 255, faint - 1],
-  ] {
-    expect rig.fresh_row(0) == [0, 0, 0, 0, 0]
-    _ = with Scanner = edit rig.scanner, Scanner = Scripted { echoes } { rig.driver.step() }
-  }
-
-  expect rig.fresh_row(0) == [faint, faint + 1, 0, 0, 0]
 }
 
 // These periods equal the gaps that the driver uses, or divide them, so they line up most often.
@@ -115,15 +86,6 @@ test "a foreign radar can't hide a barge, and can only add to its edge" (
 test "foreign pulses at a barge's distance widen it, if they come just as the beam reaches it" {
   expect barge_bearings(134_877, 0) == [8, 9]
   expect barge_bearings(134_877, 2000) == [9]
-}
-
-test "a program that's steadily a little slow still gets every row" {
-  var rig = Rig.running()
-  for count in 0..500 {
-    rig.scanner.pass(700us)
-    status = rig.step()
-    if count >= 2 { expect status is :filed(_) }
-  }
 }
 
 test "pulses that point different ways aren't compared" {

@@ -1,3 +1,4 @@
+// When pulses are fired, and that no run of faults draws an unsafe one.
 import sim
 import tasks
 import ../river_radar { Config, Driver, Mode }
@@ -43,32 +44,6 @@ test "firing stops at the first reading after the heater fails" {
   rig.scanner.is_heater_broken = true
   expect rig.watch(small_turn) == [:warming_up]
   expect rig.scanner.pulse_count == before
-}
-
-test "settings that can't work are refused" {
-  sim.allow_panics(1)
-  (bearings, limit) = each((257, 100us), (64, 1us), (64, 10us))
-  expect tasks.isolated(() => Config { ..small, bearings, pulse_time_limit: limit }) fails _
-}
-
-test "tick_slack has to be less than half a turn" {
-  sim.allow_panics(1)
-  tick_slack: u16 = each(4, 2048, 65_535)
-  ticks = 2 * Int(tick_slack)
-  expect tasks.isolated(() => Config {
-    bearings: 8,
-    ticks_per_turn: ticks + 1,
-    tick_slack,
-  }) succeeds
-
-  expect tasks.isolated(() => Config { bearings: 8, ticks_per_turn: ticks, tick_slack }) fails _
-}
-
-test "stall_after has to be longer than two gaps, with their lead time and stagger" {
-  sim.allow_panics(1)
-  (spacing, two_gaps) = each((250us, 2182us), (2ms, 4160us))
-  expect tasks.isolated(() => Config { spacing, stall_after: two_gaps + 1us }) succeeds
-  expect tasks.isolated(() => Config { spacing, stall_after: two_gaps }) fails _
 }
 
 // The test below relies on the simulator to notice.

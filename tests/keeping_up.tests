@@ -224,6 +224,15 @@ test "past the limit on beam_ticks, an uneven caller has some wider spreads comp
   expect widest == 7
 }
 
+test "a program that's steadily a little slow still gets every row" {
+  var rig = Rig.running()
+  for count in 0..500 {
+    rig.scanner.pass(700us)
+    status = rig.step()
+    if count >= 2 { expect status is :filed(_) }
+  }
+}
+
 test "a change of width that changes the gap costs one pulse" {
   var rig = Rig.running()
   for width in [1000, 100] {

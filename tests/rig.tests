@@ -165,3 +165,11 @@ pub fn Rig.stale_bearings(self) -> List<Int> {
     .filled_by(@driver.config.bearings, bearing => bearing)
     .filter(bearing => @driver.row(bearing) is :stale(_))
 }
+
+pub fn Rig.shows_echo(self, bearing: Size, cell: Size) -> Bool {
+  @driver.row(bearing) is :fresh(echoes) and echoes[cell] > 0
+}
+
+pub fn Rig.shows_open_water(self, bearing: Size, cell: Size) -> Bool {
+  @driver.row(bearing) is :fresh(echoes) and echoes[cell] == 0
+}

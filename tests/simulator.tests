@@ -1,3 +1,4 @@
+// The simulated scanner by itself.
 import ../river_radar { Divisions }
 import ../scanner { Power, Scanner }
 import ../simulator { Model, Simulator }

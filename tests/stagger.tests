@@ -1,3 +1,4 @@
+// The gaps between pulses.
 import ./rig { Rig, small_turn }
 
 test "no gap is like the one before, at any width" {

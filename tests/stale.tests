@@ -1,3 +1,4 @@
+// Which rows are stale. partly_unheard.tests has those whose pass had a break in it.
 import ../river_radar { ClockWentBack, Sector }
 import ../scanner { Width }
 import ../simulator { Model, Simulator }

@@ -1,3 +1,4 @@
+// Finding and following the transmitter's frequency, on the simulated scanner.
 import ../river_radar { Config, Sector }
 import ../scanner { Width }
 import ../simulator { Model }

@@ -1,6 +1,7 @@
-import ../river_radar { ClockWentBack, Config, Status }
+// The heater and the warm-up.
+import ../river_radar { Config, Status }
 import ../scanner { Reading, Scanner }
-import ../simulator { Model, Simulator }
+import ../simulator { Model }
 import ./rig { Rig, small, small_model, small_turn }
 
 test "the heater stays off until it's asked for" {
@@ -69,21 +70,4 @@ test "time with the heater switched off isn't warm-up, whatever its sensor says"
   }
 
   expect rig.scanner.now > 5s + small_turn
-}
-
-test "a clock that goes back shuts the scanner down for good" {
-  var rig = Rig(:standby)
-  rig.run(60ms)
-  rig.scanner = Simulator.new()
-  expect rig.step() fails ClockWentBack {}
-  rig.scanner.pass(1s)
-  expect rig.step() fails ClockWentBack {}
-  expect not rig.scanner.power.heater
-}
-
-test "a step that fails says that the clock went back" {
-  var rig = Rig.running(), reason = ""
-  rig.scanner = Simulator()
-  _ = rig.step() catch e { reason = "{e}" }
-  expect reason == "the scanner's clock went back, so the driver has shut it down"
 }

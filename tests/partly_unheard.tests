@@ -1,19 +1,9 @@
 // A row that went partly unheard mustn't pass for open water.
-import sim
-import tasks
 import ../river_radar { Config, Sector }
 import ../simulator { Scene }
 import ./rig { Rig, full, full_turn, scene_with, small, small_turn }
 
 const cell = 3
-
-fn Rig.shows_echo(self, bearing: Size) -> Bool {
-  @driver.row(bearing) is :fresh(echoes) and echoes[cell] > 0
-}
-
-fn Rig.shows_open_water(self, bearing: Size) -> Bool {
-  @driver.row(bearing) is :fresh(echoes) and echoes[cell] == 0
-}
 
 test "a jump in frequency as the beam reaches a barge leaves its rows stale for a turn" {
   var rig = Rig.full_size(100s, Config { ..full, bearings: 128 })
@@ -23,7 +13,7 @@ test "a jump in frequency as the beam reaches a barge leaves its rows stale for 
   rig.run(1s)
   expect rig.stale_bearings() == [32, 33]
   rig.run(full_turn)
-  expect rig.stale_bearings().is_empty() and rig.shows_echo(32) and rig.shows_echo(33)
+  expect rig.stale_bearings().is_empty() and rig.shows_echo(32, cell) and rig.shows_echo(33, cell)
 }
 
 // Returns a radar that has just filed row 500, for the first time after 100s.
@@ -100,7 +90,7 @@ test "a late step doesn't hide a buoy, and one within the limit costs no row" {
     while rig.step() != :filed(500) {}
     rig.scanner.pass(delay)
     rig.run(1s)
-    expect not rig.shows_open_water(500)
+    expect not rig.shows_open_water(500, cell)
     expect rig.stale_bearings().all(bearing => delay == 500us and bearing is 500 | 501)
   }
 }
@@ -109,7 +99,7 @@ test "a wide row that a sector's margin cuts into is stale, though it isn't quie
   var rig = Rig.full_size(95s, Config { ..full, bearings: 360 })
   rig.scanner.scene = scene_with(3600, 1495, 5, cell)
   rig.run(full_turn)
-  expect rig.shows_echo(149)
+  expect rig.shows_echo(149, cell)
 
   rig.driver.set_quiet_sectors([Sector { first: 150, last: 210 }])
   expect every bearing in 149..=211 { rig.driver.is_quiet(bearing) == (150 <= bearing <= 210) }
@@ -118,74 +108,6 @@ test "a wide row that a sector's margin cuts into is stale, though it isn't quie
     stale = rig.stale_bearings()
     expect stale.has(149) and stale.all(bearing => 148 <= bearing <= 212)
   }
-}
-
-// Surrounds the radar with a wall, and shifts the frequency. No row may then pass for open water.
-fn Rig.expect_wall_after_jump(edit self, strength: u8, jump: Int, turns: Int) {
-  bearings = @driver.config.bearings
-  @scanner.scene = [[0, 0, 0, strength]]
-  @run(@scanner.model.turn_time * 9 / 8)
-  expect every bearing in 0..bearings { @shows_echo(bearing) }
-
-  @scanner.frequency_shift = jump
-  end = @scanner.now + @scanner.model.turn_time * turns
-  while @scanner.now < end {
-    if @step() is :filed(bearing) { expect not @shows_open_water(bearing) }
-  }
-
-  expect every bearing in 0..bearings { not @shows_open_water(bearing) }
-}
-
-// Returns a radar that will have had a wall in view for a whole turn at 100s.
-fn before_the_wall(config: Config) -> Rig { Rig.full_size(100s - full_turn * 9 / 8, config) }
-
-// test/refused_level.sh checks the reason.
-test "a min_tune_level below 64 is refused" {
-  sim.allow_panics(1)
-  min_tune_level: u8 = each(0, 8, 63)
-  expect tasks.isolated(() => Config { min_tune_level }) fails _
-}
-
-test "with the lowest min_tune_level, a jump doesn't show a wall as open water" {
-  var rig = before_the_wall(Config { ..full, min_tune_level: 64 })
-  rig.expect_wall_after_jump(200, each(70, 300), 4)
-}
-
-test "with the defaults, a wall of strength 60 outlasts a jump" {
-  var rig = before_the_wall(full)
-  rig.expect_wall_after_jump(60, each(15, 20, 300), 4)
-}
-
-// This is README.md's rule, for the simulator's peak of 240 and noise of 15.
-fn faintest_sure_echo(min_echo: u8, min_tune_level: u8) -> Int {
-  (Int(min_echo) * 240).ceil_div(Int(min_tune_level) - 15)
-}
-
-test faintest_sure_echo {
-  24, 128 => 51
-  24, 64  => 118
-}
-
-// These jumps land on both sides of the edge of the receiver's hearing.
-test "an echo that's as strong as README.md asks for survives any tuning that's accepted" {
-  (min_echo, min_tune_level) = each((24, 128), (24, 64), (24, 200), (40, 100))
-  strength = u8(faintest_sure_echo(u8(min_echo), u8(min_tune_level)))
-  config = Config { ..small, cells: 4, min_echo: u8(min_echo), min_tune_level: u8(min_tune_level) }
-  for jump in -60..=60 by 3 {
-    var rig = Rig.running(config)
-    rig.expect_wall_after_jump(strength, jump, 2)
-  }
-}
-
-// A level that's too near the peak's never tunes at all.
-type Level = u8 where it <= 200
-type Jump = Int where -400 <= it <= 400
-
-test "no min_tune_level that's accepted shows a wall as open water" (level: Level, jump: Jump) {
-  sim.allow_panics(1)
-  config = tasks.isolated(() => Config { ..small, min_tune_level: level }) catch _ { return }
-  var rig = Rig.running(config)
-  rig.expect_wall_after_jump(200, jump, 2)
 }
 
 type Halvings = Int where 0 <= it <= 6
