@@ -19,7 +19,6 @@ These are the ones that neither SPEC.md nor README.md gives. The owner has accep
 ### Firing
 - The reasons for not firing come in this order: off, warming up, standby, stalled, finding the bow, too fast, quiet. Each step that doesn't fire pauses for `spacing`, and uses no pulse time. The last two keep the motor, the warm-up, the bow and the tuning.
 - A new driver waits a whole warm-up, and knows nothing of an earlier one's pulses. Switching off counts as a break in the heater, whatever its sensor says.
-- The transmitter is taken to stay warm for a gap and 60 µs after its heater fails, which is at most 1.1 ms by default. One that doesn't needs an interlock in `fire`.
 - By default, about 70 pulses are fired after a plain jam, and 14,000 if false ticks keep coming. Until then, rows are filed where the ticks say.
 - Wide pulses are never narrowed or sent in bursts. A missed pulse counts towards the limit on pulse time.
 
@@ -32,8 +31,7 @@ These are the ones that neither SPEC.md nor README.md gives. The owner has accep
 ### Rows
 - If several pulses fall on one bearing, each leaves a finished row, so a bearing may be reported several times running.
 - Until the antenna has filed a row or passed it, the row is judged by the pass before. The first row after the start counts as partly unheard.
-- Three pulses have to agree, since with two, a radar whose period equals one of our gaps would get through. Another boat with this driver still leaves about three specks a turn, and two that share a serial number can fall into step and draw a ring.
-- At 1000 ns, an echo that fewer than three pulses hit can be a buoy two bearings wide.
+- Three pulses have to agree, since with two, a radar whose period equals one of our gaps would get through. Another boat with this driver still leaves about three specks a turn.
 - Changing between widths with different gaps on every pulse files almost no rows.
 - Setting or clearing a sector makes no row fresh or stale by itself, and a change of offset doesn't renumber the sectors.
 

@@ -33,6 +33,8 @@ pub data Power { heater: Bool, motor: Bool }
 
 pub data Pulse { at: Duration, width: Width, tuning: Tuning }
 
+// No operation may suspend its task, as `tasks.sleep` does. To let time pass, poll the hardware or
+// the clock in a loop.
 pub port Scanner {
   read() -> Reading
 
