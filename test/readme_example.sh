@@ -1,21 +1,16 @@
 #!/bin/sh
-# README.md's example runs as it's shown, in a project of its own, and prints what README.md says.
+# README.md's example prints what README.md says. It imports the package by its path here, and
+# slow/readme_project.sh runs it unchanged.
 set -eu
-package=$PWD
-project=$(mktemp -d)
-trap 'rm -rf "$project"' EXIT
+mkdir -p tmp
+program=tmp/readme_example.stet
+trap 'rm -f "$program"' EXIT
 
-# Prints README.md's first block of code in this language.
-block() {
-  awk -v start="\`\`\`$1" 'inside && $0 == "```" { exit } inside; $0 == start { inside = 1 }' \
-    "$package/README.md"
-}
+# Prints README.md's block of code in this language.
+block() { sed -n '/^```'"$1"'$/,/^```$/{/^```/!p}' README.md; }
 
-cd "$project"
-stet new . tool empty
-stet add "$package" boat/river_radar
-block stet > src/main.stet
-printed=$(stet run)
+block stet | sed 's|boat/river_radar/|../|; s|boat/|../|' > "$program"
+printed=$(stet run "$program")
 echo "$printed"
 [ "$printed" = "to starboard: [0, 0, 0, 196, 0]" ]
 [ "$printed" = "$(block text)" ]
