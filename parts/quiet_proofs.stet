@@ -60,7 +60,6 @@ proof fn neighbor_is_nearly_exposed(aim: Aim, reached: Int, beside: Int, config:
 
   claim rules.is_nearly_exposed((beside + aim.offset).floor_mod(config.bearings), aim, config)
 
-  turns_add_up(beside + aim.offset, reached - beside, config)
   turns_add_up(reached + aim.offset, -aim.offset, config)
 }
 
